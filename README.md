@@ -1,0 +1,3 @@
+# Name These Peaks
+
+A UDP server that matches a detector's unlabeled peaks to reference energies.

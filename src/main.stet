@@ -1,0 +1,54 @@
+// peaks --listen HOST:PORT
+//
+// A UDP server that matches a detector's peaks to reference energies. It keeps no state, so a
+// client that gets no reply can just send its request again.
+
+import cli
+import io
+import net
+import serving
+import tasks
+import ./protocol
+
+data Datagram { sender: net.Peer, bytes: List<u8> }
+
+fn next_datagram(socket: net.Socket) -> tasks.Next<Datagram> {
+  var bytes = List<u8>()
+  match Udp.receive(socket, edit bytes, protocol.max_datagram_size) {
+    :ok(_, sender) => :ok(Datagram { sender, bytes })
+    :refused | :timed_out => :not_yet
+    :closed | :canceled | :malformed => :done
+  }
+}
+
+fn answer(socket: net.Socket, datagram: Datagram) {
+  if not protocol.deserves_reply(datagram.bytes) { return }
+
+  // To the client, a reply that can't be sent is like one that's lost on the way.
+  _ = Udp.reply(socket, datagram.sender, protocol.reply_to(datagram.bytes))
+}
+
+// Returns true if it was canceled, and false if the socket failed.
+fn serve(socket: net.Socket) -> Bool {
+  tasks.workers<Datagram>(
+    limits: tasks.request_limits,
+    () => next_datagram(socket),
+    datagram => answer(socket, datagram),
+  )
+  tasks.is_canceled()
+}
+
+data Options is cli.Cli {
+  listen: net.Address,  // where to receive requests, such as 127.0.0.1:6610
+}
+
+// The exit code is 2 for a bad option, and 1 for any other failure.
+fn main() -> u8 {
+  Options { listen: address } = cli.read<Options>("peaks") catch e { return cli.report(e) }
+  _serving = serving.begin()
+  socket = net.listen_udp(address.host, address.port)
+  port = LocalPort.of_socket(socket) else panic("a socket that's listening has a port")
+  Console.line("listening on {address.line_with_port(port)}")
+  was_told_to_stop = tasks.cancel_when(() => serve(socket), () => { _ = Signal.wait_for_term() })
+  if was_told_to_stop { 0 } else { io.report(1, "peaks: the socket failed") }
+}

@@ -1,0 +1,53 @@
+fn message(peaks: Str = "", lines: Str = "", rest: Str = `"tolerance":1`) -> Text {
+  `{"peaks":[` + peaks + `],"lines":[` + lines + "]," + rest + "}"
+}
+
+fn peaks_at(positions: [Int]) -> Text {
+  positions.map(position => `{"height":1,"position":` + "{position}}").join(",")
+}
+
+fn lines_at(energies: [Int]) -> Text {
+  energies.map(energy => `{"name":"x","energy":` + "{energy}}").join(",")
+}
+
+fn refusal(datagram: Str) -> Text {
+  _ = decode(datagram) catch e { return e.reason }
+  "accepted"
+}
+
+test "both lists are put in order" {
+  request = decode(message(peaks_at([30, 10, 20]), lines_at([7, 5])))
+  expect request.peaks.map(peak => peak.position) == [10.0, 20.0, 30.0]
+  expect request.lines.map(line => line.energy) == [5.0, 7.0]
+}
+
+test "two entries at one place are refused" {
+  expect refusal(message(peaks_at([5, 9, 5]))) == "two peaks are at 5, so merge them into one"
+  expect refusal(message(lines: lines_at([5, 5]))) == "two lines are at 5, so merge them into one"
+}
+
+test "a list may reach its limit, and not pass it" {
+  numbers = List.filled_by(201, i => i)
+  expect refusal(message(peaks_at(numbers[..100]), lines_at(numbers[..200]))) == "accepted"
+  expect refusal(message(peaks_at(numbers[..101]))) == "more than 100 peaks"
+  expect refusal(message(lines: lines_at(numbers))) == "more than 200 lines"
+}
+
+test "a value that's out of range is refused by name" {
+  expect refusal(message(rest: `"tolerance":0`)) == `"tolerance": must be from 1e-6 to 1e9`
+  expect refusal(message(peaks_at([1, 2_000_000_000])))
+    == `"peaks[1].position": must be from -1e9 to 1e9`
+  expect refusal(message(`{"position":1,"height":-1}`))
+    == `"peaks[0].height": must be from 0 to 1e15`
+  expect refusal(message(`{"position":1e999,"height":1}`)).starts_with(`"peaks[0].position"`)
+  expect refusal(message(lines: `{"name":"a\n","energy":1}`)).starts_with(`"lines[0].name"`)
+}
+
+test "a misspelled field is refused, in a message of bounded size" {
+  expect refusal(message(rest: `"tolerance":1,"strong":5`)).contains("strong")
+  expect refusal(message(rest: "\"{"x".repeat(5000)}\":5")).size <= 200
+}
+
+expect id_in(`{"id":"run 7","peaks":3}`) == "run 7"
+expect id_in(`{"id":7}`) is none
+expect id_in(`{"id":"run 7"`) is none
