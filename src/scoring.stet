@@ -1,0 +1,34 @@
+// An alignment's score is the worth of its matches, less the sum of its squared residuals, which
+// are measured in tolerances. So a perfect match adds about 1, and one at the edge adds about 0.
+import ./alignment { Pair }
+import ./request { Request }
+
+// What an alignment gains by explaining all of the peaks' height, and again by explaining all of
+// the lines' intensity.
+const full_bonus = 0.2
+
+// No alignment is worth more than this, plus 1 for each match.
+pub const max_bonus = 2.0 * full_bonus
+
+// What each possible match is worth, by peak and then by line.
+pub type Worths { table: List<List<F64>> }
+
+pub fn Worths.new(request: Request) -> Worths {
+  heights = shares(request.peaks.map(peak => peak.height))
+  intensities = shares(request.lines.map(line => line.intensity))
+  Worths {
+    table: heights.map(height => {
+      intensities.map(intensity => 1.0 + full_bonus * (height + intensity))
+    }),
+  }
+}
+
+pub fn Worths.of(self, pair: Pair) -> F64 { @table[pair.peak][pair.line] }
+
+fn shares(amounts: [request.Amount]) -> List<F64> {
+  total = amounts.sum()
+  amounts.map(amount => if total > 0.0 { amount / total } else { 0.0 })
+}
+
+expect shares([1.0, 3.0]) == [0.25, 0.75]
+expect shares([0.0, 0.0]) == [0.0, 0.0]

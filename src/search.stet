@@ -1,0 +1,135 @@
+// Finds the alignment with the highest score, by branch and bound. Each choice of a first and a
+// last match suggests a scale and an offset, and the search tries the matches in the corridor
+// between them. It skips only what can't beat the score that it already has, so it's exact if it
+// finishes.
+import ./alignment { Alignment, Pair }
+import ./calibration { Calibration }
+import ./corridor { Candidate, Tally }
+import ./request { Request }
+import ./scoring { Worths }
+
+// Work is counted in steps and not in time, so that a request always gets the same answer. A step
+// is about what it costs to look at one peak or line.
+pub const default_steps = 400_000_000
+const steps_per_fit = 10
+
+pub data Reading { alignment: Alignment, calibration: Calibration, score: F64 }
+
+// If the search ran out of steps, `reading` is the best that it had found by then.
+pub data Outcome { reading: Reading?, is_finished: Bool }
+
+type Search {
+  request: read Request,
+  worths: Worths,
+  steps_left: Int,
+  to_beat: F64 = 0.0,
+  found: Reading? = none,
+
+  // The rest describes the corridor that's being searched.
+  candidates: List<Candidate> = [],
+  ceilings: List<F64> = [],  // the most that the candidates from each index on could add to a score
+  path: Alignment = Alignment(),
+}
+
+pub fn best(request: Request, steps: Int = default_steps) -> Outcome {
+  var search = Search { request, worths: Worths(request), steps_left: steps }
+  search.run()
+}
+
+// Wide alignments come first, since a high score early on rules out most of the narrow ones.
+fn Search.run(edit self) -> Outcome {
+  for gap in reverse 1..@request.peaks.size {
+    for first_peak in 0..@request.peaks.size - gap {
+      @try_outer_peaks(first_peak, first_peak + gap)
+      if @steps_left < 0 { return Outcome { reading: @found, is_finished: false } }
+    }
+  }
+
+  Outcome { reading: @found, is_finished: true }
+}
+
+// How many matches an alignment needs between its ends, to have any hope.
+fn Search.inner_matches_needed(self) -> Int {
+  matches = (@to_beat - scoring.max_bonus).ceil().to_int() else panic("a score is a small number")
+  max(matches - 2, 0)
+}
+
+fn Search.try_outer_peaks(edit self, first_peak: Size, last_peak: Size) {
+  for first_line in 0..@request.lines.size {
+    needed = @inner_matches_needed()
+    if last_peak - first_peak - 1 < needed { return }
+    for last_line in reverse first_line + needed + 1..@request.lines.size {
+      first = Pair { peak: first_peak, line: first_line }
+      last = Pair { peak: last_peak, line: last_line }
+      has_hope = corridor.collect(@request, @worths, first, last, needed, edit @candidates)
+      @steps_left -= last_peak - first_peak + last_line - first_line + @candidates.size
+      if has_hope { @try_corridor(first, last) }
+      if @steps_left < 0 { return }
+    }
+  }
+}
+
+fn Search.try_corridor(edit self, first: Pair, last: Pair) {
+  ends = Tally.of_ends(first, last, @worths)
+
+  // Two sets of matches never fit better together than apart. So the best score of the later
+  // candidates, fitted by themselves, limits what they can add to any earlier ones.
+  @ceilings = List.filled(@candidates.size + 1, 0.0)
+  for at in reverse 0..@candidates.size {
+    @ceilings[at] = @highest_with(at, Tally(), @ceilings[at + 1])
+    earlier_peaks = min(at, @candidates[at].pair.peak - first.peak)
+    most = ends.score() + F64(earlier_peaks) + scoring.max_bonus + @ceilings[at]
+    if most <= @to_beat or @steps_left < 0 { return }
+  }
+
+  @path = Alignment()
+  if not @path.extend(first) { panic("any pair can start an alignment") }
+  @explore(0, ends, last)
+}
+
+// Returns the highest score from adding the candidate at `at`, and perhaps later ones, to `before`.
+// Returns `known` if none is higher.
+fn Search.highest_with(edit self, at: Size, before: Tally, known: F64) -> F64 {
+  @steps_left -= steps_per_fit
+  tally = before.adding(@candidates[at])
+  score = tally.score()
+  var highest = max(known, score)
+  for next in at + 1..@candidates.size {
+    if score + @ceilings[next] <= highest or @steps_left < 0 { break }
+    @steps_left -= 1
+    if @candidates[at].pair.is_before(@candidates[next].pair) {
+      highest = @highest_with(next, tally, highest)
+    }
+  }
+
+  highest
+}
+
+// Tries each way to carry on the path with the candidates from `from` on, and then to end it at
+// `last`. `tally` counts the path and `last`.
+fn Search.explore(edit self, from: Size, tally: Tally, last: Pair) {
+  @steps_left -= steps_per_fit
+  score = tally.score()
+  for at in from..@candidates.size {
+    if score + @ceilings[at] <= @to_beat or @steps_left < 0 { break }
+    @steps_left -= 1
+    candidate = @candidates[at]
+    if @path.extend(candidate.pair) {
+      @explore(at + 1, tally.adding(candidate), last)
+      @path.retract()
+    }
+  }
+
+  if score > @to_beat {
+    if not @path.extend(last) { panic("every candidate is before the corridor's end") }
+    @offer_path(score)
+    @path.retract()
+  }
+}
+
+fn Search.offer_path(edit self, score: F64) {
+  @steps_left -= steps_per_fit * @path.pairs.size
+  fitted = calibration.of(@request, @path) else return
+  @found = Reading { alignment: @path, calibration: fitted, score }
+  @to_beat = score
+}

@@ -1,0 +1,65 @@
+import ./model
+import ./samples
+
+fn pairs_of(reading: Reading) -> List<(Int, Int)> {
+  reading.alignment.pairs.map(pair => (pair.peak, pair.line))
+}
+
+fn best_pairs(request: Request) -> List<(Int, Int)> {
+  outcome = best(request)
+  expect outcome.is_finished
+  pairs_of(outcome.reading else return [])
+}
+
+test "stray peaks and unseen lines are passed over" {
+  request =
+    samples.plain([5.0, 200.0, 260.0, 333.0, 700.0], [103.0, 133.0, 290.0, 353.0, 900.0], 0.1)
+  expect best_pairs(request) == [(1, 0), (2, 1), (4, 3)]
+}
+
+test "of two peaks near one line, the closer gets it" {
+  request = samples.plain([0.0, 30.0, 49.4, 50.1, 100.0], [0.0, 30.0, 50.0, 100.0])
+  expect best_pairs(request) == [(0, 0), (1, 1), (3, 2), (4, 3)]
+}
+
+test "between equal fits, the taller peaks and the more intense lines win" {
+  var request = samples.plain([0.0, 1.0, 10.0], [0.0, 500.0, 1000.0])
+  request.peaks[0].height = 1.0
+  request.lines[1].intensity = 1.0
+  expect best_pairs(request) == [(1, 0), (2, 2)]
+}
+
+test "it takes two peaks and two lines to make an alignment" {
+  expect best_pairs(samples.plain([1.0], [1.0, 2.0])) == []
+  expect best_pairs(samples.plain([1.0, 2.0], [])) == []
+  expect best_pairs(samples.plain([1.0, 2.0], [7.0, 9.0])) == [(0, 0), (1, 1)]
+}
+
+test "a search says that it's finished only if more steps would change nothing" {
+  request = samples.crowded(u64(each(0..20)))
+  whole = best(request)
+  for steps in 0..2000 by 37 {
+    outcome = best(request, steps)
+    if outcome.is_finished { expect outcome == whole }
+  }
+
+  if whole.reading is not none { expect not best(request, 0).is_finished }
+}
+
+test "the best alignment is the one that trying them all finds" {
+  for seed in 0..1500 {
+    request = samples.crowded(u64(seed))
+    outcome = best(request)
+    expect outcome.is_finished
+    expected = model.alignments(request).max_by(scored => scored.score) else {
+      expect outcome.reading is none
+      continue
+    }
+
+    reading = outcome.reading else panic("seed {seed} has an alignment")
+    expect pairs_of(reading) == expected.pairs
+    expect reading.score.is_near(expected.score, 1e-6)
+    expect reading.calibration.scale.is_near(expected.scale, 1e-6)
+    expect reading.calibration.offset.is_near(expected.offset, 1e-6)
+  }
+}
