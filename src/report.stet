@@ -1,12 +1,90 @@
 // The answer to a valid request.
 import json { Json }
-import ./request { Label, Peak, Request }
+import ./alignment { Pair }
+import ./calibration { Calibration }
+import ./request { Label, Line, Peak, Request }
+import ./search { Outcome, Reading }
+import ./verdict { Doubt, Evidence, Status }
 
-pub type Status = unconfirmed
+// `residual` is the peak's calibrated energy, less its line's.
+pub data Match is Json { position: F64, line: Text, energy: F64, residual: F64 }
+
+// Where there's a calibration, these two say what energy the peak has, and where the line would be.
+pub data Unexplained is Json { position: F64, height: F64, energy: F64? }
+pub data Missing is Json { line: Text, energy: F64, position: F64? }
 
 // `status` has to stay first, since that's how a datagram is recognized as a reply.
-pub data Report is Json { status: Status, id: Label?, unexplained: List<Peak> }
-
-pub fn of(request: Request) -> Report {
-  Report { status: :unconfirmed, id: request.id, unexplained: request.peaks }
+pub data Report is Json {
+  status: Status,
+  id: Label?,
+  summary: Text,
+  doubts: List<Doubt>,
+  calibration: Calibration?,
+  matches: List<Match>,
+  unexplained: List<Unexplained>,
+  missing: List<Missing>,
 }
+
+pub fn of(request: Request) -> Report { describe(request, search.best(request)) }
+
+fn describe(request: Request, outcome: Outcome) -> Report {
+  claim if result.status == :confirmed { result.matches.size >= 3 }
+
+  pairs = if outcome.reading is some(reading) { reading.alignment.pairs[..] } else { [] }
+  fitted = outcome.reading?.calibration
+  matches = if outcome.reading is some(reading) { matches_of(request, reading) } else { [] }
+  missing = missing_lines(request, pairs, fitted)
+  evidence = Evidence { matches: matches.size, is_search_finished: outcome.is_finished }
+  doubts = verdict.doubts(evidence)
+
+  var summary = "Named {matches.size} of {request.peaks.size.with_noun("peak", "peaks")}"
+  summary.add(", with {missing.size.with_noun("strong line", "strong lines")} missing.")
+  for doubt in doubts { summary.add(" {doubt.explanation}") }
+
+  Report {
+    status: verdict.status(evidence),
+    id: request.id,
+    summary,
+    doubts,
+    calibration: fitted,
+    matches,
+    unexplained: unexplained_peaks(request, pairs, fitted),
+    missing,
+  }
+}
+
+fn matches_of(request: Request, reading: Reading) -> List<Match> {
+  reading.alignment.pairs.map(pair => {
+    (position, line) = (request.peaks[pair.peak].position, request.lines[pair.line])
+    residual = rounded(reading.calibration.energy_at(position) - line.energy)
+    Match { position, line: line.name, energy: line.energy, residual }
+  })
+}
+
+fn unexplained_peaks(request: Request, pairs: [Pair], fitted: Calibration?) -> List<Unexplained> {
+  var unexplained = List<Unexplained>()
+  for index, peak in request.peaks {
+    if pairs.any(pair => pair.peak == index) { continue }
+    energy = fitted.map(calibration => rounded(calibration.energy_at(peak.position)))
+    unexplained.push(Unexplained { position: peak.position, height: peak.height, energy })
+  }
+
+  unexplained
+}
+
+fn missing_lines(request: Request, pairs: [Pair], fitted: Calibration?) -> List<Missing> {
+  var missing = List<Missing>()
+  for index, line in request.lines {
+    if line.intensity < request.strong_intensity or pairs.any(pair => pair.line == index) {
+      continue
+    }
+
+    position = fitted.map(calibration => rounded(calibration.position_of(line.energy)))
+    missing.push(Missing { line: line.name, energy: line.energy, position })
+  }
+
+  missing
+}
+
+// Six places is as fine as a tolerance can be. Adding zero turns -0 into 0.
+fn rounded(number: F64) -> F64 { number.round_to(6) + 0.0 }

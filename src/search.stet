@@ -89,7 +89,10 @@ fn Search.try_corridor(edit self, first: Pair, last: Pair) {
 
 // Returns the highest score from adding the candidate at `at`, and perhaps later ones, to `before`.
 // Returns `known` if none is higher.
+// allow(deep-input): each level takes a later peak, and a request has at most 100.
 fn Search.highest_with(edit self, at: Size, before: Tally, known: F64) -> F64 {
+  claim terminates
+
   @steps_left -= steps_per_fit
   tally = before.adding(@candidates[at])
   score = tally.score()
@@ -107,7 +110,10 @@ fn Search.highest_with(edit self, at: Size, before: Tally, known: F64) -> F64 {
 
 // Tries each way to carry on the path with the candidates from `from` on, and then to end it at
 // `last`. `tally` counts the path and `last`.
+// allow(deep-input): each level takes a later peak, and a request has at most 100.
 fn Search.explore(edit self, from: Size, tally: Tally, last: Pair) {
+  claim terminates
+
   @steps_left -= steps_per_fit
   score = tally.score()
   for at in from..@candidates.size {

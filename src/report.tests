@@ -1,0 +1,83 @@
+import ./samples
+
+// Barium-133, cesium-137 and cobalt-60, with one faint line.
+fn check_sources(positions: [F64]) -> Request {
+  Request {
+    ..samples.plain(positions, []),
+    lines: [
+      Line { name: "Ba-133", energy: 276.4, intensity: 7.2 },
+      Line { name: "Ba-133", energy: 356.0, intensity: 62.0 },
+      Line { name: "Cs-137", energy: 661.7, intensity: 85.1 },
+      Line { name: "Co-60", energy: 1173.2, intensity: 99.9 },
+      Line { name: "Co-60", energy: 1332.5, intensity: 100.0 },
+    ],
+  }
+}
+
+test "peaks are named, and the stray peak and the absent strong line are listed" {
+  // At half a keV to a channel, from 2 keV. The last peak is potassium in the walls.
+  report = of(check_sources([1319.4, 2342.4, 2661.0, 2917.6]))
+  expect report.status == :confirmed and report.doubts == []
+  expect report.summary == "Named 3 of 4 peaks, with 1 strong line missing."
+  calibration = report.calibration else panic("it's calibrated")
+  expect calibration.scale.is_near(0.5, 1e-9) and calibration.offset.is_near(2.0, 1e-9)
+  expect report.matches == [
+    Match { position: 1319.4, line: "Cs-137", energy: 661.7, residual: 0.0 },
+    Match { position: 2342.4, line: "Co-60", energy: 1173.2, residual: 0.0 },
+    Match { position: 2661.0, line: "Co-60", energy: 1332.5, residual: 0.0 },
+  ]
+  expect report.unexplained == [Unexplained { position: 2917.6, height: 100.0, energy: 1460.8 }]
+  expect report.missing == [Missing { line: "Ba-133", energy: 356.0, position: 708.0 }]
+}
+
+test "a line is strong from the threshold up" {
+  request = check_sources([1319.4, 2342.4, 2661.0])
+  expect of(Request { ..request, strong_intensity: 7.2 }).missing.size == 2
+  expect of(Request { ..request, strong_intensity: 62.1 }).missing == []
+}
+
+test "a peak that reads high has a positive residual" {
+  report = of(samples.plain([0.0, 500.3, 1000.0], [0.0, 500.0, 1000.0]))
+  expect report.matches[1].residual.is_near(0.2, 0.001)
+}
+
+test "two peaks give a calibration, but don't confirm it" {
+  report = of(samples.plain([2342.4, 2661.0], [1173.2, 1332.5]))
+  expect report.status == :unconfirmed and report.doubts == [:too_few_matches]
+  expect report.matches.size == 2 and report.calibration is not none
+}
+
+test "one peak gives no calibration" {
+  report = of(samples.plain([5.0], [661.7]))
+  expect report.status == :unconfirmed and report.calibration is none and report.matches == []
+  expect report.unexplained == [Unexplained { position: 5.0, height: 100.0, energy: none }]
+  expect report.missing == [Missing { line: "661.7", energy: 661.7, position: none }]
+}
+
+test "a search that was cut short confirms nothing" {
+  request = check_sources([1319.4, 2342.4, 2661.0])
+  report = describe(request, Outcome { ..search.best(request), is_finished: false })
+  expect report.status == :unconfirmed and report.doubts == [:search_unfinished]
+}
+
+test "a report accounts for each peak and strong line once, in order and within tolerance" (
+  seed: u64,
+) {
+  request = samples.crowded(seed)
+  report = of(request)
+  (positions, energies) = (report.matches.map(m => m.position), report.matches.map(m => m.energy))
+  for i in 1..report.matches.size {
+    expect positions[i - 1] < positions[i] and energies[i - 1] < energies[i]
+  }
+
+  expect (positions + report.unexplained.map(peak => peak.position)).sorted()
+    == request.peaks.map(peak => F64(peak.position))
+  expect report.missing.map(line => line.energy)
+    == request.lines
+      .filter(line => line.intensity >= 10.0 and not energies.has(line.energy))
+      .map(line => F64(line.energy))
+  for named in report.matches {
+    Calibration { scale, offset } = report.calibration else panic("matches have a calibration")
+    expect (scale * named.position + offset - named.energy).abs() <= request.tolerance
+  }
+}

@@ -1,0 +1,32 @@
+// Decides how far the best alignment can be trusted.
+import json { Json }
+
+pub table Doubt     | explanation: Str {
+  too_few_matches   | "It takes at least three matched peaks to confirm a calibration."
+  search_unfinished | "The search was cut short, so send fewer peaks or lines, or a tighter tolerance."
+}
+
+pub Doubt is Json
+
+pub type Status = confirmed | unconfirmed
+
+pub Status is Json
+
+pub data Evidence { matches: Size, is_search_finished: Bool }
+
+pub fn doubts(evidence: Evidence) -> List<Doubt> {
+  Doubt.all.filter(doubt => applies(doubt, evidence))
+}
+
+fn applies(doubt: Doubt, evidence: Evidence) -> Bool {
+  match doubt {
+    :too_few_matches => evidence.matches < 3
+    :search_unfinished => not evidence.is_search_finished
+  }
+}
+
+pub fn status(evidence: Evidence) -> Status {
+  claim (result == :confirmed) == (evidence.matches >= 3 and evidence.is_search_finished)
+
+  if doubts(evidence).is_empty() { :confirmed } else { :unconfirmed }
+}
