@@ -29,6 +29,11 @@ pub fn Alignment.extend(edit self, pair: Pair) -> Bool {
 
 pub fn Alignment.retract(edit self) { _ = @pairs.pop() }
 
+// An alignment that only leaves out some of another's matches doesn't disagree with it.
+pub fn Alignment.is_part_of(self, other: Alignment) -> Bool {
+  @pairs.all(pair => other.pairs.has(pair))
+}
+
 test "a pair has to come after the last one, in both lists" {
   var alignment = Alignment()
   expect alignment.extend(Pair { peak: 1, line: 1 })

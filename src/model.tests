@@ -20,6 +20,19 @@ pub fn alignments(request: Request) -> List<Scored> {
   all
 }
 
+pub fn closest_rival(all: [Scored]) -> Scored? {
+  best = try all.max_by(scored => scored.score)
+  all
+    .filter(other => other.pairs.any(pair => not best.pairs.has(pair)) and slack(best, other) > 0.0)
+    .max_by(other => slack(best, other))
+}
+
+// How much further behind an alignment could be, and still fit nearly as well as the best.
+fn slack(best: Scored, other: Scored) -> F64 {
+  given_up = best.pairs.count(pair => not other.pairs.has(pair))
+  0.4 + 0.1 * F64(given_up) - (best.score - other.score)
+}
+
 fn subsets(size: Size) -> List<List<Int>> {
   var sets: List<List<Int>> = [[]]
   for item in 0..size { sets.append(sets.map(set => set + [item])) }

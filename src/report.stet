@@ -3,7 +3,7 @@ import json { Json }
 import ./alignment { Pair }
 import ./calibration { Calibration }
 import ./request { Label, Line, Peak, Request }
-import ./search { Outcome, Reading }
+import ./search { Findings, Reading }
 import ./verdict { Doubt, Evidence, Status }
 
 // `residual` is the peak's calibrated energy, less its line's.
@@ -12,6 +12,8 @@ pub data Match is Json { position: F64, line: Text, energy: F64, residual: F64 }
 // Where there's a calibration, these two say what energy the peak has, and where the line would be.
 pub data Unexplained is Json { position: F64, height: F64, energy: F64? }
 pub data Missing is Json { line: Text, energy: F64, position: F64? }
+
+pub data Rival is Json { calibration: Calibration, matches: List<Match> }
 
 // `status` has to stay first, since that's how a datagram is recognized as a reply.
 pub data Report is Json {
@@ -23,18 +25,24 @@ pub data Report is Json {
   matches: List<Match>,
   unexplained: List<Unexplained>,
   missing: List<Missing>,
+  rival: Rival?,
 }
 
-pub fn of(request: Request) -> Report { describe(request, search.best(request)) }
-
-fn describe(request: Request, outcome: Outcome) -> Report {
+pub fn of(request: Request, steps: Int = search.default_steps) -> Report {
   claim if result.status == :confirmed { result.matches.size >= 3 }
+  claim (result.status == :ambiguous) == (result.rival is not none)
 
-  pairs = if outcome.reading is some(reading) { reading.alignment.pairs[..] } else { [] }
-  fitted = outcome.reading?.calibration
-  matches = if outcome.reading is some(reading) { matches_of(request, reading) } else { [] }
+  Findings { best, rival, is_finished } = search.find(request, steps)
+  pairs = if best is some(reading) { reading.alignment.pairs[..] } else { [] }
+  fitted = best?.calibration
+  matches = if best is some(reading) { matches_of(request, reading) } else { [] }
   missing = missing_lines(request, pairs, fitted)
-  evidence = Evidence { matches: matches.size, is_search_finished: outcome.is_finished }
+  evidence = Evidence {
+    matches: matches.size,
+    has_rival: rival is not none,
+    is_search_finished: is_finished,
+  }
+
   doubts = verdict.doubts(evidence)
 
   var summary = "Named {matches.size} of {request.peaks.size.with_noun("peak", "peaks")}"
@@ -50,6 +58,10 @@ fn describe(request: Request, outcome: Outcome) -> Report {
     matches,
     unexplained: unexplained_peaks(request, pairs, fitted),
     missing,
+    rival: rival.map(reading => Rival {
+      calibration: reading.calibration,
+      matches: matches_of(request, reading),
+    }),
   }
 }
 

@@ -56,8 +56,43 @@ test "one peak gives no calibration" {
 
 test "a search that was cut short confirms nothing" {
   request = check_sources([1319.4, 2342.4, 2661.0])
-  report = describe(request, Outcome { ..search.best(request), is_finished: false })
-  expect report.status == :unconfirmed and report.doubts == [:search_unfinished]
+  reports = List.filled_by(2000, steps => of(request, steps))
+  expect reports.any(report => report.doubts == [:search_unfinished])
+  expect reports.any(report => report.status == :confirmed)
+  for report in reports {
+    expect (report.status == :confirmed) == not report.doubts.has(:search_unfinished)
+  }
+}
+
+test "a pattern that occurs twice is ambiguous, however weak its second lines are" {
+  var request = samples.plain([100.0, 130.0, 200.0], [100.0, 130.0, 200.0, 1000.0, 1060.0, 1200.0])
+  for i in 3..6 { request.lines[i].intensity = 0.0 }
+  report = of(request)
+  expect report.status == :ambiguous and report.doubts == [:rival]
+  expect report.summary.ends_with("A different alignment fits nearly as well.")
+  expect report.matches.map(named => named.energy) == [100.0, 130.0, 200.0]
+  rival = report.rival else panic("it's ambiguous")
+  expect rival.matches.map(named => named.energy) == [1000.0, 1060.0, 1200.0]
+  expect rival.calibration.scale.is_near(2.0, 1e-9)
+    and rival.calibration.offset.is_near(800.0, 1e-9)
+}
+
+test "a peak between two close lines is ambiguous" {
+  report = of(samples.plain([100.0, 250.0, 420.2, 900.0], [100.0, 250.0, 420.0, 420.6, 900.0]))
+  expect report.status == :ambiguous and report.matches[2].energy == 420.0
+  expect report.rival.map(rival => rival.matches[2].energy) == 420.6
+}
+
+test "a long, even comb is ambiguous, since it nearly fits one line along" {
+  comb = List.filled_by(10, i => 100.0 * F64(i))
+  report = of(samples.plain(comb, comb))
+  expect report.status == :ambiguous and report.matches.size == 10
+  expect report.rival.map(rival => rival.matches.size) == 9
+}
+
+test "two peaks among more lines are both too few and ambiguous" {
+  report = of(check_sources([2342.4, 2661.0]))
+  expect report.status == :ambiguous and report.doubts == [:too_few_matches, :rival]
 }
 
 test "a report accounts for each peak and strong line once, in order and within tolerance" (

@@ -1,6 +1,6 @@
 // An alignment's score is the worth of its matches, less the sum of its squared residuals, which
 // are measured in tolerances. So a perfect match adds about 1, and one at the edge adds about 0.
-import ./alignment { Pair }
+import ./alignment { Alignment, Pair }
 import ./request { Request }
 
 // What an alignment gains by explaining all of the peaks' height, and again by explaining all of
@@ -9,6 +9,12 @@ const full_bonus = 0.2
 
 // No alignment is worth more than this, plus 1 for each match.
 pub const max_bonus = 2.0 * full_bonus
+
+// A rival may trail the best score by `base_margin`, and by `margin_per_match` more for each of the
+// best's matches that it gives up. The base covers the bonuses, so they can never hide a rival. The
+// rest is for long patterns that fit almost as well when they're moved along by one line.
+const base_margin = max_bonus
+const margin_per_match = 0.1
 
 // What each possible match is worth, by peak and then by line.
 pub type Worths { table: List<List<F64>> }
@@ -24,6 +30,13 @@ pub fn Worths.new(request: Request) -> Worths {
 }
 
 pub fn Worths.of(self, pair: Pair) -> F64 { @table[pair.peak][pair.line] }
+
+// Takes the margin off each match of the best alignment, in place of adding it for each one that's
+// given up. Returns the score that a rival then has to beat.
+pub fn Worths.handicap(edit self, best: Alignment, score: F64) -> F64 {
+  for pair in best.pairs { @table[pair.peak][pair.line] -= margin_per_match }
+  score - margin_per_match * F64(best.pairs.size) - base_margin
+}
 
 fn shares(amounts: [request.Amount]) -> List<F64> {
   total = amounts.sum()

@@ -1,7 +1,7 @@
-// Finds the alignment with the highest score, by branch and bound. Each choice of a first and a
-// last match suggests a scale and an offset, and the search tries the matches in the corridor
-// between them. It skips only what can't beat the score that it already has, so it's exact if it
-// finishes.
+// Finds the alignment with the highest score, and its closest rival, by branch and bound. Each
+// choice of a first and a last match suggests a scale and an offset, and the search tries the
+// matches in the corridor between them. It skips only what can't beat the score that it already
+// has, so it's exact if it finishes.
 import ./alignment { Alignment, Pair }
 import ./calibration { Calibration }
 import ./corridor { Candidate, Tally }
@@ -16,7 +16,10 @@ const steps_per_fit = 10
 pub data Reading { alignment: Alignment, calibration: Calibration, score: F64 }
 
 // If the search ran out of steps, `reading` is the best that it had found by then.
-pub data Outcome { reading: Reading?, is_finished: Bool }
+data Outcome { reading: Reading?, is_finished: Bool }
+
+// Unless the search finished, there may be a better alignment, or a rival that wasn't found.
+pub data Findings { best: Reading?, rival: Reading?, is_finished: Bool }
 
 type Search {
   request: read Request,
@@ -24,6 +27,7 @@ type Search {
   steps_left: Int,
   to_beat: F64 = 0.0,
   found: Reading? = none,
+  excluded: Alignment = Alignment(),  // Neither this nor any part of it may be the answer.
 
   // The rest describes the corridor that's being searched.
   candidates: List<Candidate> = [],
@@ -31,8 +35,28 @@ type Search {
   path: Alignment = Alignment(),
 }
 
-pub fn best(request: Request, steps: Int = default_steps) -> Outcome {
+// The searches for the best alignment and for its rival may each take this many steps.
+pub fn find(request: Request, steps: Int = default_steps) -> Findings {
+  first = find_best(request, steps)
+  if first.is_finished and first.reading is some(best) {
+    second = find_rival(request, best, steps)
+    return Findings { best, rival: second.reading, is_finished: second.is_finished }
+  }
+
+  Findings { best: first.reading, rival: none, is_finished: first.is_finished }
+}
+
+fn find_best(request: Request, steps: Int) -> Outcome {
   var search = Search { request, worths: Worths(request), steps_left: steps }
+  search.run()
+}
+
+// Finds the closest alignment that fits nearly as well as the best, and has a match that the best
+// doesn't. Its score includes the handicap.
+fn find_rival(request: Request, best: Reading, steps: Int) -> Outcome {
+  var worths = Worths(request)
+  to_beat = worths.handicap(best.alignment, best.score)
+  var search = Search { request, worths, steps_left: steps, to_beat, excluded: best.alignment }
   search.run()
 }
 
@@ -135,6 +159,7 @@ fn Search.explore(edit self, from: Size, tally: Tally, last: Pair) {
 
 fn Search.offer_path(edit self, score: F64) {
   @steps_left -= steps_per_fit * @path.pairs.size
+  if @path.is_part_of(@excluded) { return }
   fitted = calibration.of(@request, @path) else return
   @found = Reading { alignment: @path, calibration: fitted, score }
   @to_beat = score

@@ -6,9 +6,9 @@ fn pairs_of(reading: Reading) -> List<(Int, Int)> {
 }
 
 fn best_pairs(request: Request) -> List<(Int, Int)> {
-  outcome = best(request)
-  expect outcome.is_finished
-  pairs_of(outcome.reading else return [])
+  findings = find(request)
+  expect findings.is_finished
+  pairs_of(findings.best else return [])
 }
 
 test "stray peaks and unseen lines are passed over" {
@@ -37,29 +37,47 @@ test "it takes two peaks and two lines to make an alignment" {
 
 test "a search says that it's finished only if more steps would change nothing" {
   request = samples.crowded(u64(each(0..20)))
-  whole = best(request)
-  for steps in 0..2000 by 37 {
-    outcome = best(request, steps)
-    if outcome.is_finished { expect outcome == whole }
+  whole = find(request)
+  for steps in 0..3000 by 37 {
+    findings = find(request, steps)
+    if findings.is_finished { expect findings == whole }
   }
 
-  if whole.reading is not none { expect not best(request, 0).is_finished }
+  if whole.best is not none { expect not find(request, 0).is_finished }
 }
 
 test "the best alignment is the one that trying them all finds" {
   for seed in 0..1500 {
     request = samples.crowded(u64(seed))
-    outcome = best(request)
-    expect outcome.is_finished
+    findings = find(request)
+    expect findings.is_finished
     expected = model.alignments(request).max_by(scored => scored.score) else {
-      expect outcome.reading is none
+      expect findings.best is none
       continue
     }
 
-    reading = outcome.reading else panic("seed {seed} has an alignment")
+    reading = findings.best else panic("seed {seed} has an alignment")
     expect pairs_of(reading) == expected.pairs
     expect reading.score.is_near(expected.score, 1e-6)
     expect reading.calibration.scale.is_near(expected.scale, 1e-6)
     expect reading.calibration.offset.is_near(expected.offset, 1e-6)
   }
+}
+
+test "a rival is reported exactly when trying them all finds one" {
+  var rivals = 0, clear_wins = 0
+  for seed in 0..1500 {
+    request = samples.crowded(u64(seed))
+    findings = find(request)
+    expect findings.is_finished
+    if model.closest_rival(model.alignments(request)) is some(expected) {
+      expect findings.rival.map(reading => pairs_of(reading)) == expected.pairs
+      rivals += 1
+    } else {
+      expect findings.rival is none
+      if findings.best is not none { clear_wins += 1 }
+    }
+  }
+
+  expect rivals > 200 and clear_wins > 200
 }

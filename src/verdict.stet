@@ -3,16 +3,17 @@ import json { Json }
 
 pub table Doubt     | explanation: Str {
   too_few_matches   | "It takes at least three matched peaks to confirm a calibration."
+  rival             | "A different alignment fits nearly as well."
   search_unfinished | "The search was cut short, so send fewer peaks or lines, or a tighter tolerance."
 }
 
 pub Doubt is Json
 
-pub type Status = confirmed | unconfirmed
+pub type Status = confirmed | ambiguous | unconfirmed
 
 pub Status is Json
 
-pub data Evidence { matches: Size, is_search_finished: Bool }
+pub data Evidence { matches: Size, has_rival: Bool, is_search_finished: Bool }
 
 pub fn doubts(evidence: Evidence) -> List<Doubt> {
   Doubt.all.filter(doubt => applies(doubt, evidence))
@@ -21,12 +22,21 @@ pub fn doubts(evidence: Evidence) -> List<Doubt> {
 fn applies(doubt: Doubt, evidence: Evidence) -> Bool {
   match doubt {
     :too_few_matches => evidence.matches < 3
+    :rival => evidence.has_rival
     :search_unfinished => not evidence.is_search_finished
   }
 }
 
 pub fn status(evidence: Evidence) -> Status {
-  claim (result == :confirmed) == (evidence.matches >= 3 and evidence.is_search_finished)
+  claim (result == :confirmed)
+    == (evidence.matches >= 3 and not evidence.has_rival and evidence.is_search_finished)
+  claim (result == :ambiguous) == evidence.has_rival
 
-  if doubts(evidence).is_empty() { :confirmed } else { :unconfirmed }
+  if doubts(evidence).is_empty() {
+    :confirmed
+  } else if evidence.has_rival {
+    :ambiguous
+  } else {
+    :unconfirmed
+  }
 }
