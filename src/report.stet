@@ -2,6 +2,7 @@
 import json { Json }
 import ./alignment { Pair }
 import ./calibration { Calibration }
+import ./chance
 import ./request { Label, Line, Peak, Request }
 import ./search { Findings, Reading }
 import ./verdict { Doubt, Evidence, Status }
@@ -39,6 +40,7 @@ pub fn of(request: Request, steps: Int = search.default_steps) -> Report {
   missing = missing_lines(request, pairs, fitted)
   evidence = Evidence {
     matches: matches.size,
+    could_be_chance: best is some(reading) and chance.could_explain(request, reading.alignment),
     has_rival: rival is not none,
     is_search_finished: is_finished,
   }

@@ -1,3 +1,4 @@
+import random
 import ./samples
 
 // Barium-133, cesium-137 and cobalt-60, with one faint line.
@@ -115,4 +116,49 @@ test "a report accounts for each peak and strong line once, in order and within 
     Calibration { scale, offset } = report.calibration else panic("matches have a calibration")
     expect (scale * named.position + offset - named.energy).abs() <= request.tolerance
   }
+}
+
+test "three peaks that only fit loosely, among longer lists, could be chance" {
+  report = of(check_sources([1319.4, 2343.4, 2661.0, 2917.6]))
+  expect report.matches.size == 3
+  expect report.status == :unconfirmed and report.doubts == [:could_be_chance]
+}
+
+fn scattered(edit rng: random.Rng, count: Size, top: F64) -> List<F64> {
+  List.filled_by(count, _ => top * rng.float()).sorted()
+}
+
+test "peaks that have nothing to do with the lines are seldom confirmed" {
+  var rng = random.new(1), confirmed = 0
+  (peaks, lines) = each((3, 3), (3, 8), (4, 6), (6, 6), (8, 12))
+  tolerance = each(0.5, 2.0, 10.0)
+  for _ in 0..500 {
+    request = samples.plain(
+      scattered(edit rng, peaks, 4096.0),
+      scattered(edit rng, lines, 2000.0),
+      tolerance,
+    )
+    if of(request).status == :confirmed { confirmed += 1 }
+  }
+
+  expect confirmed <= 15
+}
+
+test "a noisy spectrum with stray peaks is nearly always confirmed, and never wrongly" {
+  var rng = random.new(2), confirmed = 0
+  for _ in 0..200 {
+    energies = scattered(edit rng, 20, 2000.0)
+    (scale, offset) = (0.1 + rng.float(), 40.0 * rng.float() - 20.0)
+    seen = rng.sample(energies, 8).map(energy => energy + 0.15 * rng.normal())
+    positions = (seen + scattered(edit rng, 3, 2000.0)).map(energy => (energy - offset) / scale)
+    report = of(samples.plain(positions.sorted(), energies, 0.6))
+    if report.status != :confirmed { continue }
+    confirmed += 1
+    calibration = report.calibration else panic("it's confirmed")
+    for energy in seen {
+      expect calibration.energy_at((energy - offset) / scale).is_near(energy, 0.6)
+    }
+  }
+
+  expect confirmed >= 170
 }

@@ -3,6 +3,7 @@ import json { Json }
 
 pub table Doubt     | explanation: Str {
   too_few_matches   | "It takes at least three matched peaks to confirm a calibration."
+  could_be_chance   | "Lists this long could line up this well by chance."
   rival             | "A different alignment fits nearly as well."
   search_unfinished | "The search was cut short, so send fewer peaks or lines, or a tighter tolerance."
 }
@@ -13,7 +14,12 @@ pub type Status = confirmed | ambiguous | unconfirmed
 
 pub Status is Json
 
-pub data Evidence { matches: Size, has_rival: Bool, is_search_finished: Bool }
+pub data Evidence {
+  matches: Size,
+  could_be_chance: Bool,
+  has_rival: Bool,
+  is_search_finished: Bool,
+}
 
 pub fn doubts(evidence: Evidence) -> List<Doubt> {
   Doubt.all.filter(doubt => applies(doubt, evidence))
@@ -22,6 +28,7 @@ pub fn doubts(evidence: Evidence) -> List<Doubt> {
 fn applies(doubt: Doubt, evidence: Evidence) -> Bool {
   match doubt {
     :too_few_matches => evidence.matches < 3
+    :could_be_chance => evidence.could_be_chance and evidence.matches >= 3
     :rival => evidence.has_rival
     :search_unfinished => not evidence.is_search_finished
   }
@@ -29,7 +36,10 @@ fn applies(doubt: Doubt, evidence: Evidence) -> Bool {
 
 pub fn status(evidence: Evidence) -> Status {
   claim (result == :confirmed)
-    == (evidence.matches >= 3 and not evidence.has_rival and evidence.is_search_finished)
+    == (evidence.matches >= 3
+      and not evidence.could_be_chance
+      and not evidence.has_rival
+      and evidence.is_search_finished)
   claim (result == :ambiguous) == evidence.has_rival
 
   if doubts(evidence).is_empty() {
