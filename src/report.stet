@@ -3,7 +3,8 @@ import json { Json }
 import ./alignment { Pair }
 import ./calibration { Calibration }
 import ./chance
-import ./request { Label, Line, Peak, Request }
+import ./drift { Drift }
+import ./request { Label, Request }
 import ./search { Findings, Reading }
 import ./verdict { Doubt, Evidence, Status }
 
@@ -22,6 +23,8 @@ pub data Report is Json {
   id: Label?,
   summary: Text,
   doubts: List<Doubt>,
+  drift: Drift?,
+  shift: F64?,
   calibration: Calibration?,
   matches: List<Match>,
   unexplained: List<Unexplained>,
@@ -32,6 +35,7 @@ pub data Report is Json {
 pub fn of(request: Request, steps: Int = search.default_steps) -> Report {
   claim if result.status == :confirmed { result.matches.size >= 3 }
   claim (result.status == :ambiguous) == (result.rival is not none)
+  claim if result.drift is some(:drifted | :steady) { result.status == :confirmed }
 
   Findings { best, rival, is_finished } = search.find(request, steps)
   pairs = if best is some(reading) { reading.alignment.pairs[..] } else { [] }
@@ -45,17 +49,29 @@ pub fn of(request: Request, steps: Int = search.default_steps) -> Report {
     is_search_finished: is_finished,
   }
 
-  doubts = verdict.doubts(evidence)
+  (status, doubts) = (verdict.status(evidence), verdict.doubts(evidence))
+  shift = if request.previous is some(previous) and fitted is some(current) {
+    drift.shift(previous, current, matches.map(named => named.position))
+  } else {
+    none
+  }
 
-  var summary = "Named {matches.size} of {request.peaks.size.with_noun("peak", "peaks")}"
+  movement = request.previous.map(
+    previous => drift.judge(status, shift, previous.max_shift else request.tolerance)
+  )
+
+  var summary = if movement is some(known) { "{known.explanation} " } else { "" }
+  summary.add("Named {matches.size} of {request.peaks.size.with_noun("peak", "peaks")}")
   summary.add(", with {missing.size.with_noun("strong line", "strong lines")} missing.")
   for doubt in doubts { summary.add(" {doubt.explanation}") }
 
   Report {
-    status: verdict.status(evidence),
+    status,
     id: request.id,
     summary,
     doubts,
+    drift: movement,
+    shift: shift.map(rounded),
     calibration: fitted,
     matches,
     unexplained: unexplained_peaks(request, pairs, fitted),

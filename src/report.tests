@@ -1,4 +1,5 @@
 import random
+import ./request { Line, Previous, Tolerance }
 import ./samples
 
 // Barium-133, cesium-137 and cobalt-60, with one faint line.
@@ -161,4 +162,29 @@ test "a noisy spectrum with stray peaks is nearly always confirmed, and never wr
   }
 
   expect confirmed >= 170
+}
+
+fn compared(positions: [F64], scale: F64, max_shift: Tolerance? = none) -> Report {
+  of(Request { ..check_sources(positions), previous: Previous { scale, offset: 2.0, max_shift } })
+}
+
+test "a confirmed calibration says whether the detector has drifted" {
+  positions = [1319.4, 2342.4, 2661.0, 2917.6]
+  expect compared(positions, 0.5003).drift == :steady
+
+  // The shift is taken at the last peak that was named, and not at the stray one beyond it.
+  report = compared(positions, 0.501)
+  expect report.drift == :drifted and report.shift == 2.661
+  expect report.summary.starts_with("The detector has drifted. Named 3 of 4 peaks")
+  expect compared(positions, 0.501, max_shift: 3.0).drift == :steady
+}
+
+test "drift is unknown unless the calibration is confirmed" {
+  positions = each(List<F64>(), [2342.4, 2661.0], [1319.4, 2343.4, 2661.0, 2917.6])
+  expect compared(positions, each(0.5, 0.7)).drift == :unknown
+}
+
+test "with nothing to compare, nothing is said about drift" {
+  report = of(check_sources([1319.4, 2342.4, 2661.0]))
+  expect report.drift is none and report.shift is none
 }

@@ -19,6 +19,9 @@ pub type Label = Text
 pub data Peak is Json { position: Number, height: Amount }
 pub data Line is Json { name: Label, energy: Number, intensity: Amount = 100.0 }
 
+// The last known calibration. A shift of up to `max_shift`, or else the tolerance, isn't drift.
+pub data Previous is Json { scale: Number, offset: Number, max_shift: Tolerance? = none }
+
 // A request as it's sent, with its lists in any order.
 data Message is Json {
   id: Label?,
@@ -26,6 +29,7 @@ data Message is Json {
   lines: List<Line>,
   tolerance: Tolerance,
   strong_intensity: Amount = 10.0,
+  previous: Previous?,
 }
 
 // Both lists are in rising order, so comparing two indexes compares their positions or energies.
@@ -35,6 +39,7 @@ pub data Request {
   lines: List<Line>,
   tolerance: Tolerance,  // how far a matched peak may be from its line, in units of energy
   strong_intensity: Amount = 10.0,
+  previous: Previous? = none,
 }
 
 pub data Invalid { reason: Text }
@@ -58,6 +63,7 @@ pub fn decode(datagram: [u8]) -> Request fails Invalid {
     lines,
     tolerance: message.tolerance,
     strong_intensity: message.strong_intensity,
+    previous: message.previous,
   }
 }
 

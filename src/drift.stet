@@ -1,0 +1,40 @@
+// Compares a new calibration with the one that the detector was last known to have.
+import json { Json }
+import ./calibration { Calibration }
+import ./request { Previous }
+import ./verdict { Status }
+
+pub table Drift | explanation: Str {
+  drifted       | "The detector has drifted."
+  steady        | "The detector hasn't drifted."
+  unknown       | "Can't tell whether the detector has drifted."
+}
+
+pub Drift is Json
+
+// How far the previous calibration misreads the energy at `positions`, where it's furthest out.
+// It's positive if the peaks have moved up the spectrum.
+pub fn shift(previous: Previous, current: Calibration, positions: [F64]) -> F64? {
+  before = Calibration { scale: previous.scale, offset: previous.offset }
+  positions
+    .map(position => before.energy_at(position) - current.energy_at(position))
+    .max_by(shift => shift.abs())
+}
+
+pub fn judge(status: Status, shift: F64?, max_shift: F64) -> Drift {
+  if status == :confirmed and shift is some(amount) {
+    if amount.abs() > max_shift { :drifted } else { :steady }
+  } else {
+    :unknown
+  }
+}
+
+test "the shift is taken where it's largest, in either direction" {
+  previous = Previous { scale: 1.0, offset: 0.0 }
+  current = Calibration { scale: 0.5, offset: 10.0 }
+  expect shift(previous, current, [0.0, 30.0]) == -10.0
+  expect shift(previous, current, [0.0, 50.0]) == 15.0
+}
+
+expect judge(:confirmed, 1.0, 1.0) == :steady
+expect judge(:confirmed, -1.01, 1.0) == :drifted
