@@ -1,6 +1,6 @@
 // Straight-line calibrations, and fitting them by least squares.
 import json { Json }
-import ./alignment { Alignment }
+import ./alignment { Alignment, Pair }
 import ./request { Request }
 
 pub data Calibration is Json { scale: F64, offset: F64 }
@@ -35,10 +35,21 @@ pub fn Fit.misfit(self) -> F64 {
   if @count < 3.0 { 0.0 } else { @sum_yy - @sum_xy * @sum_xy / @sum_xx }
 }
 
+pub fn least_squares(request: Request, pairs: [Pair]) -> Calibration {
+  require pairs.size >= 2
+
+  var fit = Fit()
+  for pair in pairs {
+    fit = fit.adding(request.peaks[pair.peak].position, request.lines[pair.line].energy)
+  }
+
+  scale = fit.sum_xy / fit.sum_xx
+  Calibration { scale, offset: fit.mean_y - scale * fit.mean_x }
+}
+
 // Returns the alignment's least-squares calibration, unless that leaves a peak too far from its
 // line.
 pub fn of(request: Request, alignment: Alignment) -> Calibration? {
-  require alignment.pairs.size >= 2
   claim if result is some(calibration) {
     every pair in alignment.pairs {
       (
@@ -49,13 +60,7 @@ pub fn of(request: Request, alignment: Alignment) -> Calibration? {
     }
   }
 
-  var fit = Fit()
-  for pair in alignment.pairs {
-    fit = fit.adding(request.peaks[pair.peak].position, request.lines[pair.line].energy)
-  }
-
-  scale = fit.sum_xy / fit.sum_xx
-  calibration = Calibration { scale, offset: fit.mean_y - scale * fit.mean_x }
+  calibration = least_squares(request, alignment.pairs)
   is_close = alignment.pairs.all(pair => {
     measured = calibration.energy_at(request.peaks[pair.peak].position)
     (measured - request.lines[pair.line].energy).abs() <= request.tolerance

@@ -1,4 +1,3 @@
-import ./alignment { Pair }
 import ./samples
 
 // Matches the first peak to the first line, and so on.

@@ -1,6 +1,7 @@
 // With scale and offset both free, any two peaks fit any two lines, and long lists line up a third
 // or a fourth by luck. This estimates how easily luck could have produced an alignment.
-import ./alignment { Alignment }
+import ./alignment { Alignment, Pair }
+import ./calibration
 import ./request { Request }
 
 // An alignment isn't confirmed if unrelated peaks would give one as good this often.
@@ -8,6 +9,21 @@ const max_lucky_alignments = 0.02
 
 pub fn could_explain(request: Request, alignment: Alignment) -> Bool {
   lucky_alignments(request, alignment) > max_lucky_alignments
+}
+
+// A stray peak far beyond the rest can tilt the fit until it meets some line, while the others
+// barely move. So each end has to be within two tolerances of where the other matches put it. With
+// only three matches, `could_explain` already judges that same distance.
+pub fn has_loose_end(request: Request, alignment: Alignment) -> Bool {
+  pairs = alignment.pairs
+  if pairs.size < 4 { return false }
+  last = pairs.size - 1
+  not predicts(request, pairs[1..], pairs[0]) or not predicts(request, pairs[..last], pairs[last])
+}
+
+fn predicts(request: Request, others: [Pair], end: Pair) -> Bool {
+  energy = calibration.least_squares(request, others).energy_at(request.peaks[end.peak].position)
+  (energy - request.lines[end.line].energy).abs() <= 2.0 * request.tolerance
 }
 
 // How many alignments this long and this straight we'd expect, if the peaks were scattered at

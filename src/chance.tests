@@ -1,4 +1,3 @@
-import ./alignment { Pair }
 import ./samples
 
 // For the alignment of the first `count` peaks to the first `count` lines.

@@ -45,6 +45,7 @@ pub fn of(request: Request, steps: Int = search.default_steps) -> Report {
   evidence = Evidence {
     matches: matches.size,
     could_be_chance: best is some(reading) and chance.could_explain(request, reading.alignment),
+    has_loose_end: best is some(reading) and chance.has_loose_end(request, reading.alignment),
     has_rival: rival is not none,
     is_search_finished: is_finished,
   }

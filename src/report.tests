@@ -188,3 +188,22 @@ test "with nothing to compare, nothing is said about drift" {
   report = of(check_sources([1319.4, 2342.4, 2661.0]))
   expect report.drift is none and report.shift is none
 }
+
+// Barium-133's four lines are close together, so they say little about where 1,408 keV would be.
+fn barium_and(far_position: F64) -> Report {
+  barium = [276.4, 302.9, 356.0, 383.8]
+  of(samples.plain(barium + [far_position], barium + [1408.0], 2.0))
+}
+
+test "a far stray peak can't tilt a calibration and have it confirmed" {
+  report = barium_and(1420.0)
+  expect report.matches.size == 5
+  expect report.status == :unconfirmed and report.doubts == [:loose_end]
+
+  high = [1276.4, 1302.9, 1356.0, 1383.8]
+  expect of(samples.plain([110.0] + high, [122.0] + high, 2.0)).doubts == [:loose_end]
+}
+
+test "a far peak that's where the others predict is confirmed" {
+  expect barium_and(1411.0).status == :confirmed
+}

@@ -4,6 +4,7 @@ import json { Json }
 pub table Doubt     | explanation: Str {
   too_few_matches   | "It takes at least three matched peaks to confirm a calibration."
   could_be_chance   | "Lists this long could line up this well by chance."
+  loose_end         | "The first or last named peak isn't where the others put it, and may be a stray."
   rival             | "A different alignment fits nearly as well."
   search_unfinished | "The search was cut short, so send fewer peaks or lines, or a tighter tolerance."
 }
@@ -17,6 +18,7 @@ pub Status is Json
 pub data Evidence {
   matches: Size,
   could_be_chance: Bool,
+  has_loose_end: Bool,
   has_rival: Bool,
   is_search_finished: Bool,
 }
@@ -29,6 +31,7 @@ fn applies(doubt: Doubt, evidence: Evidence) -> Bool {
   match doubt {
     :too_few_matches => evidence.matches < 3
     :could_be_chance => evidence.could_be_chance and evidence.matches >= 3
+    :loose_end => evidence.has_loose_end
     :rival => evidence.has_rival
     :search_unfinished => not evidence.is_search_finished
   }
@@ -38,6 +41,7 @@ pub fn status(evidence: Evidence) -> Status {
   claim (result == :confirmed)
     == (evidence.matches >= 3
       and not evidence.could_be_chance
+      and not evidence.has_loose_end
       and not evidence.has_rival
       and evidence.is_search_finished)
   claim (result == :ambiguous) == evidence.has_rival
