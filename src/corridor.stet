@@ -38,6 +38,7 @@ pub fn collect(
   last: Pair,
   needed: Int,
   edit candidates: List<Candidate>,
+  edit steps_left: Int,
 ) -> Bool {
   start = request.peaks[first.peak].position
   length = request.peaks[last.peak].position - start
@@ -61,8 +62,10 @@ pub fn collect(
     }
 
     if line == lowest { spare_peaks -= 1 }
-    if spare_peaks < 0 { return false }
+    steps_left -= 1
+    if spare_peaks < 0 { break }
   }
 
-  true
+  steps_left -= 1 + lowest - first.line + candidates.size
+  spare_peaks >= 0
 }

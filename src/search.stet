@@ -48,7 +48,16 @@ pub fn find(request: Request, steps: Int = default_steps) -> Findings {
 
 fn find_best(request: Request, steps: Int) -> Outcome {
   var search = Search { request, worths: Worths(request), steps_left: steps }
-  search.run()
+
+  // A low bar would let crowded, worthless corridors use up the steps before the true one is
+  // reached. So the bar starts high, and comes down until something clears it.
+  var bar = min(request.peaks.size, request.lines.size)
+  loop {
+    bar = bar * 3 / 4
+    search.to_beat = F64(bar)
+    outcome = search.run()
+    if outcome.reading is not none or not outcome.is_finished or bar == 0 { return outcome }
+  }
 }
 
 // Finds the closest alignment that fits nearly as well as the best, and has a match that the best
@@ -85,8 +94,8 @@ fn Search.try_outer_peaks(edit self, first_peak: Size, last_peak: Size) {
     for last_line in reverse first_line + needed + 1..@request.lines.size {
       first = Pair { peak: first_peak, line: first_line }
       last = Pair { peak: last_peak, line: last_line }
-      has_hope = corridor.collect(@request, @worths, first, last, needed, edit @candidates)
-      @steps_left -= last_peak - first_peak + last_line - first_line + @candidates.size
+      has_hope =
+        corridor.collect(@request, @worths, first, last, needed, edit @candidates, edit @steps_left)
       if has_hope { @try_corridor(first, last) }
       if @steps_left < 0 { return }
     }
@@ -108,7 +117,18 @@ fn Search.try_corridor(edit self, first: Pair, last: Pair) {
 
   @path = Alignment()
   if not @path.extend(first) { panic("any pair can start an alignment") }
-  @explore(0, ends, last)
+
+  // For the same reason, look for a score near the corridor's ceiling before a lower one.
+  floor = @to_beat
+  var bar = ends.score() + @ceilings[0]
+  while bar > floor and @steps_left >= 0 {
+    bar = max(bar - 0.5, floor)
+    @to_beat = bar
+    @explore(0, ends, last)
+    if @to_beat > bar { return }
+  }
+
+  @to_beat = floor
 }
 
 // Returns the highest score from adding the candidate at `at`, and perhaps later ones, to `before`.

@@ -1,3 +1,4 @@
+import random
 import ./model
 import ./samples
 
@@ -80,4 +81,18 @@ test "a rival is reported exactly when trying them all finds one" {
   }
 
   expect rivals > 200 and clear_wins > 200
+}
+
+test "a rich spectrum is solved with steps to spare" {
+  var rng = random.new(3)
+  (seen, listed) = each((40, 100), (90, 100))
+  energies = List.filled_by(listed, _ => 3000.0 * rng.float()).sorted()
+  measured = rng.sample(energies, seen).map(energy => energy + 0.2 * rng.normal())
+    + List.filled_by(10, _ => 3000.0 * rng.float())
+  request = samples.plain(measured.sorted().map(energy => (energy - 3.0) / 0.37), energies)
+
+  findings = find(request, default_steps / 10)
+  best = findings.best else panic("it has an alignment")
+  expect findings.is_finished and best.alignment.pairs.size >= seen
+  expect best.calibration.scale.is_near(0.37, 0.0001) and best.calibration.offset.is_near(3.0, 0.5)
 }
