@@ -4,11 +4,15 @@
 // client that gets no reply can just send its request again.
 
 import cli
+import cores
 import io
 import net
 import serving
 import tasks
 import ./protocol
+
+// The longest searches take a few seconds, so this leaves time for one to wait its turn.
+const reply_deadline = 10s
 
 data Datagram { sender: net.Peer, bytes: List<u8> }
 
@@ -21,11 +25,19 @@ fn next_datagram(socket: net.Socket) -> tasks.Next<Datagram> {
   }
 }
 
+// Long searches queue for the helper threads, so that ordinary requests don't wait behind them.
+fn slow_reply_to(request: [u8]) -> Text {
+  reply = tasks.limit_waits(reply_deadline, () => cores.compute(() => protocol.reply_to(request)))
+  reply else protocol.busy_reply_to(request)
+}
+
 fn answer(socket: net.Socket, datagram: Datagram) {
   if not protocol.deserves_reply(datagram.bytes) { return }
 
+  reply = protocol.quick_reply_to(datagram.bytes) else slow_reply_to(datagram.bytes)
+
   // To the client, a reply that can't be sent is like one that's lost on the way.
-  _ = Udp.reply(socket, datagram.sender, protocol.reply_to(datagram.bytes))
+  _ = Udp.reply(socket, datagram.sender, reply)
 }
 
 // Returns true if it was canceled, and false if the socket failed.

@@ -1,4 +1,5 @@
 // These tests run the real main on a simulated network and clock.
+import tasks
 import server/scenarios { checkpoint, send_sigterm, udp_connect_to, write_bytes }
 
 with scenarios
@@ -43,5 +44,30 @@ test "the server stops promptly when it's told to" {
     since = checkpoint()
     send_sigterm()
     expect since.exit_codes() == [0] and checkpoint().at - since.at < 1000
+  })
+}
+
+// Its peaks are at `scale` units of energy to a channel. With 60 of them, it needs a long search.
+fn spectrum(id: Str, size: Size, scale: F64) -> Text {
+  energies = List.filled_by(3 * size, i => 100.0 + 20.0 * F64(i) + 9.0 * F64(i * i).sin())
+  peaks = energies[..size].map(energy => `{"height":1,"position":` + "{energy / scale}}")
+  lines = energies.map(energy => `{"name":"x","energy":` + "{energy}}")
+  `{"tolerance":0.2,"id":"`
+    + id
+    + `","peaks":[`
+    + peaks.join(",")
+    + `],"lines":[`
+    + lines.join(",")
+    + "]}"
+}
+
+test "clients that ask at once each get their own answer, whether it's quick or slow" {
+  requests = [spectrum("a", 6, 0.5), spectrum("b", 60, 2.0), spectrum("c", 8, 4.0)]
+  expect requests.map(request => protocol.quick_reply_to(request) is none) == [false, true, false]
+  expected = requests.map(request => protocol.reply_to(request))
+  expect expected.all(reply => reply.starts_with(`{"status":"confirmed"`))
+  with_server(() => {
+    replies = simulate(only: [], () => tasks.map_index(3, i => send("client-{i}", requests[i])))
+    expect replies == expected
   })
 }

@@ -4,8 +4,9 @@ import ./report
 import ./request { Label }
 
 pub const max_datagram_size = 65_527  // the most that UDP can carry
+const quick_steps = 1_000_000
 
-type RefusalStatus = invalid
+type RefusalStatus = invalid | busy
 
 // `status` has to stay first, since that's how a datagram is recognized as a reply.
 data Refusal is Json { status: RefusalStatus, id: Label?, summary: Text }
@@ -19,6 +20,17 @@ pub fn deserves_reply(datagram: [u8]) -> Bool {
 pub fn reply_to(datagram: [u8]) -> Text {
   asked = request.decode(datagram) catch e { return refusal(datagram, :invalid, e.reason) }
   json.encode(report.of(asked))
+}
+
+// Returns the same as `reply_to`, or none if that would take more than a few milliseconds.
+pub fn quick_reply_to(datagram: [u8]) -> Text? {
+  asked = request.decode(datagram) catch e { return refusal(datagram, :invalid, e.reason) }
+  attempt = report.of(asked, quick_steps)
+  if attempt.doubts.has(:search_unfinished) { none } else { json.encode(attempt) }
+}
+
+pub fn busy_reply_to(datagram: [u8]) -> Text {
+  refusal(datagram, :busy, "too much work is waiting, so try again later")
 }
 
 fn refusal(datagram: [u8], status: RefusalStatus, summary: Str) -> Text {

@@ -1,0 +1,85 @@
+#!/usr/bin/env python3
+# Runs the built server on real sockets, with the largest requests and with more than it can do.
+import json
+import os
+import random
+import socket
+import subprocess
+import time
+
+ADDRESS = ("127.0.0.1", int(os.environ["PORT"]))
+
+
+def client():
+    sock = socket.socket(type=socket.SOCK_DGRAM)
+    sock.connect(ADDRESS)
+    sock.settimeout(30)
+    return sock
+
+
+def receive(sock):
+    return json.loads(sock.recv(65536))
+
+
+def ask(request):
+    with client() as sock:
+        sock.send(json.dumps(request).encode())
+        return receive(sock)
+
+
+def spectrum(lines, seen, strays, tolerance=0.5, name="x"):
+    energies = [random.uniform(30, 3000) for _ in range(lines)]
+    measured = [energy + random.gauss(0, 0.1) for energy in random.sample(energies, seen)]
+    measured += [random.uniform(30, 3000) for _ in range(strays)]
+    return {
+        "peaks": [{"position": (e - 3) / 0.37, "height": random.uniform(1, 1e4)} for e in measured],
+        "lines": [{"name": name, "energy": e, "intensity": random.uniform(10, 100)} for e in energies],
+        "tolerance": tolerance,
+    }
+
+
+def largest_request_is_solved():
+    # Each quote doubles in JSON, so these are the longest names that there can be.
+    request = spectrum(199, 100, 0, name='"' * 64)
+
+    # A second line under one peak adds a whole rival to the reply.
+    request["lines"].append({"name": "twin", "energy": request["peaks"][0]["position"] * 0.37 + 3})
+    reply = ask(request)
+    assert reply["status"] == "ambiguous" and reply["doubts"] == ["rival"], reply["summary"]
+    assert abs(reply["calibration"]["scale"] - 0.37) < 1e-4
+    assert len(reply["matches"]) == len(reply["missing"]) == len(reply["rival"]["matches"]) == 100
+
+
+def hopeless_request_gives_up():
+    for tolerance in [0.01, 1e4]:
+        reply = ask(spectrum(200, 0, 100, tolerance))
+        assert reply["status"] == "unconfirmed" and "search_unfinished" in reply["doubts"], reply
+
+
+def flood_does_not_hold_up_a_small_request():
+    heavy, small = spectrum(200, 0, 100), spectrum(10, 8, 1)
+    expected = ask(small)
+    flooders = [client() for _ in range(100)]
+    for sock in flooders:
+        sock.send(json.dumps(heavy).encode())
+        # Waiting for each answer also keeps the flood from overflowing the socket's buffer.
+        started = time.monotonic()
+        assert ask(small) == expected
+        assert time.monotonic() - started < 3
+
+    statuses = {receive(sock)["status"] for sock in flooders}
+    assert statuses <= {"busy", "unconfirmed"}, statuses
+
+
+random.seed(1)
+command = [os.environ["PROGRAM"], "--listen", "%s:%d" % ADDRESS]
+with subprocess.Popen(command, stdout=subprocess.PIPE, text=True) as server:
+    try:
+        assert server.stdout.readline() == "listening on %s:%d\n" % ADDRESS
+        largest_request_is_solved()
+        hopeless_request_gives_up()
+        flood_does_not_hold_up_a_small_request()
+    finally:
+        server.terminate()
+
+assert server.returncode == 0
