@@ -3,6 +3,7 @@
 // A UDP server that matches a detector's peaks to reference energies. It keeps no state, so a
 // client that gets no reply can just send its request again.
 
+import addr
 import cli
 import cores
 import io
@@ -31,13 +32,23 @@ fn slow_reply_to(request: [u8]) -> Text {
   reply else protocol.busy_reply_to(request)
 }
 
+fn is_on_this_machine(sender: addr.Endpoint?) -> Bool {
+  sender is some(endpoint) and endpoint.address.unmapped().scope() == :loopback
+}
+
 fn answer(socket: net.Socket, datagram: Datagram) {
   if not protocol.deserves_reply(datagram.bytes) { return }
 
   reply = protocol.quick_reply_to(datagram.bytes) else slow_reply_to(datagram.bytes)
 
+  allowed = if is_on_this_machine(datagram.sender.endpoint()) {
+    reply
+  } else {
+    protocol.limit_for_remote(datagram.bytes, reply) else return
+  }
+
   // To the client, a reply that can't be sent is like one that's lost on the way.
-  _ = Udp.reply(socket, datagram.sender, reply)
+  _ = Udp.reply(socket, datagram.sender, allowed)
 }
 
 // Returns true if it was canceled, and false if the socket failed.

@@ -71,3 +71,13 @@ test "clients that ask at once each get their own answer, whether it's quick or 
     expect replies == expected
   })
 }
+
+test "only a loopback sender is exempt from the limit on a reply's size" {
+  expect is_on_this_machine(
+    addr.Endpoint.read(each("127.0.0.1:9", "[::1]:9", "[::ffff:127.0.0.1]:9"))
+  )
+  expect not is_on_this_machine(addr.Endpoint.read(each("10.0.0.1:9", "[2001:db8::1]:9")))
+  with_server(() => {
+    expect send("monitor", `{`).starts_with(`{"status":"invalid"`)
+  })
+}

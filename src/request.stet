@@ -4,6 +4,7 @@ import json { Json }
 // At these sizes, the longest request and the longest reply each fit in one datagram.
 pub const max_peaks = 100
 pub const max_lines = 200
+pub const max_label_size = 48
 
 // Numbers are bounded, and kept apart, so that a fit can't overflow or divide by zero.
 const min_gap = 0.000001
@@ -13,8 +14,8 @@ pub type Amount = F64 where 0.0 <= it <= 1e15, "must be from 0 to 1e15"
 pub type Tolerance = F64 where min_gap <= it <= 1e9, "must be from 1e-6 to 1e9"
 
 pub type Label = Text
-  where 1 <= it.size <= 64 and it.bytes.all(byte => byte >= ' '),
-    "must be 1 to 64 bytes, with no control characters"
+  where 1 <= it.size <= max_label_size and it.bytes.all(byte => byte >= ' '),
+    "must be 1 to 48 bytes, with no control characters"
 
 pub data Peak is Json { position: Number, height: Amount }
 pub data Line is Json { name: Label, energy: Number, intensity: Amount = 100.0 }

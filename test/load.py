@@ -40,7 +40,7 @@ def spectrum(lines, seen, strays, tolerance=0.5, name="x"):
 
 def largest_request_is_solved():
     # Each quote doubles in JSON, so these are the longest names that there can be.
-    request = spectrum(199, 100, 0, name='"' * 64)
+    request = spectrum(199, 100, 0, name='"' * 48)
 
     # A second line under one peak adds a whole rival to the reply.
     request["lines"].append({"name": "twin", "energy": request["peaks"][0]["position"] * 0.37 + 3})

@@ -1,0 +1,85 @@
+import ./calibration { Calibration }
+import ./request { Line, Number, Peak, Previous, Tolerance }
+import ./verdict { Doubt }
+
+test "a remote sender is asked to pad a short request, and then gets its reply" {
+  datagram = `{"id":"a","peaks":[],"lines":[],"tolerance":1}`
+  reply = reply_to(datagram)
+  needed = reply.size.ceil_div(3)
+  expect limit_for_remote(datagram, reply)
+    == `{"status":"needs_padding","id":"a","summary":"add spaces to make it ` + "{needed} bytes\"}"
+
+  padded = datagram.pad_end(needed)
+  expect limit_for_remote(padded, reply_to(padded)) == reply
+  expect limit_for_remote(`{`, reply_to(`{`)) is none
+}
+
+test "any datagram gets a JSON reply, which would itself go unanswered" (datagram: List<u8>) {
+  reply = reply_to(datagram)
+  _ = json.parse(reply)
+  expect not deserves_reply(reply)
+}
+
+data Sent is Json {
+  peaks: List<Peak>,
+  lines: List<Line>,
+  tolerance: Tolerance,
+  previous: Previous?,
+}
+
+// Fails if the reply has a NaN or an infinity.
+fn report_for(sent: Sent) -> report.Report {
+  json.decode_strict<report.Report>(reply_to(json.encode(sent)), accepts_non_finite: false)
+}
+
+test "numbers at the ends of their ranges give a finite reply" {
+  extremes: List<List<Number>> = [
+    [0.0, 0.000001, 0.000003],
+    [-1e9, 0.0, 0.000001, 1e9],
+    [999_999_999.0, 999_999_999.000002, 999_999_999.5, 1e9],
+    [-1e9, 1e-300, 1e9],
+  ]
+  (positions, energies) = (extremes[each(0..4)], extremes[each(0..4)])
+  (height, tolerance) = (each(0.0, 1e-320, 1e15), each(0.000001, 1.0, 1e9))
+  answer = report_for(Sent {
+    peaks: positions.map(position => Peak { position, height }),
+    lines: energies.map(energy => Line { name: "x", energy, intensity: height }),
+    tolerance,
+    previous: Previous { scale: -1e9, offset: 1e9 },
+  })
+
+  expect answer.matches.size + answer.unexplained.size == positions.size
+  expect answer.matches.all(named => named.residual.abs() <= tolerance)
+}
+
+test "the longest reply fits in a datagram" {
+  number = -1.2345678901234567e-100
+  line = "\"".repeat(request.max_label_size)
+  matches = List.filled(request.max_peaks, report.Match {
+    position: number,
+    line,
+    energy: number,
+    residual: number,
+  })
+
+  calibration = Calibration { scale: number, offset: number }
+  longest = report.Report {
+    status: :unconfirmed,
+    id: line,
+    summary: "x".repeat(500),
+    doubts: Doubt.all,
+    drift: :unknown,
+    shift: number,
+    calibration,
+    matches,
+    unexplained: [],
+    missing: List.filled(request.max_lines - request.max_peaks, report.Missing {
+      line,
+      energy: number,
+      position: number,
+    }),
+    rival: report.Rival { calibration, matches },
+  }
+
+  expect json.encode(longest).size <= 65_507
+}
