@@ -1,6 +1,5 @@
 // The answer to a valid request.
 import json { Json }
-import ./alignment { Pair }
 import ./calibration { Calibration }
 import ./chance
 import ./drift { Drift }
@@ -32,16 +31,62 @@ pub data Report is Json {
   rival: Rival?,
 }
 
+// A request has one peak at each position and one line at each energy, so this also says that no
+// peak or line is used twice.
+spec fn is_in_order(matches: [Match]) -> Bool {
+  every j in 0..matches.size {
+    every i in 0..j {
+      matches[i].position < matches[j].position and matches[i].energy < matches[j].energy
+    }
+  }
+}
+
+spec fn is_close(matches: [Match], fitted: Calibration, tolerance: F64) -> Bool {
+  every named in matches {
+    (fitted.scale * named.position + fitted.offset - named.energy).abs() <= tolerance
+  }
+}
+
+// Each peak is either named or unexplained, and never both.
+spec fn covers_peaks(request: Request, matches: [Match], unexplained: [Unexplained]) -> Bool {
+  every peak in request.peaks {
+    (any named in matches { named.position == peak.position })
+      != (any stray in unexplained { stray.position == peak.position })
+  }
+}
+
+// A line is listed as missing exactly when it's strong and has no peak.
+spec fn covers_strong_lines(request: Request, matches: [Match], missing: [Missing]) -> Bool {
+  every line in request.lines {
+    (any absent in missing { absent.energy == line.energy })
+      == (line.intensity >= request.strong_intensity
+        and not any named in matches { named.energy == line.energy })
+  }
+}
+
 pub fn of(request: Request, steps: Int = search.default_steps) -> Report {
   claim if result.status == :confirmed { result.matches.size >= 3 }
   claim (result.status == :ambiguous) == (result.rival is not none)
   claim if result.drift is some(:drifted | :steady) { result.status == :confirmed }
+  claim is_in_order(result.matches)
+  claim if result.rival is some(rival) { is_in_order(rival.matches) }
+  claim if result.calibration is some(fitted) {
+    is_close(result.matches, fitted, request.tolerance)
+  } else {
+    result.matches.is_empty()
+  }
+
+  claim if result.rival is some(rival) {
+    is_close(rival.matches, rival.calibration, request.tolerance)
+  }
+
+  claim covers_peaks(request, result.matches, result.unexplained)
+  claim covers_strong_lines(request, result.matches, result.missing)
 
   Findings { best, rival, is_finished } = search.find(request, steps)
-  pairs = if best is some(reading) { reading.alignment.pairs[..] } else { [] }
   fitted = best?.calibration
   matches = if best is some(reading) { matches_of(request, reading) } else { [] }
-  missing = missing_lines(request, pairs, fitted)
+  missing = missing_lines(request, matches, fitted)
   evidence = Evidence {
     matches: matches.size,
     could_be_chance: best is some(reading) and chance.could_explain(request, reading.alignment),
@@ -75,7 +120,7 @@ pub fn of(request: Request, steps: Int = search.default_steps) -> Report {
     shift: shift.map(rounded),
     calibration: fitted,
     matches,
-    unexplained: unexplained_peaks(request, pairs, fitted),
+    unexplained: unexplained_peaks(request, matches, fitted),
     missing,
     rival: rival.map(reading => Rival {
       calibration: reading.calibration,
@@ -85,6 +130,11 @@ pub fn of(request: Request, steps: Int = search.default_steps) -> Report {
 }
 
 fn matches_of(request: Request, reading: Reading) -> List<Match> {
+  claim is_in_order(result)
+  claim if search.fits(request, reading) {
+    is_close(result, reading.calibration, request.tolerance)
+  }
+
   reading.alignment.pairs.map(pair => {
     (position, line) = (request.peaks[pair.peak].position, request.lines[pair.line])
     residual = rounded(reading.calibration.energy_at(position) - line.energy)
@@ -92,29 +142,35 @@ fn matches_of(request: Request, reading: Reading) -> List<Match> {
   })
 }
 
-fn unexplained_peaks(request: Request, pairs: [Pair], fitted: Calibration?) -> List<Unexplained> {
-  var unexplained = List<Unexplained>()
-  for index, peak in request.peaks {
-    if pairs.any(pair => pair.peak == index) { continue }
-    energy = fitted.map(calibration => rounded(calibration.energy_at(peak.position)))
-    unexplained.push(Unexplained { position: peak.position, height: peak.height, energy })
-  }
+fn unexplained_peaks(
+  request: Request,
+  matches: [Match],
+  fitted: Calibration?,
+) -> List<Unexplained> {
+  claim covers_peaks(request, matches, result)
 
-  unexplained
+  request.peaks
+    .filter(peak => not matches.any(named => named.position == peak.position))
+    .map(peak => Unexplained {
+      position: peak.position,
+      height: peak.height,
+      energy: fitted.map(calibration => rounded(calibration.energy_at(peak.position))),
+    })
 }
 
-fn missing_lines(request: Request, pairs: [Pair], fitted: Calibration?) -> List<Missing> {
-  var missing = List<Missing>()
-  for index, line in request.lines {
-    if line.intensity < request.strong_intensity or pairs.any(pair => pair.line == index) {
-      continue
-    }
+fn missing_lines(request: Request, matches: [Match], fitted: Calibration?) -> List<Missing> {
+  claim covers_strong_lines(request, matches, result)
 
-    position = fitted.map(calibration => rounded(calibration.position_of(line.energy)))
-    missing.push(Missing { line: line.name, energy: line.energy, position })
-  }
-
-  missing
+  request.lines
+    .filter(
+      line => line.intensity >= request.strong_intensity
+        and not matches.any(named => named.energy == line.energy)
+    )
+    .map(line => Missing {
+      line: line.name,
+      energy: line.energy,
+      position: fitted.map(calibration => rounded(calibration.position_of(line.energy))),
+    })
 }
 
 // Six places is as fine as a tolerance can be. Adding zero turns -0 into 0.

@@ -42,6 +42,12 @@ pub data Request {
   strong_intensity: Amount = 10.0,
   previous: Previous? = none,
 }
+  where (every j in 0..peaks.size {
+    every i in 0..j { peaks[i].position < peaks[j].position }
+  })
+    and (every j in 0..lines.size {
+      every i in 0..j { lines[i].energy < lines[j].energy }
+    })
 
 pub data Invalid { reason: Text }
 

@@ -15,6 +15,20 @@ const steps_per_fit = 10
 
 pub data Reading { alignment: Alignment, calibration: Calibration, score: F64 }
 
+// Every match is a real peak and a real line, and the calibration puts them within the tolerance.
+pub spec fn fits(request: Request, found: Reading?) -> Bool {
+  reading = found else return true
+  every pair in reading.alignment.pairs {
+    pair.peak < request.peaks.size
+      and pair.line < request.lines.size
+      and (
+        reading.calibration.scale * request.peaks[pair.peak].position
+          + reading.calibration.offset
+          - request.lines[pair.line].energy
+      ).abs() <= request.tolerance
+  }
+}
+
 // If the search ran out of steps, `reading` is the best that it had found by then.
 data Outcome { reading: Reading?, is_finished: Bool }
 
@@ -34,9 +48,13 @@ type Search {
   ceilings: List<F64> = [],  // the most that the candidates from each index on could add to a score
   path: Alignment = Alignment(),
 }
+  claim fits(@request, @found)
+  claim every method { identical(@request, old @request) }
 
 // The searches for the best alignment and for its rival may each take this many steps.
 pub fn find(request: Request, steps: Int = default_steps) -> Findings {
+  claim fits(request, result.best) and fits(request, result.rival)
+
   first = find_best(request, steps)
   if first.is_finished and first.reading is some(best) {
     second = find_rival(request, best, steps)
@@ -47,6 +65,8 @@ pub fn find(request: Request, steps: Int = default_steps) -> Findings {
 }
 
 fn find_best(request: Request, steps: Int) -> Outcome {
+  claim fits(request, result.reading)
+
   var search = Search { request, worths: Worths(request), steps_left: steps }
 
   // A low bar would let crowded, worthless corridors use up the steps before the true one is
@@ -63,6 +83,8 @@ fn find_best(request: Request, steps: Int) -> Outcome {
 // Finds the closest alignment that fits nearly as well as the best, and has a match that the best
 // doesn't. Its score includes the handicap.
 fn find_rival(request: Request, best: Reading, steps: Int) -> Outcome {
+  claim fits(request, result.reading)
+
   var worths = Worths(request)
   to_beat = worths.handicap(best.alignment, best.score)
   var search = Search { request, worths, steps_left: steps, to_beat, excluded: best.alignment }
@@ -71,6 +93,8 @@ fn find_rival(request: Request, best: Reading, steps: Int) -> Outcome {
 
 // Wide alignments come first, since a high score early on rules out most of the narrow ones.
 fn Search.run(edit self) -> Outcome {
+  claim fits(@request, result.reading)
+
   for gap in reverse 1..@request.peaks.size {
     for first_peak in 0..@request.peaks.size - gap {
       @try_outer_peaks(first_peak, first_peak + gap)
@@ -118,7 +142,8 @@ fn Search.try_corridor(edit self, first: Pair, last: Pair) {
   @path = Alignment()
   if not @path.extend(first) { panic("any pair can start an alignment") }
 
-  // For the same reason, look for a score near the corridor's ceiling before a lower one.
+  // The bar starts near the ceiling here too. Under a low one, each poor early choice would be
+  // explored to the end before a better one was tried.
   floor = @to_beat
   var bar = ends.score() + @ceilings[0]
   while bar > floor and @steps_left >= 0 {
