@@ -1,10 +1,11 @@
 # Notes
 
 ## Open questions about the spec
-- **How near is "nearly as well"?** A match scores about 1. A rival is near if it trails by no more than 0.4, plus 0.1 for each match of the best alignment that it gives up.
+- **How near is "nearly as well"?** A match scores about 1. A rival is near if it trails by less than 0.4, plus 0.1 for each match of the best alignment that it gives up.
 - **Is a doubt about one peak a "different alignment"?** Here it is. A peak between two close lines makes the reply ambiguous, even though both readings give almost the same calibration.
-- **Are three peaks always enough?** Here they aren't. With scale and offset both free, long lists line up three peaks by luck, so an alignment that chance could explain isn't confirmed.
+- **Are three peaks always enough?** Here they aren't. With scale and offset both free, long lists line up three peaks by luck, so an alignment isn't confirmed if chance could explain it, or if one far peak has tilted it.
 - **What are heights for?** They choose between alignments that fit about equally. They can't rule one out, since a detector's efficiency varies with energy.
+- **How much movement is drift?** More than the tolerance at any named peak, unless the request gives another limit. The client supplies the calibration to compare with.
 - **Which lines are strong?** Those with an intensity of 10 or more, unless the request gives another threshold.
 
 ## Rules that must always hold
@@ -15,3 +16,14 @@
 5. Every peak that I sent is either named or listed as unexplained, and every strong line is either matched or listed as missing.
 6. The calibration that I'm given puts each named peak within my tolerance of its line.
 7. I'm never told that my detector has drifted, or that it hasn't, on a calibration that isn't confirmed.
+
+## Other rules that a user would notice
+- The scale is always positive, and neither it nor the offset is otherwise limited. The previous calibration plays no part in the search, so it can't hide a drift.
+- A strong line is listed as missing even if it falls outside the spectrum, whose range the server doesn't know. Its absence doesn't count against a calibration.
+- Two peaks, or two lines, that are less than 0.000001 apart are refused.
+- Positions, energies and the previous scale and offset run from -1e9 to 1e9, heights and intensities from 0 to 1e15, and the tolerance and `max_shift` from 0.000001 to 1e9.
+- A name or an id has 1 to 48 bytes, and none below a space. Names needn't differ.
+- An unknown field is refused, so that a misspelling isn't missed.
+- Worked-out energies, positions, residuals and shifts are rounded to six places. The scale and offset aren't rounded.
+- A datagram gets no reply if it doesn't begin with `{` (after any whitespace), or if it begins with `{"status":`, as replies do. Nor does a remote one that's too short even for `needs_padding`.
+- A request gets the same report every time. A long search that hasn't ended 10 seconds after it began to wait gets `busy` instead.

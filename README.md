@@ -1,3 +1,91 @@
 # Name These Peaks
 
-A UDP server that matches a detector's unlabeled peaks to reference energies.
+A UDP server that matches a detector's unlabeled peaks to reference energies. It returns the calibration (`energy = scale × position + offset`), each peak's identity, the unexplained peaks and the missing strong lines. It says when more than one reading is plausible, and whether the detector has drifted.
+
+## Running it
+
+    stet build
+    tmp/main --listen 127.0.0.1:6610
+
+Then, from another terminal:
+
+```sh
+python3 - <<'END'
+import json, socket
+request = {
+    "peaks": [{"position": p, "height": h} for p, h in
+              [(712.4, 5200), (1326.1, 9100), (2354.6, 3100), (2674.5, 2700), (2932.3, 400)]],
+    "lines": [{"name": n, "energy": e, "intensity": i} for n, e, i in
+              [("Am-241", 59.54, 35.9), ("Ba-133", 356.01, 62.1), ("Cs-137", 661.66, 85.1),
+               ("Co-60", 1173.23, 99.9), ("Co-60", 1332.49, 100)]],
+    "tolerance": 1,
+    "previous": {"scale": 0.5, "offset": 2},
+}
+sock = socket.socket(type=socket.SOCK_DGRAM)
+sock.settimeout(15)
+sock.sendto(json.dumps(request).encode(), ("127.0.0.1", 6610))
+print(sock.recv(65536).decode())
+END
+```
+
+The reply begins:
+
+    {"status":"confirmed","summary":"The detector has drifted. Named 4 of 5 peaks, with 1 strong line missing.",
+
+The server keeps no state, so if a reply is lost, send the request again. Anyone who can reach its port can use it.
+
+## A request
+One JSON object, in one datagram. The lists can be in any order. Use any units you like, with `tolerance` and `max_shift` in the same unit as the energies.
+
+| Field | Meaning |
+|-|-|
+| `peaks` | Up to 100 of `{position, height}`. |
+| `lines` | Up to 200 of `{name, energy, intensity}`. The intensity is 100 if it's left out. |
+| `tolerance` | How far a calibrated peak may be from its line. About three times the uncertainty of a peak's center works well. |
+| `id` | Optional text, which the reply repeats. |
+| `strong_intensity` | Optional. A line is strong from this intensity up. The default is 10. |
+| `previous` | Optional. `{scale, offset, max_shift}` is the last known calibration, and the shift that still isn't drift. `max_shift` is the tolerance if it's left out. |
+
+## A reply
+| Field | Meaning |
+|-|-|
+| `status` | `confirmed` if there are no doubts, `ambiguous` if there's a rival, and otherwise `unconfirmed`. |
+| `summary` | The result in plain words. |
+| `doubts` | Every reason that it isn't confirmed (see below). |
+| `calibration` | `{scale, offset}`, the least-squares line through the matches. It's left out if there are none. |
+| `matches` | `{position, line, energy, residual}` for each named peak. The residual is its calibrated energy less the line's. |
+| `unexplained` | `{position, height, energy}` for each other peak. |
+| `missing` | `{line, energy, position}` for each strong line with no peak, and where that would be. |
+| `rival` | `{calibration, matches}` for the closest different alignment, if one fits nearly as well. |
+| `drift`, `shift` | Only with `previous`. `drift` is `drifted`, `steady`, or `unknown` unless the status is `confirmed`. `shift` is the previous calibration's largest error at a named peak, and is positive if the peaks have moved up. |
+
+| Doubt | Meaning |
+|-|-|
+| `too_few_matches` | Fewer than three peaks were named. |
+| `could_be_chance` | Unrelated peaks would line up this well about 1 time in 50, or more. List only the lines that you could expect to see. |
+| `loose_end` | The first or last named peak is over two tolerances from where the others put it, so it may be a stray that has tilted the fit. |
+| `rival` | A different alignment fits nearly as well. If it differs in just one of two close lines, merge those or drop one. |
+| `search_unfinished` | The search reached its limit on work, which takes a few seconds at most. There may be a better alignment, or a rival. Most requests take milliseconds, but 100 peaks with 40 strays among them, against 200 lines, are too many. |
+
+A refusal has just `status`, `id` and `summary`. Its status is `invalid`, `busy` (try again later) or `needs_padding`. The last is only for a sender on another machine, whose address could be forged, and which therefore never gets more than three times the bytes that it sent. Add spaces to the end of the request, up to the size that the summary gives.
+
+## How it chooses
+An alignment is two or more matches in order, whose least-squares line puts each peak within the tolerance of its line. Each match scores 1 − (residual / tolerance)². The alignment also gains 0.2 times its share of the peaks' total height, and 0.2 times its share of the lines' total intensity. The highest score wins.
+
+A rival has a match that the best doesn't. It fits nearly as well if it trails by less than 0.4, plus 0.1 for each of the best's matches that it gives up.
+
+## How sure this is
+**Proved** of every report, before it's written as JSON:
+- Matches rise in both position and energy, so no line or peak is used twice. That goes for a rival too.
+- The calibration puts each named peak within the tolerance of its line, and so does a rival's. The search checks this of each alignment that it considers, and passes over those that fail.
+- Each peak is either named or unexplained. A line is listed as missing exactly when it's strong and has no peak.
+- `confirmed` needs at least three matches. A report is `ambiguous` exactly when it has a rival.
+- `drifted` and `steady` are only said of a confirmed calibration.
+
+It's also proved that the function that limits a remote sender's reply keeps to three times the request.
+
+**Only tested:**
+- That the search finds the best alignment, and a rival whenever there is one. It's compared with trying every alignment, on 1,500 small spectra.
+- That each match has its line's name, and that the residuals, the shift and the choice between `drifted` and `steady` are right.
+- The other doubts. Chance is an estimate: in simulations, unrelated peaks were confirmed in at most 3% of trials. No real detector's data has been tried.
+- Reading requests, writing replies, and behavior under load. Telling a remote sender from a local one is tested, but no test sends from another machine.
