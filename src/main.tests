@@ -81,3 +81,13 @@ test "only a loopback sender is exempt from the limit on a reply's size" {
     expect send("monitor", `{`).starts_with(`{"status":"invalid"`)
   })
 }
+
+// This one is short, so that the simulation can try many orders.
+test "small requests that arrive at once aren't mixed up" {
+  requests = [lone_peak, spectrum("b", 3, 0.5), `{"id":"c"}`]
+  expected = requests.map(request => protocol.reply_to(request))
+  with_server(() => {
+    replies = simulate(only: [], () => tasks.map_index(3, i => send("client-{i}", requests[i])))
+    expect replies == expected
+  })
+}
