@@ -13,7 +13,7 @@
 2. Matches keep their order: a peak further along the spectrum has a higher energy.
 3. Two peaks alone are never called a confirmed calibration.
 4. If a different alignment fits nearly as well, I'm told, and nothing is called confirmed.
-5. Every peak that I sent is either named or listed as unexplained, and every strong line is either matched or listed as missing.
+5. Every peak that I sent is either named or listed as unexplained, and every strong line is either matched or listed as missing. Nothing is listed that I didn't send, or twice, or under another's name.
 6. The calibration that I'm given puts each named peak within my tolerance of its line.
 7. I'm never told that my detector has drifted, or that it hasn't, on a calibration that isn't confirmed.
 

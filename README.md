@@ -79,6 +79,7 @@ A rival has a match that the best doesn't. It fits nearly as well if it trails b
 - Matches rise in both position and energy, so no line or peak is used twice. That goes for a rival too.
 - The calibration puts each named peak within the tolerance of its line, and so does a rival's. The search checks this of each alignment that it considers, and passes over those that fail.
 - Each peak is either named or unexplained. A line is listed as missing exactly when it's strong and has no peak.
+- Every peak and line in the report is one of the request's, is listed once, and has its own name or height. The id is the request's.
 - `confirmed` needs at least three matches. A report is `ambiguous` exactly when it has a rival.
 - `drifted` and `steady` are only said of a confirmed calibration.
 
@@ -86,6 +87,6 @@ It's also proved that the function that limits a remote sender's reply keeps to 
 
 **Only tested:**
 - That the search finds the best alignment, and a rival whenever there is one. It's compared with trying every alignment, on 1,500 small spectra.
-- That each match has its line's name, and that the residuals, the shift and the choice between `drifted` and `steady` are right.
+- That the residuals, the shift and the choice between `drifted` and `steady` are right.
 - The other doubts. Chance is an estimate: in simulations, unrelated peaks were confirmed in at most 3% of trials. No real detector's data has been tried.
 - Reading requests, writing replies, and behavior under load. Telling a remote sender from a local one is tested, but no test sends from another machine.

@@ -64,6 +64,36 @@ spec fn covers_strong_lines(request: Request, matches: [Match], missing: [Missin
   }
 }
 
+// Each match joins one of the request's peaks to one of its lines, under that line's own name.
+spec fn are_genuine(request: Request, matches: [Match]) -> Bool {
+  every named in matches {
+    (any peak in request.peaks { peak.position == named.position })
+      and (any line in request.lines { line.energy == named.energy and line.name == named.line })
+  }
+}
+
+// Each is one of the request's peaks, with its own height. They rise, so none is listed twice.
+spec fn are_peaks_of(request: Request, unexplained: [Unexplained]) -> Bool {
+  (every stray in unexplained {
+    any peak in request.peaks {
+      peak.position == stray.position and peak.height == stray.height
+    }
+  })
+    and (every j in 0..unexplained.size {
+      every i in 0..j { unexplained[i].position < unexplained[j].position }
+    })
+}
+
+// Each is one of the request's lines, under its own name. They rise, so none is listed twice.
+spec fn are_lines_of(request: Request, missing: [Missing]) -> Bool {
+  (every absent in missing {
+    any line in request.lines { line.energy == absent.energy and line.name == absent.line }
+  })
+    and (every j in 0..missing.size {
+      every i in 0..j { missing[i].energy < missing[j].energy }
+    })
+}
+
 pub fn of(request: Request, steps: Int = search.default_steps) -> Report {
   claim if result.status == :confirmed { result.matches.size >= 3 }
   claim (result.status == :ambiguous) == (result.rival is not none)
@@ -82,6 +112,11 @@ pub fn of(request: Request, steps: Int = search.default_steps) -> Report {
 
   claim covers_peaks(request, result.matches, result.unexplained)
   claim covers_strong_lines(request, result.matches, result.missing)
+  claim are_genuine(request, result.matches)
+  claim if result.rival is some(rival) { are_genuine(request, rival.matches) }
+  claim are_peaks_of(request, result.unexplained)
+  claim are_lines_of(request, result.missing)
+  claim result.id == request.id
 
   Findings { best, rival, is_finished } = search.find(request, steps)
   fitted = best?.calibration
@@ -131,6 +166,7 @@ pub fn of(request: Request, steps: Int = search.default_steps) -> Report {
 
 fn matches_of(request: Request, reading: Reading) -> List<Match> {
   claim is_in_order(result)
+  claim are_genuine(request, result)
   claim if search.fits(request, reading) {
     is_close(result, reading.calibration, request.tolerance)
   }
@@ -148,6 +184,7 @@ fn unexplained_peaks(
   fitted: Calibration?,
 ) -> List<Unexplained> {
   claim covers_peaks(request, matches, result)
+  claim are_peaks_of(request, result)
 
   request.peaks
     .filter(peak => not matches.any(named => named.position == peak.position))
@@ -160,6 +197,7 @@ fn unexplained_peaks(
 
 fn missing_lines(request: Request, matches: [Match], fitted: Calibration?) -> List<Missing> {
   claim covers_strong_lines(request, matches, result)
+  claim are_lines_of(request, result)
 
   request.lines
     .filter(
