@@ -16,6 +16,7 @@
 5. Every peak that I sent is either named or listed as unexplained, and every strong line is either matched or listed as missing. Nothing is listed that I didn't send, or twice, or under another's name.
 6. The calibration that I'm given puts each named peak within my tolerance of its line.
 7. I'm never told that my detector has drifted, or that it hasn't, on a calibration that isn't confirmed.
+8. On one that is, I'm told that it has drifted exactly when my previous calibration misreads a named peak by more than my limit.
 
 ## Other rules that a user would notice
 - The scale is always positive, and neither it nor the offset is otherwise limited. The previous calibration plays no part in the search, so it can't hide a drift.
@@ -24,6 +25,6 @@
 - Positions, energies and the previous scale and offset run from -1e9 to 1e9, heights and intensities from 0 to 1e15, and the tolerance and `max_shift` from 0.000001 to 1e9.
 - A name or an id has 1 to 48 bytes, and none below a space. Names needn't differ.
 - An unknown field is refused, so that a misspelling isn't missed.
-- Worked-out energies, positions, residuals and shifts are rounded to six places. The scale and offset aren't rounded.
+- Worked-out energies, positions, residuals and shifts are rounded to six places. The scale and offset aren't rounded. Drift is judged before rounding, so a shift that's shown as equal to the limit can go either way.
 - A datagram gets no reply if it doesn't begin with `{` (after any whitespace), or if it begins with `{"status":`, as replies do. Nor does a remote one that's too short even for `needs_padding`.
 - A request gets the same report every time. A long search that hasn't ended 10 seconds after it began to wait gets `busy` instead.

@@ -81,12 +81,13 @@ A rival has a match that the best doesn't. It fits nearly as well if it trails b
 - Each peak is either named or unexplained. A line is listed as missing exactly when it's strong and has no peak.
 - Every peak and line in the report is one of the request's, is listed once, and has its own name or height. The id is the request's.
 - `confirmed` needs at least three matches. A report is `ambiguous` exactly when it has a rival.
-- `drifted` and `steady` are only said of a confirmed calibration.
+- `drifted` and `steady` are only said of a confirmed calibration. Given `previous`, a confirmed report always says one of them, and says `drifted` exactly when the two calibrations differ at some named peak by more than `max_shift`, or the tolerance if that's left out. `shift` is the largest such difference.
+- After `steady`, the previous calibration is still usable. It puts each named peak within that limit plus the tolerance of its line, give or take a millionth of that sum.
 
 It's also proved that the function that limits a remote sender's reply keeps to three times the request.
 
 **Only tested:**
 - That the search finds the best alignment, and a rival whenever there is one. It's compared with trying every alignment, on 1,500 small spectra.
-- That the residuals, the shift and the choice between `drifted` and `steady` are right.
+- That the residuals are right.
 - The other doubts. Chance is an estimate: in simulations, unrelated peaks were confirmed in at most 3% of trials. No real detector's data has been tried.
 - Reading requests, writing replies, and behavior under load. Telling a remote sender from a local one is tested, but no test sends from another machine.

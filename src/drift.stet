@@ -12,9 +12,27 @@ pub table Drift | explanation: Str {
 
 pub Drift is Json
 
+// The energy that the previous calibration gives a peak, less the one that the current one gives
+// it.
+pub spec fn misreading(previous: Previous, current: Calibration, position: F64) -> F64 {
+  (previous.scale * position + previous.offset) - (current.scale * position + current.offset)
+}
+
 // How far the previous calibration misreads the energy at `positions`, where it's furthest out.
 // It's positive if the peaks have moved up the spectrum.
 pub fn shift(previous: Previous, current: Calibration, positions: [F64]) -> F64? {
+  claim (result is none) == positions.is_empty()
+  claim if result is some(amount) {
+    any position in positions { identical(amount, misreading(previous, current, position)) }
+  }
+
+  claim if result is some(amount) {
+    every position in positions {
+      error = misreading(previous, current, position)
+      error.is_nan() or error.abs() <= amount.abs()
+    }
+  }
+
   before = Calibration { scale: previous.scale, offset: previous.offset }
   positions
     .map(position => before.energy_at(position) - current.energy_at(position))

@@ -3,7 +3,7 @@ import json { Json }
 import ./calibration { Calibration }
 import ./chance
 import ./drift { Drift }
-import ./request { Label, Request }
+import ./request { Label, Number, Previous, Request, Tolerance }
 import ./search { Findings, Reading }
 import ./verdict { Doubt, Evidence, Status }
 
@@ -94,6 +94,44 @@ spec fn are_lines_of(request: Request, missing: [Missing]) -> Bool {
     })
 }
 
+// The previous calibration misreads some named peak by more than the request allows.
+spec fn has_moved(
+  request: Request,
+  previous: Previous,
+  matches: [Match],
+  fitted: Calibration,
+) -> Bool {
+  allowed = previous.max_shift else request.tolerance
+  any named in matches {
+    drift.misreading(previous, fitted, named.position).abs() > allowed
+  }
+}
+
+// Someone who's told that the detector is steady will go on using the previous calibration, so that
+// has to put each named peak near its line. The last factor allows for rounding.
+spec fn is_still_usable(request: Request, previous: Previous, matches: [Match]) -> Bool {
+  allowed = previous.max_shift else request.tolerance
+  every named in matches {
+    (previous.scale * named.position + previous.offset - named.energy).abs()
+      <= (allowed + request.tolerance) * 1.000001
+  }
+}
+
+// It's the misreading at some named peak, and there's no larger one at any other.
+spec fn is_largest_shift(
+  shift: F64,
+  previous: Previous,
+  matches: [Match],
+  fitted: Calibration,
+) -> Bool {
+  any worst in matches {
+    amount = drift.misreading(previous, fitted, worst.position)
+    identical(shift, rounded(amount)) and not any named in matches {
+      drift.misreading(previous, fitted, named.position).abs() > amount.abs()
+    }
+  }
+}
+
 pub fn of(request: Request, steps: Int = search.default_steps) -> Report {
   claim if result.status == :confirmed { result.matches.size >= 3 }
   claim (result.status == :ambiguous) == (result.rival is not none)
@@ -101,7 +139,7 @@ pub fn of(request: Request, steps: Int = search.default_steps) -> Report {
   claim is_in_order(result.matches)
   claim if result.rival is some(rival) { is_in_order(rival.matches) }
   claim if result.calibration is some(fitted) {
-    is_close(result.matches, fitted, request.tolerance)
+    result.matches.size >= 2 and is_close(result.matches, fitted, request.tolerance)
   } else {
     result.matches.is_empty()
   }
@@ -117,6 +155,30 @@ pub fn of(request: Request, steps: Int = search.default_steps) -> Report {
   claim are_peaks_of(request, result.unexplained)
   claim are_lines_of(request, result.missing)
   claim result.id == request.id
+  claim (result.drift is none) == (request.previous is none)
+  claim if request.previous is some(previous) and result.status == :confirmed {
+    result.calibration is some(fitted)
+      and result.drift
+        == if has_moved(request, previous, result.matches, fitted) {
+          Drift.drifted
+        } else {
+          Drift.steady
+        }
+  }
+
+  claim if request.previous is some(previous) and result.calibration is some(fitted) {
+    result.shift is some(shift) and is_largest_shift(shift, previous, result.matches, fitted)
+  } else {
+    result.shift is none
+  }
+
+  claim if request.previous is some(previous) and result.drift is some(:steady) {
+    is_still_usable(request, previous, result.matches)
+  } by {
+    if request.previous is some(previous) and result.calibration is some(fitted) {
+      unmoved_is_usable(request, previous, result.matches, fitted)
+    }
+  }
 
   Findings { best, rival, is_finished } = search.find(request, steps)
   fitted = best?.calibration
@@ -164,7 +226,45 @@ pub fn of(request: Request, steps: Int = search.default_steps) -> Report {
   }
 }
 
+proof fn unmoved_is_usable(
+  request: Request,
+  previous: Previous,
+  matches: [Match],
+  fitted: Calibration,
+) {
+  require are_genuine(request, matches), is_close(matches, fitted, request.tolerance)
+  require not has_moved(request, previous, matches, fitted)
+  claim is_still_usable(request, previous, matches)
+
+  allowed = previous.max_shift else request.tolerance
+  prove every named in matches {
+    (previous.scale * named.position + previous.offset - named.energy).abs()
+      <= (allowed + request.tolerance) * 1.000001
+  } by {
+    errors_add(
+      previous.scale * named.position + previous.offset,
+      fitted.scale * named.position + fitted.offset,
+      named.energy,
+      allowed,
+      request.tolerance,
+    )
+  }
+}
+
+proof fn errors_add(
+  before: F64,
+  now: F64,
+  energy: Number,
+  allowed: Tolerance,
+  tolerance: Tolerance,
+) {
+  require before.abs() <= 1e19
+  require not ((before - now).abs() > allowed), (now - energy).abs() <= tolerance
+  claim (before - energy).abs() <= (allowed + tolerance) * 1.000001
+}
+
 fn matches_of(request: Request, reading: Reading) -> List<Match> {
+  claim result.size == reading.alignment.pairs.size
   claim is_in_order(result)
   claim are_genuine(request, result)
   claim if search.fits(request, reading) {

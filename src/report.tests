@@ -179,6 +179,33 @@ test "a confirmed calibration says whether the detector has drifted" {
   expect compared(positions, 0.501, max_shift: 3.0).drift == :steady
 }
 
+test "a drift just past the limit is reported, at either end of the spectrum and in either direction" {
+  (tolerance, max_shift, limit) =
+    each((0.5, none, 0.5), (0.5, some(0.2), 0.2), (0.5, some(3.0), 3.0))
+  (share, expected) =
+    each((0.0, Drift.steady), (0.999, :steady), (1.001, :drifted), (50.0, :drifted))
+  shift = each(-1.0, 1.0) * share * limit
+
+  // The previous calibration is out by `shift` at one end, and by a part of that at the other.
+  (low, high) = (1319.4, 2661.0)
+  part = each(-0.9, 0.0, 0.9)
+  (at_low, at_high) = each((shift, part * shift), (part * shift, shift))
+  tilt = (at_high - at_low) / (high - low)
+  previous = Previous { scale: 0.5 + tilt, offset: 2.0 + at_low - tilt * low, max_shift }
+
+  report = of(Request { ..check_sources([low, 2342.4, high]), tolerance, previous })
+  expect report.drift == expected
+  expect report.shift is some(reported) and reported.is_near(shift, 1e-6)
+}
+
+test "the summary begins with the verdict on drift" {
+  positions = [1319.4, 2342.4, 2661.0]
+  expect compared(positions, 0.5).summary.starts_with("The detector hasn't drifted. Named 3")
+  expect compared(positions, 0.6).summary.starts_with("The detector has drifted. Named 3")
+  expect compared(positions[1..], 0.5).summary
+    .starts_with("Can't tell whether the detector has drifted. Named 2")
+}
+
 test "drift is unknown unless the calibration is confirmed" {
   positions = each(List<F64>(), [2342.4, 2661.0], [1319.4, 2343.4, 2661.0, 2917.6])
   expect compared(positions, each(0.5, 0.7)).drift == :unknown

@@ -15,10 +15,11 @@ const steps_per_fit = 10
 
 pub data Reading { alignment: Alignment, calibration: Calibration, score: F64 }
 
-// Every match is a real peak and a real line, and the calibration puts them within the tolerance.
+// There are at least two matches. Each is a real peak and a real line, and the calibration puts
+// them within the tolerance.
 pub spec fn fits(request: Request, found: Reading?) -> Bool {
   reading = found else return true
-  every pair in reading.alignment.pairs {
+  reading.alignment.pairs.size >= 2 and every pair in reading.alignment.pairs {
     pair.peak < request.peaks.size
       and pair.line < request.lines.size
       and (
