@@ -80,7 +80,8 @@ A rival has a match that the best doesn't. It fits nearly as well if it trails b
 - The calibration puts each named peak within the tolerance of its line, and so does a rival's. The search checks this of each alignment that it considers, and passes over those that fail.
 - Each peak is either named or unexplained. A line is listed as missing exactly when it's strong and has no peak.
 - Every peak and line in the report is one of the request's, is listed once, and has its own name or height. The id is the request's.
-- `confirmed` needs at least three matches. A report is `ambiguous` exactly when it has a rival.
+- `confirmed` needs at least three matches. A report is `confirmed` exactly when it has no doubts, and `ambiguous` exactly when it has a rival.
+- If the search found a rival, or was cut short, the report says so and isn't `confirmed`. A rival has a match that the best alignment doesn't.
 - `drifted` and `steady` are only said of a confirmed calibration. Given `previous`, a confirmed report always says one of them, and says `drifted` exactly when the two calibrations differ at some named peak by more than `max_shift`, or the tolerance if that's left out. `shift` is the largest such difference.
 - After `steady`, the previous calibration is still usable. It puts each named peak within that limit plus the tolerance of its line, give or take a millionth of that sum.
 

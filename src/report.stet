@@ -7,6 +7,8 @@ import ./request { Label, Number, Previous, Request, Tolerance }
 import ./search { Findings, Reading }
 import ./verdict { Doubt, Evidence, Status }
 
+part report_lemmas
+
 // `residual` is the peak's calibrated energy, less its line's.
 pub data Match is Json { position: F64, line: Text, energy: F64, residual: F64 }
 
@@ -94,6 +96,34 @@ spec fn are_lines_of(request: Request, missing: [Missing]) -> Bool {
     })
 }
 
+// The report holds back nothing that the search found.
+spec fn tells_of(report: Report, findings: Findings) -> Bool {
+  report.matches.size == (findings.best?.alignment.pairs.size else 0)
+    and identical(report.calibration, findings.best?.calibration)
+    and identical(report.rival?.calibration, findings.rival?.calibration)
+    and report.doubts.has(:rival) == (findings.rival is not none)
+    and report.doubts.has(:search_unfinished) == not findings.is_finished
+}
+
+// These are the reading's matches, in its order.
+spec fn follows(request: Request, matches: [Match], reading: Reading) -> Bool {
+  matches.size == reading.alignment.pairs.size and every i, pair in reading.alignment.pairs {
+    pair.peak < request.peaks.size
+      and pair.line < request.lines.size
+      and matches[i].position == request.peaks[pair.peak].position
+      and matches[i].energy == request.lines[pair.line].energy
+  }
+}
+
+// The rival has a match that the best alignment doesn't.
+spec fn differs(rival: [Match], best: [Match]) -> Bool {
+  any other in rival {
+    not any named in best {
+      named.position == other.position and named.energy == other.energy
+    }
+  }
+}
+
 // The previous calibration misreads some named peak by more than the request allows.
 spec fn has_moved(
   request: Request,
@@ -135,6 +165,9 @@ spec fn is_largest_shift(
 pub fn of(request: Request, steps: Int = search.default_steps) -> Report {
   claim if result.status == :confirmed { result.matches.size >= 3 }
   claim (result.status == :ambiguous) == (result.rival is not none)
+  claim (result.status == :confirmed) == result.doubts.is_empty()
+  claim if search.find(request, steps) returns findings { tells_of(result, findings) }
+  claim if result.rival is some(other) { differs(other.matches, result.matches) }
   claim if result.drift is some(:drifted | :steady) { result.status == :confirmed }
   claim is_in_order(result.matches)
   claim if result.rival is some(rival) { is_in_order(rival.matches) }
@@ -183,6 +216,17 @@ pub fn of(request: Request, steps: Int = search.default_steps) -> Report {
   Findings { best, rival, is_finished } = search.find(request, steps)
   fitted = best?.calibration
   matches = if best is some(reading) { matches_of(request, reading) } else { [] }
+  contender = rival.map(reading => Rival {
+    calibration: reading.calibration,
+    matches: matches_of(request, reading),
+  })
+
+  prove if contender is some(other) { differs(other.matches, matches) } by {
+    if best is some(first) and rival is some(second) and contender is some(other) {
+      other_pair_is_other_match(request, first, second, matches, other.matches)
+    }
+  }
+
   missing = missing_lines(request, matches, fitted)
   evidence = Evidence {
     matches: matches.size,
@@ -194,7 +238,7 @@ pub fn of(request: Request, steps: Int = search.default_steps) -> Report {
 
   (status, doubts) = (verdict.status(evidence), verdict.doubts(evidence))
   shift = if request.previous is some(previous) and fitted is some(current) {
-    drift.shift(previous, current, matches.map(named => named.position))
+    largest_shift(previous, matches, current)
   } else {
     none
   }
@@ -219,52 +263,19 @@ pub fn of(request: Request, steps: Int = search.default_steps) -> Report {
     matches,
     unexplained: unexplained_peaks(request, matches, fitted),
     missing,
-    rival: rival.map(reading => Rival {
-      calibration: reading.calibration,
-      matches: matches_of(request, reading),
-    }),
+    rival: contender,
   }
 }
 
-proof fn unmoved_is_usable(
-  request: Request,
-  previous: Previous,
-  matches: [Match],
-  fitted: Calibration,
-) {
-  require are_genuine(request, matches), is_close(matches, fitted, request.tolerance)
-  require not has_moved(request, previous, matches, fitted)
-  claim is_still_usable(request, previous, matches)
+fn largest_shift(previous: Previous, matches: [Match], fitted: Calibration) -> F64? {
+  claim (result is none) == matches.is_empty()
+  claim if result is some(amount) { is_largest_shift(rounded(amount), previous, matches, fitted) }
 
-  allowed = previous.max_shift else request.tolerance
-  prove every named in matches {
-    (previous.scale * named.position + previous.offset - named.energy).abs()
-      <= (allowed + request.tolerance) * 1.000001
-  } by {
-    errors_add(
-      previous.scale * named.position + previous.offset,
-      fitted.scale * named.position + fitted.offset,
-      named.energy,
-      allowed,
-      request.tolerance,
-    )
-  }
-}
-
-proof fn errors_add(
-  before: F64,
-  now: F64,
-  energy: Number,
-  allowed: Tolerance,
-  tolerance: Tolerance,
-) {
-  require before.abs() <= 1e19
-  require not ((before - now).abs() > allowed), (now - energy).abs() <= tolerance
-  claim (before - energy).abs() <= (allowed + tolerance) * 1.000001
+  drift.shift(previous, fitted, matches.map(named => named.position))
 }
 
 fn matches_of(request: Request, reading: Reading) -> List<Match> {
-  claim result.size == reading.alignment.pairs.size
+  claim follows(request, result, reading)
   claim is_in_order(result)
   claim are_genuine(request, result)
   claim if search.fits(request, reading) {

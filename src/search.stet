@@ -30,6 +30,12 @@ pub spec fn fits(request: Request, found: Reading?) -> Bool {
   }
 }
 
+// It has a match that `other` doesn't.
+pub spec fn disagrees(found: Reading?, other: Alignment) -> Bool {
+  reading = found else return true
+  any pair in reading.alignment.pairs { not other.pairs.has(pair) }
+}
+
 // If the search ran out of steps, `reading` is the best that it had found by then.
 data Outcome { reading: Reading?, is_finished: Bool }
 
@@ -50,11 +56,17 @@ type Search {
   path: Alignment = Alignment(),
 }
   claim fits(@request, @found)
-  claim every method { identical(@request, old @request) }
+  claim disagrees(@found, @excluded)
+  claim every method {
+    identical(@request, old @request) and @excluded == old @excluded
+  }
 
 // The searches for the best alignment and for its rival may each take this many steps.
 pub fn find(request: Request, steps: Int = default_steps) -> Findings {
   claim fits(request, result.best) and fits(request, result.rival)
+  claim if result.rival is not none {
+    result.best is some(best) and disagrees(result.rival, best.alignment)
+  }
 
   first = find_best(request, steps)
   if first.is_finished and first.reading is some(best) {
@@ -84,7 +96,7 @@ fn find_best(request: Request, steps: Int) -> Outcome {
 // Finds the closest alignment that fits nearly as well as the best, and has a match that the best
 // doesn't. Its score includes the handicap.
 fn find_rival(request: Request, best: Reading, steps: Int) -> Outcome {
-  claim fits(request, result.reading)
+  claim fits(request, result.reading) and disagrees(result.reading, best.alignment)
 
   var worths = Worths(request)
   to_beat = worths.handicap(best.alignment, best.score)
@@ -94,7 +106,7 @@ fn find_rival(request: Request, best: Reading, steps: Int) -> Outcome {
 
 // Wide alignments come first, since a high score early on rules out most of the narrow ones.
 fn Search.run(edit self) -> Outcome {
-  claim fits(@request, result.reading)
+  claim fits(@request, result.reading) and disagrees(result.reading, @excluded)
 
   for gap in reverse 1..@request.peaks.size {
     for first_peak in 0..@request.peaks.size - gap {

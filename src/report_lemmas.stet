@@ -1,0 +1,51 @@
+// Steps in the proofs of a report's claims.
+part of report
+
+proof fn other_pair_is_other_match(
+  request: Request,
+  best: Reading,
+  rival: Reading,
+  named: [Match],
+  others: [Match],
+) {
+  require follows(request, named, best), follows(request, others, rival)
+  require search.disagrees(rival, best.alignment)
+  claim differs(others, named)
+}
+
+proof fn unmoved_is_usable(
+  request: Request,
+  previous: Previous,
+  matches: [Match],
+  fitted: Calibration,
+) {
+  require are_genuine(request, matches), is_close(matches, fitted, request.tolerance)
+  require not has_moved(request, previous, matches, fitted)
+  claim is_still_usable(request, previous, matches)
+
+  allowed = previous.max_shift else request.tolerance
+  prove every named in matches {
+    (previous.scale * named.position + previous.offset - named.energy).abs()
+      <= (allowed + request.tolerance) * 1.000001
+  } by {
+    errors_add(
+      previous.scale * named.position + previous.offset,
+      fitted.scale * named.position + fitted.offset,
+      named.energy,
+      allowed,
+      request.tolerance,
+    )
+  }
+}
+
+proof fn errors_add(
+  before: F64,
+  now: F64,
+  energy: Number,
+  allowed: Tolerance,
+  tolerance: Tolerance,
+) {
+  require before.abs() <= 1e19
+  require not ((before - now).abs() > allowed), (now - energy).abs() <= tolerance
+  claim (before - energy).abs() <= (allowed + tolerance) * 1.000001
+}
