@@ -85,6 +85,10 @@ A rival has a match that the best doesn't. It fits nearly as well if it trails b
 - `drifted` and `steady` are only said of a confirmed calibration. Given `previous`, a confirmed report always says one of them, and says `drifted` exactly when the two calibrations differ at some named peak by more than `max_shift`, or the tolerance if that's left out. `shift` is the largest such difference.
 - After `steady`, the previous calibration is still usable. It puts each named peak within that limit plus the tolerance of its line, give or take a millionth of that sum.
 
+**Proved** of a datagram that the JSON reader accepts:
+- The request that's solved has the same peaks, lines, id, tolerance, `strong_intensity` and `previous` that were read. It's never refused if it has at most 100 peaks and 200 lines, each at least 0.000001 from the others.
+- The text of the reply is that request's report, in JSON.
+
 It's also proved that the function that limits a remote sender's reply keeps to three times the request.
 
 **Only tested:**

@@ -1,4 +1,5 @@
 // These tests run the real main on a simulated network and clock.
+import json
 import tasks
 import server/scenarios { checkpoint, send_sigterm, udp_connect_to, write_bytes }
 
@@ -19,6 +20,70 @@ const lone_peak = `{"id":"a","peaks":[{"position":5,"height":9}],"lines":[],"tol
 test "a request is answered under its id" {
   with_server(() => {
     expect send("monitor", lone_peak).starts_with(`{"status":"unconfirmed","id":"a",`)
+  })
+}
+
+// At half a keV to a channel, from 2 keV, with one stray peak. Neither list is in order. One of the
+// unseen lines is just strong by default, and one is just too faint.
+fn check_sources(optional_fields: Str) -> Text {
+  peaks = [
+    `{"position":2660,"height":3}`,
+    `{"position":1320,"height":9}`,
+    `{"position":2918,"height":1}`,
+    `{"position":2340,"height":4}`,
+  ]
+  lines = [
+    `{"name":"Co-60 a","energy":1172}`,
+    `{"name":"Ba-133","energy":356,"intensity":10}`,
+    `{"name":"Co-60 b","energy":1332}`,
+    `{"name":"Am-241","energy":60,"intensity":9.99}`,
+    `{"name":"Cs-137","energy":662}`,
+  ]
+  `{"peaks":[`
+    + peaks.join(",")
+    + `],"lines":[`
+    + lines.join(",")
+    + `],"tolerance":1`
+    + optional_fields
+    + "}"
+}
+
+test "every field of a request reaches the reply, under the names that README.md gives" {
+  fields =
+    `,"id":"run 7","strong_intensity":5,"previous":{"scale":0.5,"offset":2.5,"max_shift":0.25}`
+  with_server(() => {
+    expect send("monitor", check_sources(fields))
+      == `{"status":"confirmed","id":"run 7",`
+        + `"summary":"The detector has drifted. Named 3 of 4 peaks, with 2 strong lines missing.",`
+        + `"doubts":[],"drift":"drifted","shift":0.5,"calibration":{"scale":0.5,"offset":2},`
+        + `"matches":[{"position":1320,"line":"Cs-137","energy":662,"residual":0},`
+        + `{"position":2340,"line":"Co-60 a","energy":1172,"residual":0},`
+        + `{"position":2660,"line":"Co-60 b","energy":1332,"residual":0}],`
+        + `"unexplained":[{"position":2918,"height":1,"energy":1461}],`
+        + `"missing":[{"line":"Am-241","energy":60,"position":116},`
+        + `{"line":"Ba-133","energy":356,"position":708}]}`
+  })
+}
+
+test "the limit on drift is the tolerance, unless the request gives another" {
+  (rest, drift) = each(
+    (`"offset":2.999`, "steady"),
+    (`"offset":3.001`, "drifted"),
+    (`"offset":0.999`, "drifted"),
+    (`"offset":6.999,"max_shift":5`, "steady"),
+    (`"offset":7.001,"max_shift":5`, "drifted"),
+  )
+  with_server(() => {
+    reply = send("monitor", check_sources(`,"previous":{"scale":0.5,` + rest + "}"))
+    expect json.parse(reply).at("drift").as_text() == drift
+  })
+}
+
+test "by default a line is strong from 10 up, and nothing is said about drift" {
+  with_server(() => {
+    reply = send("monitor", check_sources(""))
+    expect reply.ends_with(`"missing":[{"line":"Ba-133","energy":356,"position":708}]}`)
+    expect not reply.contains("drift") and not reply.contains("shift")
   })
 }
 

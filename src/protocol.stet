@@ -19,12 +19,19 @@ pub fn deserves_reply(datagram: [u8]) -> Bool {
 }
 
 pub fn reply_to(datagram: [u8]) -> Text {
+  claim if request.decode(datagram) returns asked { json.spells(result, report.of(asked)) }
+
   asked = request.decode(datagram) catch e { return refusal(datagram, :invalid, e.reason) }
   json.encode(report.of(asked))
 }
 
 // Returns the same as `reply_to`, or none if that would take more than a few milliseconds.
 pub fn quick_reply_to(datagram: [u8]) -> Text? {
+  claim if request.decode(datagram) returns asked and result is some(reply) {
+    json.spells(reply, report.of(asked, quick_steps))
+      and not report.of(asked, quick_steps).doubts.has(:search_unfinished)
+  }
+
   asked = request.decode(datagram) catch e { return refusal(datagram, :invalid, e.reason) }
   attempt = report.of(asked, quick_steps)
   if attempt.doubts.has(:search_unfinished) { none } else { json.encode(attempt) }

@@ -51,17 +51,73 @@ pub data Request {
 
 pub data Invalid { reason: Text }
 
+// The request has all that the message has, and only the order of the lists may differ.
+spec fn is_as_sent(request: Request, sent: Message) -> Bool {
+  is_permutation(request.peaks, sent.peaks)
+    and is_permutation(request.lines, sent.lines)
+    and request.id == sent.id
+    and identical(request.tolerance, sent.tolerance)
+    and identical(request.strong_intensity, sent.strong_intensity)
+    and identical(request.previous, sent.previous)
+}
+
+spec fn is_within_limits(sent: Message) -> Bool {
+  sent.peaks.size <= 100
+    and sent.lines.size <= 200
+    and are_apart(sent.peaks.map(peak => peak.position))
+    and are_apart(sent.lines.map(line => line.energy))
+}
+
+spec fn are_apart(numbers: [Number]) -> Bool {
+  every i in 0..numbers.size {
+    every j in 0..numbers.size {
+      i == j or numbers[i] - numbers[j] >= 0.000001 or numbers[j] - numbers[i] >= 0.000001
+    }
+  }
+}
+
 pub fn decode(datagram: [u8]) -> Request fails Invalid {
+  claim if succeeds {
+    json.decode_strict<Message>(datagram, accepts_non_finite: false) returns sent
+      and is_as_sent(result, sent)
+  }
+
+  claim if json.decode_strict<Message>(datagram, accepts_non_finite: false) returns sent
+      and is_within_limits(sent) {
+    succeeds
+  }
+
   message = json.decode_strict<Message>(datagram, accepts_non_finite: false) catch e {
     // The error may quote a field's name, which can be as long as the datagram.
     fail Invalid { reason: "{e}".first_bytes(200) }
   }
 
+  spec is_valid = is_within_limits(message)
   if message.peaks.size > max_peaks { fail Invalid { reason: "more than {max_peaks} peaks" } }
   if message.lines.size > max_lines { fail Invalid { reason: "more than {max_lines} lines" } }
 
   peaks = message.peaks.sorted_by(peak => peak.position)
   lines = message.lines.sorted_by(line => line.energy)
+  prove if is_valid {
+    every i in 0..peaks.size {
+      every j in 0..peaks.size {
+        i == j
+          or peaks[i].position - peaks[j].position >= 0.000001
+          or peaks[j].position - peaks[i].position >= 0.000001
+      }
+    }
+  }
+
+  prove if is_valid {
+    every i in 0..lines.size {
+      every j in 0..lines.size {
+        i == j
+          or lines[i].energy - lines[j].energy >= 0.000001
+          or lines[j].energy - lines[i].energy >= 0.000001
+      }
+    }
+  }
+
   check_apart(peaks.map(peak => peak.position), "peaks")
   check_apart(lines.map(line => line.energy), "lines")
   Request {
@@ -76,6 +132,8 @@ pub fn decode(datagram: [u8]) -> Request fails Invalid {
 
 // Two entries at one place have no order for the matches to preserve.
 fn check_apart(rising: [Number], what: Str) fails Invalid {
+  claim if are_apart(rising) and rising.is_sorted() { succeeds }
+
   for i in 1..rising.size {
     if rising[i] - rising[i - 1] < min_gap {
       fail Invalid { reason: "two {what} are at {rising[i]}, so merge them into one" }

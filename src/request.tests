@@ -21,6 +21,10 @@ test "both lists are put in order" {
   expect request.lines.map(line => line.energy) == [5.0, 7.0]
 }
 
+test "a line's intensity is 100 if it's left out" {
+  expect decode(message(lines: lines_at([5]))).lines[0].intensity == 100.0
+}
+
 test "two entries at one place are refused" {
   expect refusal(message(peaks_at([5, 9, 5]))) == "two peaks are at 5, so merge them into one"
   expect refusal(message(lines: lines_at([5, 5]))) == "two lines are at 5, so merge them into one"
