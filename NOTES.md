@@ -18,6 +18,7 @@
 7. I'm never told that my detector has drifted, or that it hasn't, on a calibration that isn't confirmed.
 8. On one that is, I'm told that it has drifted exactly when my previous calibration misreads a named peak by more than my limit.
 9. A valid request is never refused as invalid, and every field that I send counts.
+10. A sender whose address isn't in 127.0.0.0/8, or ::1, never gets more than three times the bytes that it sent.
 
 ## Other rules that a user would notice
 - The scale is always positive, and neither it nor the offset is otherwise limited. The previous calibration plays no part in the search, so it can't hide a drift.

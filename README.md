@@ -95,4 +95,4 @@ It's also proved that the function that limits a remote sender's reply keeps to 
 - That the search finds the best alignment, and a rival whenever there is one. It's compared with trying every alignment, on 1,500 small spectra.
 - That the residuals are right.
 - The other doubts. Chance is an estimate: in simulations, unrelated peaks were confirmed in at most 3% of trials. No real detector's data has been tried.
-- Reading requests, writing replies, and behavior under load. Telling a remote sender from a local one is tested, but no test sends from another machine.
+- Reading requests, writing replies, and behavior under load. Remote senders are tested on a simulated network, but no test sends from another machine.

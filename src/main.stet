@@ -32,8 +32,11 @@ fn slow_reply_to(request: [u8]) -> Text {
   reply else protocol.busy_reply_to(request)
 }
 
+// Only 127.0.0.0/8 and ::1 count. `Addr.scope` won't do, since it also takes the 6to4 and NAT64
+// forms of 127.0.0.1 for loopback, and another machine can send from those.
 fn is_on_this_machine(sender: addr.Endpoint?) -> Bool {
-  sender is some(endpoint) and endpoint.address.unmapped().scope() == :loopback
+  sender is some(endpoint)
+    and endpoint.address.unmapped() is :v4(0x7f00_0000..=0x7fff_ffff) | :v6(0, 1)
 }
 
 fn answer(socket: net.Socket, datagram: Datagram) {

@@ -1,4 +1,5 @@
 // These tests run the real main on a simulated network and clock.
+import fake_net
 import json
 import tasks
 import server/scenarios { checkpoint, send_sigterm, udp_connect_to, write_bytes }
@@ -139,11 +140,42 @@ test "clients that ask at once each get their own answer, whether it's quick or 
 
 test "only a loopback sender is exempt from the limit on a reply's size" {
   expect is_on_this_machine(
-    addr.Endpoint.read(each("127.0.0.1:9", "[::1]:9", "[::ffff:127.0.0.1]:9"))
+    addr.Endpoint.read(each("127.0.0.1:9", "127.255.255.255:9", "[::1]:9", "[::ffff:127.0.0.1]:9"))
   )
-  expect not is_on_this_machine(addr.Endpoint.read(each("10.0.0.1:9", "[2001:db8::1]:9")))
+  expect not is_on_this_machine(
+    addr.Endpoint.read(
+      each("10.0.0.1:9", "126.255.255.255:9", "128.0.0.0:9", "[::2]:9", "[2001:db8::1]:9")
+    )
+  )
+  expect not is_on_this_machine(none)
   with_server(() => {
     expect send("monitor", `{`).starts_with(`{"status":"invalid"`)
+  })
+}
+
+// Sends from a socket at `address`, since a scene's own clients are all on this machine. Returns
+// what the server sent back, because the simulated network can't deliver to a remote IPv6 address.
+fn send_from(address: Str, datagram: Str) -> List<Text> {
+  fake_net.at(address)
+  :ok(socket) = Udp.connect("127.0.0.1", 8090) else panic("the server is listening")
+  earlier = Udp.reply.calls.size
+  expect Udp.write(socket, datagram) is :sent
+  scenarios.wait(1s)
+  Udp.reply.calls[earlier..].map(call => call.args.bytes.utf8_lossy())
+}
+
+test "a remote sender gets at most three times what it sent, and its reply once it has padded" {
+  // The last two are the 6to4 and NAT64 addresses for 127.0.0.1, which come from other machines.
+  address = each("10.0.0.1", "2001:db8::1", "2002:7f00:1::1", "64:ff9b::7f00:1")
+  whole = protocol.reply_to(lone_peak)
+  needed = whole.size.ceil_div(3)
+  scenarios.run(main, settings: ["--listen", "[::]:8090"], () => {
+    expect send_from("127.0.0.1", lone_peak) == [whole]
+    expect send_from(address, `{`) == []
+    expect send_from(address, lone_peak.pad_end(needed - 1)) == [
+      `{"status":"needs_padding","id":"a","summary":"add spaces to make it ` + "{needed} bytes\"}",
+    ]
+    expect send_from(address, lone_peak.pad_end(needed)) == [whole]
   })
 }
 
