@@ -89,7 +89,7 @@ A rival has a match that the best doesn't. It fits nearly as well if it trails b
 - The request that's solved has the same peaks, lines, id, tolerance, `strong_intensity` and `previous` that were read. It's never refused if it has at most 100 peaks and 200 lines, each at least 0.000001 from the others.
 - The text of the reply is that request's report, in JSON.
 
-It's also proved that the function that limits a remote sender's reply keeps to three times the request.
+**Proved** of the server: it sends nothing but replies, at most one for each datagram that it's handling, and only to that datagram's sender. Unless the sender has a loopback address, the reply is at most three times the datagram's size. A datagram that begins as a reply does is never answered, and a local request always is.
 
 **Only tested:**
 - That the search finds the best alignment, and a rival whenever there is one. It's compared with trying every alignment, on 1,500 small spectra.

@@ -12,6 +12,10 @@ import serving
 import tasks
 import ./protocol
 
+// `answer` is the only way for anything to leave, so its limit covers the whole server.
+claim never uses Udp.reply except [answer]
+claim never uses network except [net.listen_udp, LocalPort.of_socket, Udp.receive, Udp.reply]
+
 // The longest searches take a few seconds, so this leaves time for one to wait its turn.
 const reply_deadline = 10s
 
@@ -35,11 +39,29 @@ fn slow_reply_to(request: [u8]) -> Text {
 // Only 127.0.0.0/8 and ::1 count. `Addr.scope` won't do, since it also takes the 6to4 and NAT64
 // forms of 127.0.0.1 for loopback, and another machine can send from those.
 fn is_on_this_machine(sender: addr.Endpoint?) -> Bool {
+  claim result == match sender?.address {
+    some(:v4(number)) => number >> 24 == 127
+    some(:v6(high, low)) => high == 0 and (low == 1 or low >> 24 == 0xffff_7f)
+    none => false
+  }
+
   sender is some(endpoint)
     and endpoint.address.unmapped() is :v4(0x7f00_0000..=0x7fff_ffff) | :v6(0, 1)
 }
 
 fn answer(socket: net.Socket, datagram: Datagram) {
+  claim Udp.reply.calls.size <= 1
+  claim before Udp.reply(_, to, bytes) {
+    to == datagram.sender
+      and (is_on_this_machine(to.endpoint()) or bytes.size <= 3 * datagram.bytes.size)
+  }
+
+  claim if datagram.bytes.starts_with(`{"status":`) { Udp.reply never called }
+  claim if protocol.deserves_reply(datagram.bytes)
+      and is_on_this_machine(datagram.sender.endpoint()) {
+    Udp.reply called
+  }
+
   if not protocol.deserves_reply(datagram.bytes) { return }
 
   reply = protocol.quick_reply_to(datagram.bytes) else slow_reply_to(datagram.bytes)
