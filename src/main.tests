@@ -138,6 +138,11 @@ test "clients that ask at once each get their own answer, whether it's quick or 
   })
 }
 
+test "a long search that's out of time gets `busy`, under its id" {
+  expect tasks.limit_waits(0s, () => slow_reply_to(lone_peak))
+    == `{"status":"busy","id":"a","summary":"too much work is waiting, so try again later"}`
+}
+
 test "only a loopback sender is exempt from the limit on a reply's size" {
   expect is_on_this_machine(
     addr.Endpoint.read(each("127.0.0.1:9", "127.255.255.255:9", "[::1]:9", "[::ffff:127.0.0.1]:9"))

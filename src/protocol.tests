@@ -53,7 +53,8 @@ test "numbers at the ends of their ranges give a finite reply" {
 }
 
 test "the longest reply fits in a datagram" {
-  number = -1.2345678901234567e-100
+  number = -0.0000012345678901234567  // No number is written with more than these 25 characters.
+  expect json.encode(number).size == 25
   line = "\"".repeat(request.max_label_size)
   matches = List.filled(request.max_peaks, report.Match {
     position: number,

@@ -67,7 +67,10 @@ def flood_does_not_hold_up_a_small_request():
         assert ask(small) == expected
         assert time.monotonic() - started < 3
 
+    # However many are waiting, each is answered within the 10 seconds that a long search is given.
+    started = time.monotonic()
     statuses = {receive(sock)["status"] for sock in flooders}
+    assert time.monotonic() - started < 15
     assert statuses <= {"busy", "unconfirmed"}, statuses
 
 
