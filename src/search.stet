@@ -48,12 +48,15 @@ type Search {
   steps_left: Int,
   to_beat: F64 = 0.0,
   found: Reading? = none,
-  excluded: Alignment = Alignment(),  // Neither this nor any part of it may be the answer.
+  excluded: Alignment = Alignment(),   // Neither this nor any part of it may be the answer.
+  postponed: List<(Pair, Pair)> = [],  // the ends of corridors to come back to, widest first
 
   // The rest describes the corridor that's being searched.
   candidates: List<Candidate> = [],
   ceilings: List<F64> = [],  // the most that the candidates from each index on could add to a score
   path: Alignment = Alignment(),
+  // An alignment scored well enough, but left a peak beyond the tolerance.
+  has_near_miss: Bool = false,
 }
   claim fits(@request, @found)
   claim disagrees(@found, @excluded)
@@ -115,7 +118,11 @@ fn Search.run(edit self) -> Outcome {
     }
   }
 
-  Outcome { reading: @found, is_finished: true }
+  while @steps_left >= 0 and @postponed.pop() is some((first, last)) {
+    @try_ends(first, last, @inner_matches_needed(), may_postpone: false)
+  }
+
+  Outcome { reading: @found, is_finished: @steps_left >= 0 }
 }
 
 // How many matches an alignment needs between its ends, to have any hope.
@@ -131,15 +138,19 @@ fn Search.try_outer_peaks(edit self, first_peak: Size, last_peak: Size) {
     for last_line in reverse first_line + needed + 1..@request.lines.size {
       first = Pair { peak: first_peak, line: first_line }
       last = Pair { peak: last_peak, line: last_line }
-      has_hope =
-        corridor.collect(@request, @worths, first, last, needed, edit @candidates, edit @steps_left)
-      if has_hope { @try_corridor(first, last) }
+      @try_ends(first, last, needed, may_postpone: true)
       if @steps_left < 0 { return }
     }
   }
 }
 
-fn Search.try_corridor(edit self, first: Pair, last: Pair) {
+fn Search.try_ends(edit self, first: Pair, last: Pair, needed: Int, may_postpone: Bool) {
+  has_hope =
+    corridor.collect(@request, @worths, first, last, needed, edit @candidates, edit @steps_left)
+  if has_hope { @try_corridor(first, last, may_postpone) }
+}
+
+fn Search.try_corridor(edit self, first: Pair, last: Pair, may_postpone: Bool) {
   ends = Tally.of_ends(first, last, @worths)
 
   // Two sets of matches never fit better together than apart. So the best score of the later
@@ -158,12 +169,21 @@ fn Search.try_corridor(edit self, first: Pair, last: Pair) {
   // The bar starts near the ceiling here too. Under a low one, each poor early choice would be
   // explored to the end before a better one was tried.
   floor = @to_beat
+  @has_near_miss = false
   var bar = ends.score() + @ceilings[0]
   while bar > floor and @steps_left >= 0 {
     bar = max(bar - 0.5, floor)
     @to_beat = bar
     @explore(0, ends, last)
     if @to_beat > bar { return }
+
+    // If it's an end that's beyond the tolerance, every alignment here may fail, and there are far
+    // too many to try. A narrower corridor scores about as well without that end, so let it go
+    // first and raise the floor.
+    if may_postpone and @has_near_miss and bar > floor {
+      @postponed.push((first, last))
+      break
+    }
   }
 
   @to_beat = floor
@@ -218,7 +238,11 @@ fn Search.explore(edit self, from: Size, tally: Tally, last: Pair) {
 fn Search.offer_path(edit self, score: F64) {
   @steps_left -= steps_per_fit * @path.pairs.size
   if @path.is_part_of(@excluded) { return }
-  fitted = calibration.of(@request, @path) else return
+  fitted = calibration.of(@request, @path) else {
+    @has_near_miss = true
+    return
+  }
+
   @found = Reading { alignment: @path, calibration: fitted, score }
   @to_beat = score
 }

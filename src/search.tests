@@ -83,6 +83,19 @@ test "a rival is reported exactly when trying them all finds one" {
   expect rivals > 200 and clear_wins > 200
 }
 
+test "a first or last peak that's just beyond the tolerance doesn't use up the steps" {
+  var rng = random.new(4)
+  energies = List.filled_by(40, i => 50.0 * F64(i) + 30.0 * rng.float())
+  var positions = copy energies
+  strays: List<Int> = each([0], [39], [0, 39], [0, 1, 20, 39])
+  for peak in strays { positions[peak] += 1.6 }
+
+  findings = find(samples.plain(positions, energies), default_steps / 100)
+  expect findings.is_finished
+  expect findings.best.map(reading => pairs_of(reading))
+    == List.filled_by(40, i => (i, i)).filter(((peak, _)) => not strays.has(peak))
+}
+
 test "a rich spectrum is solved with steps to spare" {
   var rng = random.new(3)
   (seen, listed) = each((40, 100), (90, 100))
