@@ -92,7 +92,7 @@ A rival has a match that the best doesn't. It fits nearly as well if it trails b
 **Proved** of the server: it sends nothing but replies, at most one for each datagram that it's handling, and only to that datagram's sender. Unless the sender has a loopback address, the reply is at most three times the datagram's size. A datagram that begins as a reply does is never answered, and a local request always is.
 
 **Only tested:**
-- That the search finds the best alignment, and a rival whenever there is one. It's compared with trying every alignment, on 1,500 small spectra.
+- That the search finds the best alignment, and a rival whenever there is one. It's compared with trying every alignment, on 1,500 spectra of up to seven peaks. On about 1,150 with 10 to 40 peaks, it's compared with a plain search that skips only what can't score enough. Those have strays, doublets, combs and repeated patterns.
 - That the residuals are right.
 - The other doubts. Chance is an estimate: in simulations, unrelated peaks were confirmed in at most 3% of trials. No real detector's data has been tried.
 - Reading requests, writing replies, and behavior under load. Remote senders are tested on a simulated network, but no test sends from another machine.

@@ -30,3 +30,41 @@ pub fn crowded(seed: u64) -> Request {
     tolerance,
   }
 }
+
+pub type Layout =
+  | scattered
+  | doublets  // Some lines have a neighbor within three tolerances.
+  | comb      // The lines are almost evenly spaced.
+  | echo      // The pattern of the lines occurs twice, at different scales.
+  | dense     // The lines are about ten tolerances apart, so a peak often has a choice.
+  | many_strays
+
+// A spectrum of the size that detectors give, with noise, stray peaks and unseen lines. The
+// tolerance is 1.
+pub fn real_sized(layout: Layout, peaks: Size, seed: u64) -> Request {
+  var rng = random.new(seed)
+  strays = if layout == :many_strays { peaks / 3 } else { rng.between(0, 3) }
+  listed = peaks - strays + rng.between(0, 12)
+  top = if layout == :dense { 10.0 * F64(listed) } else { 2000.0 }
+  pattern = List.filled_by(listed, i => {
+    if layout == :comb { 50.0 * F64(i) + 0.3 * rng.normal() } else { top * rng.float() }
+  })
+
+  energies = pattern + match layout {
+    :doublets => rng.sample(pattern, 3).map(energy => energy + 3.0 * rng.float())
+    :echo => pattern.map(energy => 2000.0 + 0.8 * energy + 0.2 * rng.normal())
+    :scattered | :comb | :dense | :many_strays => []
+  }
+
+  noise = 0.1 + 0.3 * rng.float()
+  measured = rng.sample(pattern, peaks - strays).map(energy => energy + noise * rng.normal())
+    + List.filled_by(strays, _ => 1.1 * top * rng.float())
+  (scale, offset) = (0.1 + 3.0 * rng.float(), 100.0 * rng.float() - 50.0)
+  Request {
+    peaks: measured.sorted()
+      .map(energy => Peak { position: (energy - offset) / scale, height: 1000.0 * rng.float() }),
+    lines: energies.sorted()
+      .map(energy => Line { name: "{energy}", energy, intensity: 30.0 * rng.float() }),
+    tolerance: 1.0,
+  }
+}

@@ -96,6 +96,64 @@ test "a first or last peak that's just beyond the tolerance doesn't use up the s
     == List.filled_by(40, i => (i, i)).filter(((peak, _)) => not strays.has(peak))
 }
 
+test "the model for large spectra agrees with trying them all, whatever its hint" {
+  for seed in 0..500 {
+    request = samples.crowded(u64(seed))
+    all = model.alignments(request)
+    best = all.max_by(scored => scored.score) else continue
+    hint = all[seed % all.size].pairs
+    expect model.best_given(request, hint) == best
+    expect model.rival_given(request, best, hint) == model.closest_rival(all)
+  }
+}
+
+// Returns true if there's a rival.
+fn compare_with_plain_search(request: Request) -> Bool {
+  findings = find(request)
+  expect findings.is_finished
+  best = findings.best else panic("it has an alignment")
+  expected = model.best_given(request, pairs_of(best)) else panic("it's within the tolerance")
+  expect pairs_of(best) == expected.pairs
+  expect best.score.is_near(expected.score, 1e-6)
+  expect best.calibration.scale.is_near(expected.scale, 1e-6)
+  expect best.calibration.offset.is_near(expected.offset, 1e-6)
+
+  rival = findings.rival.map(reading => pairs_of(reading))
+  expect rival == model.rival_given(request, expected, rival).map(scored => scored.pairs)
+  rival is not none
+}
+
+test "with 10 to 40 peaks, the best alignment and its rival are those of the plain search" {
+  set_time_limit(120s)
+
+  // The layouts with fewer spectra are slow for the plain search.
+  (layout, spectra) = each(
+    (samples.Layout.scattered, 310),
+    (:doublets, 310),
+    (:many_strays, 310),
+    (:echo, 155),
+    (:dense, 31),
+    (:comb, 16),
+  )
+  var rivals = 0
+  for seed in 0..spectra {
+    peaks = 10 + 2 * seed % 31
+    if compare_with_plain_search(samples.real_sized(layout, peaks, u64(seed))) { rivals += 1 }
+  }
+
+  expect rivals > 0
+  expect rivals < spectra or layout == :echo
+}
+
+test "so are those of 10 to 20 peaks that have nothing to do with the lines" {
+  set_time_limit(120s)
+  for seed in 0..22 {
+    request = samples.real_sized(:scattered, 10 + seed % 11, u64(seed))
+    lines = samples.real_sized(:scattered, 12, u64(1000 + seed)).lines
+    _ = compare_with_plain_search(Request { ..request, lines })
+  }
+}
+
 test "a rich spectrum is solved with steps to spare" {
   var rng = random.new(3)
   (seen, listed) = each((40, 100), (90, 100))
