@@ -80,6 +80,7 @@ A rival has a match that the best doesn't. It fits nearly as well if it trails b
 - The calibration puts each named peak within the tolerance of its line, and so does a rival's. The search checks this of each alignment that it considers, and passes over those that fail.
 - Each peak is either named or unexplained. A line is listed as missing exactly when it's strong and has no peak.
 - Every peak and line in the report is one of the request's, is listed once, and has its own name or height. The id is the request's.
+- Each residual is the peak's calibrated energy less its line's, and a rival's use its own calibration.
 - `confirmed` needs at least three matches. A report is `confirmed` exactly when it has no doubts, and `ambiguous` exactly when it has a rival.
 - If the search found a rival, or was cut short, the report says so and isn't `confirmed`. A rival has a match that the best alignment doesn't.
 - `drifted` and `steady` are only said of a confirmed calibration. Given `previous`, a confirmed report always says one of them, and says `drifted` exactly when the two calibrations differ at some named peak by more than `max_shift`, or the tolerance if that's left out. `shift` is the largest such difference.
@@ -93,6 +94,6 @@ A rival has a match that the best doesn't. It fits nearly as well if it trails b
 
 **Only tested:**
 - That the search finds the best alignment, and a rival whenever there is one. It's compared with trying every alignment, on 1,500 spectra of up to seven peaks. On about 1,150 with 10 to 40 peaks, it's compared with a plain search that skips only what can't score enough. Those have strays, doublets, combs and repeated patterns.
-- That the residuals are right.
+- The rounding, the energies of unexplained peaks, the positions of missing lines, the summary, and that the scale is positive.
 - The other doubts. Chance is an estimate: in simulations, unrelated peaks were confirmed in at most 3% of trials. No real detector's data has been tried.
 - Reading requests, writing replies, and behavior under load. Remote senders are tested on a simulated network, but no test sends from another machine.

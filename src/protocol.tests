@@ -49,6 +49,7 @@ test "numbers at the ends of their ranges give a finite reply" {
   })
 
   expect answer.matches.size + answer.unexplained.size == positions.size
+  expect answer.calibration is some(fitted) and fitted.scale > 0.0
   expect answer.matches.all(named => named.residual.abs() <= tolerance)
 }
 

@@ -96,6 +96,13 @@ spec fn are_lines_of(request: Request, missing: [Missing]) -> Bool {
     })
 }
 
+// Each residual is the peak's energy under this calibration, less its line's.
+spec fn has_residuals(matches: [Match], fitted: Calibration) -> Bool {
+  every named in matches {
+    identical(named.residual, rounded(fitted.scale * named.position + fitted.offset - named.energy))
+  }
+}
+
 // The report holds back nothing that the search found.
 spec fn tells_of(report: Report, findings: Findings) -> Bool {
   report.matches.size == (findings.best?.alignment.pairs.size else 0)
@@ -181,6 +188,8 @@ pub fn of(request: Request, steps: Int = search.default_steps) -> Report {
     is_close(rival.matches, rival.calibration, request.tolerance)
   }
 
+  claim if result.calibration is some(fitted) { has_residuals(result.matches, fitted) }
+  claim if result.rival is some(rival) { has_residuals(rival.matches, rival.calibration) }
   claim covers_peaks(request, result.matches, result.unexplained)
   claim covers_strong_lines(request, result.matches, result.missing)
   claim are_genuine(request, result.matches)
@@ -278,6 +287,7 @@ fn matches_of(request: Request, reading: Reading) -> List<Match> {
   claim follows(request, result, reading)
   claim is_in_order(result)
   claim are_genuine(request, result)
+  claim has_residuals(result, reading.calibration)
   claim if search.fits(request, reading) {
     is_close(result, reading.calibration, request.tolerance)
   }

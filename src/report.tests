@@ -41,6 +41,21 @@ test "a line is strong from the threshold up" {
 test "a peak that reads high has a positive residual" {
   report = of(samples.plain([0.0, 500.3, 1000.0], [0.0, 500.0, 1000.0]))
   expect report.matches[1].residual.is_near(0.2, 0.001)
+  expect report.matches[0].residual.is_near(-0.1, 0.001)
+}
+
+test "worked-out numbers are rounded to six places, and never to minus zero" {
+  var request = samples.plain([0.0, 1.0, 3.0], [0.0, 0.2222222, 1.0])
+  request.peaks[1].height = 0.0
+  request.lines[1].intensity = 10.0
+  request.tolerance = 0.001
+  request.previous = Previous { scale: 1.0, offset: 0.1234567 }
+  report = of(request)
+  expect report.calibration?.scale == 1.0 / 3.0
+  expect report.unexplained[0].energy == 0.333333
+  expect report.missing[0].position == 0.666667
+  expect report.shift == 2.123457
+  expect json.encode(rounded(-1e-9)) == "0"
 }
 
 test "two peaks give a calibration, but don't confirm it" {
@@ -115,6 +130,7 @@ test "a report accounts for each peak and strong line once, in order and within 
       .map(line => F64(line.energy))
   for named in report.matches {
     Calibration { scale, offset } = report.calibration else panic("matches have a calibration")
+    expect scale > 0.0
     expect (scale * named.position + offset - named.energy).abs() <= request.tolerance
   }
 }
