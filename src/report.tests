@@ -250,3 +250,25 @@ test "a far stray peak can't tilt a calibration and have it confirmed" {
 test "a far peak that's where the others predict is confirmed" {
   expect barium_and(1411.0).status == :confirmed
 }
+
+test "an end is loose from two tolerances on, with as few as four matches" {
+  (miss, is_loose) = each((1.99, false), (2.01, true), (-1.99, false), (-2.01, true))
+  energies = [300.0, 327.0, 380.0, 1408.0]
+  var positions = copy energies
+  positions[3] += 2.0 * miss
+  report = of(samples.plain(positions, energies, 2.0))
+  expect report.matches.size == 4 and report.doubts.has(:loose_end) == is_loose
+}
+
+test "an alignment could be chance from 1 time in 50 on" {
+  // The middle peak lands within 10 of its line, on a rise of 1,000, one time in 50.
+  expect of(samples.plain([0.0, 309.9, 1000.0], [0.0, 300.0, 1000.0], 50.0)).doubts == []
+  expect of(samples.plain([0.0, 310.1, 1000.0], [0.0, 300.0, 1000.0], 50.0)).doubts
+    == [:could_be_chance]
+}
+
+test "a rival doesn't hide another doubt" {
+  barium = [276.4, 302.9, 356.0, 383.8]
+  report = of(samples.plain(barium + [1420.0], barium + [1408.0, 1409.0], 2.0))
+  expect report.doubts == [:loose_end, :rival]
+}

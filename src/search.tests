@@ -96,6 +96,25 @@ test "a first or last peak that's just beyond the tolerance doesn't use up the s
     == List.filled_by(40, i => (i, i)).filter(((peak, _)) => not strays.has(peak))
 }
 
+test "a search that runs out of steps in a corridor that it had postponed says so" {
+  // The first peak is just beyond the tolerance.
+  energies = [0.0, 130.0, 210.0, 370.0, 420.0, 590.0, 640.0, 800.0, 910.0, 1000.0]
+  request = samples.plain([1.6] + energies[1..], energies)
+  whole = find_best(request, default_steps)
+  var finished = 0
+  for steps in 0..10_000 by 7 {
+    var search = Search { request, worths: Worths(request), steps_left: steps, to_beat: 7.0 }
+    outcome = search.run()
+    expect outcome.is_finished == (search.steps_left >= 0)
+    if outcome.is_finished {
+      expect outcome == whole and search.postponed == []
+      finished += 1
+    }
+  }
+
+  expect finished > 0
+}
+
 test "the model for large spectra agrees with trying them all, whatever its hint" {
   for seed in 0..500 {
     request = samples.crowded(u64(seed))
