@@ -49,6 +49,12 @@ fn check_sources(optional_fields: Str) -> Text {
     + "}"
 }
 
+test "a request may begin with whitespace" {
+  with_server(() => {
+    expect send("monitor", " \t\r\n" + lone_peak) == protocol.reply_to(lone_peak)
+  })
+}
+
 test "every field of a request reaches the reply, under the names that README.md gives" {
   fields =
     `,"id":"run 7","strong_intensity":5,"previous":{"scale":0.5,"offset":2.5,"max_shift":0.25}`

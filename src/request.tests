@@ -47,8 +47,45 @@ test "a value that's out of range is refused by name" {
   expect refusal(message(lines: `{"name":"a\n","energy":1}`)).starts_with(`"lines[0].name"`)
 }
 
+test "entries have to be 0.000001 apart" {
+  (second, is_accepted) = each(("0.000001", true), ("0.00000099", false))
+  peaks = peaks_at([0]) + `,{"height":1,"position":` + second + "}"
+  lines = lines_at([0]) + `,{"name":"x","energy":` + second + "}"
+  expect (refusal(message(peaks)) == "accepted") == is_accepted
+  expect (refusal(message(lines: lines)) == "accepted") == is_accepted
+}
+
+// The `#` in the template is replaced by the value.
+fn accepts(template: Str, value: Str) -> Bool {
+  refusal(template.replace("#", value)) == "accepted"
+}
+
+test "each value may reach both ends of its range, and not pass them" {
+  number = ["-1000000000.001", "-1e9", "1e9", "1000000000.001"]
+  amount = ["-1e-300", "0", "1e15", "1000000000000001"]
+  distance = ["0.00000099", "0.000001", "1e9", "1000000000.001"]
+  (longest, too_long) = ("é".repeat(24), "é".repeat(24) + "x")
+  label = ["", " ", longest[..], too_long[..]]
+  (template, values) = each(
+    (message(`{"position":#,"height":1}`), number),
+    (message(`{"position":1,"height":#}`), amount),
+    (message(lines: `{"name":"#","energy":1}`), label),
+    (message(lines: `{"name":"x","energy":#}`), number),
+    (message(lines: `{"name":"x","energy":1,"intensity":#}`), amount),
+    (message(rest: `"tolerance":#`), distance),
+    (message(rest: `"tolerance":1,"id":"#"`), label),
+    (message(rest: `"tolerance":1,"strong_intensity":#`), amount),
+    (message(rest: `"tolerance":1,"previous":{"scale":#,"offset":0}`), number),
+    (message(rest: `"tolerance":1,"previous":{"scale":1,"offset":#}`), number),
+    (message(rest: `"tolerance":1,"previous":{"scale":1,"offset":0,"max_shift":#}`), distance),
+  )
+  expect values.map(value => accepts(template, value)) == [false, true, true, false]
+}
+
 test "a misspelled field is refused, in a message of bounded size" {
   expect refusal(message(rest: `"tolerance":1,"strong":5`)).contains("strong")
+  expect refusal(message(rest: `"tolerance":1,"previous":{"scale":1,"offset":0,"shift":5}`))
+    .contains("shift")
   expect refusal(message(rest: "\"{"x".repeat(5000)}\":5")).size <= 200
 }
 

@@ -21,9 +21,9 @@ def receive(sock):
     return json.loads(sock.recv(65536))
 
 
-def ask(request):
+def ask(request, padded_to=0):
     with client() as sock:
-        sock.send(json.dumps(request).encode())
+        sock.send(json.dumps(request).encode().ljust(padded_to))
         return receive(sock)
 
 
@@ -44,7 +44,7 @@ def largest_request_is_solved():
 
     # A second line under one peak adds a whole rival to the reply.
     request["lines"].append({"name": "twin", "energy": request["peaks"][0]["position"] * 0.37 + 3})
-    reply = ask(request)
+    reply = ask(request, padded_to=65507)  # the most that a datagram holds in IPv4
     assert reply["status"] == "ambiguous" and reply["doubts"] == ["rival"], reply["summary"]
     assert abs(reply["calibration"]["scale"] - 0.37) < 1e-4
     assert len(reply["matches"]) == len(reply["missing"]) == len(reply["rival"]["matches"]) == 100
