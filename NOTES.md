@@ -23,7 +23,7 @@
 ## Other rules that a user would notice
 - The scale is always positive, and neither it nor the offset is otherwise limited. The previous calibration plays no part in the search, so it can't hide a drift.
 - A strong line is listed as missing even if it falls outside the spectrum, whose range the server doesn't know. Its absence doesn't count against a calibration.
-- Two peaks, or two lines, that are less than 0.000001 apart are refused.
+- Two peaks, or two lines, that are less than 0.000001 apart are refused. That's in floating point, where 1 and 1.000001 are a little closer.
 - Positions, energies and the previous scale and offset run from -1e9 to 1e9, heights and intensities from 0 to 1e15, and the tolerance and `max_shift` from 0.000001 to 1e9.
 - A name or an id has 1 to 48 bytes, and none below a space. Names needn't differ.
 - An unknown field is refused, so that a misspelling isn't missed.

@@ -86,14 +86,23 @@ A rival has a match that the best doesn't. It fits nearly as well if it trails b
 - `drifted` and `steady` are only said of a confirmed calibration. Given `previous`, a confirmed report always says one of them, and says `drifted` exactly when the two calibrations differ at some named peak by more than `max_shift`, or the tolerance if that's left out. `shift` is the largest such difference.
 - After `steady`, the previous calibration is still usable. It puts each named peak within that limit plus the tolerance of its line, give or take a millionth of that sum.
 
-**Proved** of a datagram that the JSON reader accepts:
-- The request that's solved has the same peaks, lines, id, tolerance, `strong_intensity` and `previous` that were read. It's never refused if it has at most 100 peaks and 200 lines, each at least 0.000001 from the others.
-- The text of the reply is that request's report, in JSON.
+These stop at the search: they hold of whatever alignment it finds, and don't say that it finds one. Differences and distances are worked out in floating point.
 
-**Proved** of the server: it sends nothing but replies, at most one for each datagram that it's handling, and only to that datagram's sender. Unless the sender has a loopback address, the reply is at most three times the datagram's size. A datagram that begins as a reply does is never answered, and a local request always is.
+**Proved** of a datagram that the JSON reader accepts:
+- The request that's solved has the same peaks, lines, id, tolerance, `strong_intensity` and `previous` that were read. It isn't called invalid if it has at most 100 peaks and 200 lines, each at least 0.000001 from the others.
+- The text that's written for it is that request's report, in JSON. The quick first try at a search is never written if it was cut short.
+
+**Proved** of the server: it sends nothing on the network but replies. In handling a datagram, it sends at most one, and only to that datagram's sender. Unless the sender has a loopback address, the reply is at most three times the datagram's size. A datagram that begins with `{"status":` is never answered, and any other local one that begins with `{` always is.
+
+No proof rules out a panic, which would cost that request its reply.
+
+**Checked at run time:** that a request's lists are in rising order, that each value is in its range, and that every index is in bounds.
 
 **Only tested:**
-- That the search finds the best alignment, and a rival whenever there is one. It's compared with trying every alignment, on 1,500 spectra of up to seven peaks. On about 1,150 with 10 to 40 peaks, it's compared with a plain search that skips only what can't score enough. Those have strays, doublets, combs and repeated patterns.
+- That the search finds the best alignment, and a rival whenever there is one. It's compared with trying every alignment, on 1,500 spectra of up to seven peaks. On about 1,150 with 10 to 40 peaks, it's compared with a plain search that skips only what can't score enough. Those have strays, doublets, combs and repeated patterns. Above 40 peaks, there are only a few examples.
+- That a search which finishes on the quick try would give the same answer with more time.
 - The rounding, the energies of unexplained peaks, the positions of missing lines, the summary, and that the scale is positive.
 - The other doubts. Chance is an estimate: in simulations, unrelated peaks were confirmed in at most 3% of trials. No real detector's data has been tried.
-- Reading requests, writing replies, and behavior under load. Remote senders are tested on a simulated network, but no test sends from another machine.
+- The JSON fields' names, the defaults for `intensity` and `strong_intensity`, and which requests are refused.
+- That the server pairs each datagram with its sender, and sends the text that was written for it. Remote senders are tested on a simulated network, but no test sends from another machine.
+- That the longest reply fits in a datagram, and behavior under load.

@@ -12,7 +12,7 @@ import serving
 import tasks
 import ./protocol
 
-// `answer` is the only way for anything to leave, so its limit covers the whole server.
+// `answer` is the only code that sends, so its limit covers the whole server.
 claim never uses Udp.reply except [answer]
 claim never uses network except [net.listen_udp, LocalPort.of_socket, Udp.receive, Udp.reply]
 
@@ -57,7 +57,8 @@ fn answer(socket: net.Socket, datagram: Datagram) {
   }
 
   claim if datagram.bytes.starts_with(`{"status":`) { Udp.reply never called }
-  claim if protocol.deserves_reply(datagram.bytes)
+  claim if datagram.bytes.trim_start().starts_with(`{`)
+      and not datagram.bytes.starts_with(`{"status":`)
       and is_on_this_machine(datagram.sender.endpoint()) {
     Udp.reply called
   }
