@@ -247,6 +247,14 @@ test "a far stray peak can't tilt a calibration and have it confirmed" {
   expect of(samples.plain([110.0] + high, [122.0] + high, 2.0)).doubts == [:loose_end]
 }
 
+test "nor can it when only two other peaks are named" {
+  // The detector hasn't moved. It sees potassium in the walls, and not europium's line at 1,408.
+  request = samples.plain([276.4, 302.9, 1460.8], [276.4, 302.9, 1408.0], 2.0)
+  report = of(Request { ..request, previous: Previous { scale: 1.0, offset: 0.0 } })
+  expect report.drift == :unknown
+  expect report.status == :unconfirmed and report.doubts == [:loose_end]
+}
+
 test "a far peak that's where the others predict is confirmed" {
   expect barium_and(1411.0).status == :confirmed
 }
