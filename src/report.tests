@@ -255,6 +255,26 @@ test "nor can it when only two other peaks are named" {
   expect report.status == :unconfirmed and report.doubts == [:loose_end]
 }
 
+test "a stray near an unseen line never gets a calibration confirmed that's two tolerances out" {
+  var rng = random.new(5), confirmed = 0
+  seen = each(2..=6)
+  for _ in 0..300 {
+    // The true scale is 1. The unseen line may be below the others, among them or above them.
+    energies = scattered(edit rng, seen, 30.0 + 500.0 * rng.float()).map(energy => energy + 1000.0)
+    unseen = 2500.0 * rng.float()
+    stray = unseen + 100.0 * (2.0 * rng.float() - 1.0).powi(5)
+    report = of(samples.plain((energies + [stray]).sorted(), (energies + [unseen]).sorted()))
+    if report.status != :confirmed { continue }
+    confirmed += 1
+    calibration = report.calibration else panic("it's confirmed")
+    for named in report.matches {
+      expect calibration.energy_at(named.position).is_near(named.position, 2.0)
+    }
+  }
+
+  expect confirmed >= 100
+}
+
 test "a far peak that's where the others predict is confirmed" {
   expect barium_and(1411.0).status == :confirmed
 }
