@@ -12,11 +12,10 @@ pub fn could_explain(request: Request, alignment: Alignment) -> Bool {
 }
 
 // A stray peak far beyond the rest can tilt the fit until it meets some line, while the others
-// barely move. So each end has to be within two tolerances of where the other matches put it. With
-// only three matches, `could_explain` already judges that same distance.
+// barely move. So each end has to be within two tolerances of where the other matches put it.
 pub fn has_loose_end(request: Request, alignment: Alignment) -> Bool {
   pairs = alignment.pairs
-  if pairs.size < 4 { return false }
+  if pairs.size < 3 { return false }
   last = pairs.size - 1
   not predicts(request, pairs[1..], pairs[0]) or not predicts(request, pairs[..last], pairs[last])
 }

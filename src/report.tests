@@ -138,7 +138,9 @@ test "a report accounts for each peak and strong line once, in order and within 
 test "three peaks that only fit loosely, among longer lists, could be chance" {
   report = of(check_sources([1319.4, 2343.4, 2661.0, 2917.6]))
   expect report.matches.size == 3
-  expect report.status == :unconfirmed and report.doubts == [:could_be_chance]
+
+  // Cobalt's two peaks also put cesium's just over two tolerances from its line.
+  expect report.status == :unconfirmed and report.doubts == [:could_be_chance, :loose_end]
 }
 
 fn scattered(edit rng: random.Rng, count: Size, top: F64) -> List<F64> {
@@ -279,13 +281,13 @@ test "a far peak that's where the others predict is confirmed" {
   expect barium_and(1411.0).status == :confirmed
 }
 
-test "an end is loose from two tolerances on, with as few as four matches" {
+test "an end is loose from two tolerances on, with as few as three matches" {
   (miss, is_loose) = each((1.99, false), (2.01, true), (-1.99, false), (-2.01, true))
-  energies = [300.0, 327.0, 380.0, 1408.0]
+  energies: List<F64> = each([300.0, 327.0, 1408.0], [300.0, 327.0, 380.0, 1408.0])
   var positions = copy energies
-  positions[3] += 2.0 * miss
+  positions[energies.size - 1] += 2.0 * miss
   report = of(samples.plain(positions, energies, 2.0))
-  expect report.matches.size == 4 and report.doubts.has(:loose_end) == is_loose
+  expect report.matches.size == energies.size and report.doubts.has(:loose_end) == is_loose
 }
 
 test "an alignment could be chance from 1 time in 50 on" {
