@@ -81,6 +81,17 @@ test "a search that was cut short confirms nothing" {
   }
 }
 
+test "a detector that's very slightly nonlinear still has its peaks named" {
+  set_time_limit(120s)
+
+  // It reads 1 keV high in the middle of 3,000.
+  energies = List.filled_by(60, i => 50.0 * F64(i) + 30.0 + 15.0 * F64(i * i).sin())
+  positions = energies.map(energy => energy + 4.0 * energy / 3000.0 * (1.0 - energy / 3000.0))
+  report = of(samples.plain(positions, energies, 0.5))
+  expect report.matches.size >= 50
+  expect report.matches.all(named => named.position.is_near(named.energy, 1.01))
+}
+
 test "a pattern that occurs twice is ambiguous, however weak its second lines are" {
   var request = samples.plain([100.0, 130.0, 200.0], [100.0, 130.0, 200.0, 1000.0, 1060.0, 1200.0])
   for i in 3..6 { request.lines[i].intensity = 0.0 }
