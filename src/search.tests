@@ -96,6 +96,35 @@ test "a first or last peak that's just beyond the tolerance doesn't use up the s
     == List.filled_by(40, i => (i, i)).filter(((peak, _)) => not strays.has(peak))
 }
 
+test "peaks that don't all fit the tolerance get a good alignment, even if the search is cut short" {
+  set_time_limit(120s)
+  var rng = random.new(6), cut_short = 0
+
+  // How far the detector bows, how far it bends both ways, and its noise, all in tolerances.
+  (bow, twist, noise) = each((2.0, 0.0, 0.3), (-2.0, 0.0, 0.1), (0.0, 1.0, 0.3), (0.0, 0.0, 1.0))
+  for _ in 0..8 {
+    energies = List.filled_by(rng.between(50, 90), _ => 6000.0 * rng.float()).sorted()
+    seen = energies.filter(_ => rng.chance(0.95))
+    errors = seen.map(energy => {
+      x = energy / 3000.0 - 1.0
+      bow * (0.25 - x * x) + twist * (4.0 * x * x * x - 3.0 * x) + noise * rng.normal()
+    })
+
+    measured = List.filled_by(seen.size, i => seen[i] + errors[i])
+      + List.filled_by(rng.between(0, 3), _ => 6000.0 * rng.float())
+    positions = measured.sorted().map(energy => (energy - 3.0) / 0.37)
+    findings = find(samples.plain(positions, energies), default_steps / 10)
+    if not findings.is_finished { cut_short += 1 }
+
+    // It scores within one match of the straight line that the peaks were drawn around.
+    best = findings.best else panic("it has an alignment")
+    expect best.score >= errors.sum(error => max(1.0 - error * error, 0.0)) - 1.0
+    expect best.calibration.scale.is_near(0.37, 0.0003)
+  }
+
+  expect cut_short > 0
+}
+
 test "a search that runs out of steps in a corridor that it had postponed says so" {
   // The first peak is just beyond the tolerance.
   energies = [0.0, 130.0, 210.0, 370.0, 420.0, 590.0, 640.0, 800.0, 910.0, 1000.0]
