@@ -65,7 +65,7 @@ One JSON object, in one datagram. The lists can be in any order. Use any units y
 | `could_be_chance` | Unrelated peaks would line up this well about 1 time in 50, or more. List only the lines that you could expect to see. |
 | `loose_end` | The first or last named peak is over two tolerances from where the others put it, so it may be a stray that has tilted the fit. |
 | `rival` | A different alignment fits nearly as well. If it differs in just one of two close lines, merge those or drop one. |
-| `search_unfinished` | The search reached its limit on work, which takes a few seconds at most. There may be a better alignment, or a rival. Most requests take milliseconds, but 100 peaks with 40 strays among them, against 200 lines, are too many. |
+| `search_unfinished` | The search reached its limit on work, which takes a few seconds at most. The reply has the best that it could find quickly, but there may be a better alignment, or a rival. Most requests take milliseconds. It can happen with 30 strays against 200 lines, or with 40 peaks if many are near the edge of the tolerance, as from a detector that isn't quite linear. |
 
 A refusal has just `status`, `id` and `summary`. Its status is `invalid`, `busy` (try again later) or `needs_padding`. The last is only for a sender on another machine, whose address could be forged, and which therefore never gets more than three times the bytes that it sent. Add spaces to the end of the request, up to the size that the summary gives.
 

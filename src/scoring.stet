@@ -1,6 +1,7 @@
 // An alignment's score is the worth of its matches, less the sum of its squared residuals, which
 // are measured in tolerances. So a perfect match adds about 1, and one at the edge adds about 0.
 import ./alignment { Alignment, Pair }
+import ./calibration
 import ./request { Request }
 
 // What an alignment gains by explaining all of the peaks' height, and again by explaining all of
@@ -30,6 +31,15 @@ pub fn Worths.new(request: Request) -> Worths {
 }
 
 pub fn Worths.of(self, pair: Pair) -> F64 { @table[pair.peak][pair.line] }
+
+// The score of a whole alignment, which needs two matches or more.
+pub fn Worths.score(self, request: Request, alignment: Alignment) -> F64 {
+  fitted = calibration.least_squares(request, alignment.pairs)
+  alignment.pairs.sum(pair => {
+    residual = fitted.energy_at(request.peaks[pair.peak].position) - request.lines[pair.line].energy
+    @of(pair) - (residual / request.tolerance).powi(2)
+  })
+}
 
 // Takes the margin off each match of the best alignment, in place of adding it for each one that's
 // given up. Returns the score that a rival then has to beat.

@@ -5,6 +5,7 @@
 import ./alignment { Alignment, Pair }
 import ./calibration { Calibration }
 import ./corridor { Candidate, Tally }
+import ./nearest
 import ./request { Request }
 import ./scoring { Worths }
 
@@ -12,6 +13,10 @@ import ./scoring { Worths }
 // is about what it costs to look at one peak or line.
 pub const default_steps = 400_000_000
 const steps_per_fit = 10
+
+// These keep the work after the steps have run out to about a millisecond.
+const max_salvage_starts = 16
+const max_refits = 20
 
 pub data Reading { alignment: Alignment, calibration: Calibration, score: F64 }
 
@@ -36,7 +41,7 @@ pub spec fn disagrees(found: Reading?, other: Alignment) -> Bool {
   any pair in reading.alignment.pairs { not other.pairs.has(pair) }
 }
 
-// If the search ran out of steps, `reading` is the best that it had found by then.
+// If the search ran out of steps, `reading` is only the best that it could find quickly.
 data Outcome { reading: Reading?, is_finished: Bool }
 
 // Unless the search finished, there may be a better alignment, or a rival that wasn't found.
@@ -50,6 +55,10 @@ type Search {
   found: Reading? = none,
   excluded: Alignment = Alignment(),   // Neither this nor any part of it may be the answer.
   postponed: List<(Pair, Pair)> = [],  // the ends of corridors to come back to, widest first
+
+  // All the possible matches of the corridor that has taken the most steps.
+  hardest: List<Pair> = [],
+  hardest_steps: Int = 0,
 
   // The rest describes the corridor that's being searched.
   candidates: List<Candidate> = [],
@@ -92,7 +101,11 @@ fn find_best(request: Request, steps: Int) -> Outcome {
     bar = bar * 3 / 4
     search.to_beat = F64(bar)
     outcome = search.run()
-    if outcome.reading is not none or not outcome.is_finished or bar == 0 { return outcome }
+    if not outcome.is_finished {
+      return Outcome { reading: search.salvage(), is_finished: false }
+    }
+
+    if outcome.reading is not none or bar == 0 { return outcome }
   }
 }
 
@@ -147,7 +160,14 @@ fn Search.try_outer_peaks(edit self, first_peak: Size, last_peak: Size) {
 fn Search.try_ends(edit self, first: Pair, last: Pair, needed: Int, may_postpone: Bool) {
   has_hope =
     corridor.collect(@request, @worths, first, last, needed, edit @candidates, edit @steps_left)
-  if has_hope { @try_corridor(first, last, may_postpone) }
+  if not has_hope { return }
+
+  steps_before = @steps_left
+  @try_corridor(first, last, may_postpone)
+  if steps_before - @steps_left > @hardest_steps {
+    @hardest_steps = steps_before - @steps_left
+    @hardest = [first] + @candidates.map(candidate => candidate.pair) + [last]
+  }
 }
 
 fn Search.try_corridor(edit self, first: Pair, last: Pair, may_postpone: Bool) {
@@ -232,6 +252,35 @@ fn Search.explore(edit self, from: Size, tally: Tally, last: Pair) {
     if not @path.extend(last) { panic("every candidate is before the corridor's end") }
     @offer_path(score)
     @path.retract()
+  }
+}
+
+// If many peaks are near the edge of the tolerance, the steps can all go on choosing among them,
+// before any alignment is complete. That happens in the right corridor, so this tries some of the
+// lines that join a match in its first half to one in its second.
+fn Search.salvage(edit self) -> Reading? {
+  claim fits(@request, result)
+
+  @to_beat = @found?.score else 0.0
+  half = @hardest.size / 2
+  for at in 0..half by 1 + half / max_salvage_starts {
+    (low, high) = (@hardest[at], @hardest[at + half])
+    if low.is_before(high) { @settle_from([low, high]) }
+  }
+
+  @found
+}
+
+// Fits a line, matches the peaks to it, and repeats until nothing changes.
+fn Search.settle_from(edit self, start: [Pair]) {
+  var pairs = copy start
+  for _ in 0..max_refits {
+    @path = nearest.matches(@request, calibration.least_squares(@request, pairs))
+    if @path.pairs.size < 2 { return }
+    score = @worths.score(@request, @path)
+    if score > @to_beat { @offer_path(score) }
+    if @path.pairs == pairs { return }
+    pairs = @path.pairs
   }
 }
 
