@@ -90,6 +90,10 @@ test "a detector that's very slightly nonlinear still has its peaks named" {
   report = of(samples.plain(positions, energies, 0.5))
   expect report.matches.size >= 50
   expect report.matches.all(named => named.position.is_near(named.energy, 1.01))
+
+  // A wider tolerance is what lets the search finish, so the summary has to suggest one.
+  expect of(samples.plain(positions, energies, 1.0)).status == :confirmed
+  expect report.doubts.has(:search_unfinished) and report.summary.contains("wider")
 }
 
 test "a pattern that occurs twice is ambiguous, however weak its second lines are" {
