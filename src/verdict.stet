@@ -6,7 +6,7 @@ pub table Doubt     | explanation: Str {
   could_be_chance   | "Lists this long could line up this well by chance."
   loose_end         | "The first or last named peak isn't where the others put it, and may be a stray."
   rival             | "A different alignment fits nearly as well."
-  search_unfinished | "The search was cut short, so send fewer peaks or lines, or a tighter tolerance."
+  search_unfinished | "The search was cut short, so send fewer peaks or lines, or try a wider or tighter tolerance."
 }
 
 pub Doubt is Json
