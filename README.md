@@ -35,13 +35,13 @@ The reply begins:
 The server keeps no state, so if a reply is lost, send the request again. Anyone who can reach its port can use it.
 
 ## A request
-One JSON object, in one datagram. The lists can be in any order. Use any units you like, with `tolerance` and `max_shift` in the same unit as the energies.
+One JSON object, in one datagram. The lists can be in any order. Use any units that keep the peaks, and the lines, over 0.000001 apart and within ±1e9. `tolerance` and `max_shift` are in the same unit as the energies.
 
 | Field | Meaning |
 |-|-|
 | `peaks` | Up to 100 of `{position, height}`. |
 | `lines` | Up to 200 of `{name, energy, intensity}`. The intensity is 100 if it's left out. |
-| `tolerance` | How far a calibrated peak may be from its line. About three times the uncertainty of a peak's center works well. |
+| `tolerance` | How far a calibrated peak may be from its line. About three times the uncertainty of a peak's center works well. Add to it if the detector isn't quite linear. |
 | `id` | Optional text, which the reply repeats. |
 | `strong_intensity` | Optional. A line is strong from this intensity up. The default is 10. |
 | `previous` | Optional. `{scale, offset, max_shift}` is the last known calibration, and the shift that still isn't drift. `max_shift` is the tolerance if it's left out. |
@@ -57,7 +57,7 @@ One JSON object, in one datagram. The lists can be in any order. Use any units y
 | `unexplained` | `{position, height, energy}` for each other peak. |
 | `missing` | `{line, energy, position}` for each strong line with no peak, and where that would be. |
 | `rival` | `{calibration, matches}` for the closest different alignment, if one fits nearly as well. |
-| `drift`, `shift` | Only with `previous`. `drift` is `drifted`, `steady`, or `unknown` unless the status is `confirmed`. `shift` is the previous calibration's largest error at a named peak, and is positive if the peaks have moved up. |
+| `drift`, `shift` | Only with `previous`. `drift` is `drifted`, `steady`, or `unknown` unless the status is `confirmed`. `shift` is the previous calibration's largest error at a named peak, and is positive if the peaks have moved up. `steady` says nothing about the spectrum beyond the named peaks. |
 
 | Doubt | Meaning |
 |-|-|
@@ -82,11 +82,11 @@ A rival has a match that the best doesn't. It fits nearly as well if it trails b
 - Every peak and line in the report is one of the request's, is listed once, and has its own name or height. The id is the request's.
 - Each residual is the peak's calibrated energy less its line's, and a rival's use its own calibration.
 - `confirmed` needs at least three matches. A report is `confirmed` exactly when it has no doubts, and `ambiguous` exactly when it has a rival.
-- If the search found a rival, or was cut short, the report says so and isn't `confirmed`. A rival has a match that the best alignment doesn't.
+- If the search says that it found a rival, or that it was cut short, the report says so too and isn't `confirmed`. A rival has a match that the best alignment doesn't.
 - `drifted` and `steady` are only said of a confirmed calibration. Given `previous`, a confirmed report always says one of them, and says `drifted` exactly when the two calibrations differ at some named peak by more than `max_shift`, or the tolerance if that's left out. `shift` is the largest such difference.
 - After `steady`, the previous calibration is still usable. It puts each named peak within that limit plus the tolerance of its line, give or take a millionth of that sum.
 
-These stop at the search: they hold of whatever alignment it finds, and don't say that it finds one. Differences and distances are worked out in floating point.
+These stop at the search: they hold of whatever alignment it finds. They don't say that it finds one, or that a `confirmed` one is the true one. Differences and distances are worked out in floating point.
 
 **Proved** of a datagram that the JSON reader accepts:
 - The request that's solved has the same peaks, lines, id, tolerance, `strong_intensity` and `previous` that were read. It isn't called invalid if it has at most 100 peaks and 200 lines, each at least 0.000001 from the others.
@@ -100,9 +100,10 @@ No proof rules out a panic, which would cost that request its reply.
 
 **Only tested:**
 - That the search finds the best alignment, and a rival whenever there is one. It's compared with trying every alignment, on 1,500 spectra of up to seven peaks. On about 1,150 with 10 to 40 peaks, it's compared with a plain search that skips only what can't score enough. Those have strays, doublets, combs and repeated patterns. Above 40 peaks, there are only a few examples.
+- That the search says when it was cut short, and still gives a good alignment for bent or noisy spectra of 50 to 90 lines.
 - That a search which finishes on the quick try would give the same answer with more time.
-- The rounding, the energies of unexplained peaks, the positions of missing lines, the summary, and that the scale is positive.
-- The other doubts. Chance is an estimate: in simulations, unrelated peaks were confirmed in at most 3% of trials. No real detector's data has been tried.
+- The rounding, the energies of unexplained peaks, the positions of missing lines, the summary, and that the calibration is the least-squares line, with a positive scale.
+- `could_be_chance` and `loose_end`. Chance is an estimate: in simulations, unrelated peaks were confirmed in at most 3% of trials if they were scattered at random, but in up to 11% if both the peaks and the lines came in close pairs. No real detector's data has been tried.
 - The JSON fields' names, the defaults for `intensity` and `strong_intensity`, and which requests are refused.
 - That the server pairs each datagram with its sender, and sends the text that was written for it. Remote senders are tested on a simulated network, but no test sends from another machine.
 - That the longest reply fits in a datagram, and behavior under load.
