@@ -1,12 +1,15 @@
 # Notes
 
 ## Open questions about the spec
+- **Should a close pair of peaks count as two pieces of evidence?** Here it does, so two strays can vouch for each other. Peaks at 72.8, 74.97, 964.8 and 969, against lines at 72.8, 74.97, 1085.8 and 1089.7 with a tolerance of 1, confirm a scale that's 14% out. Counting a pair as one would stop that, and would leave more true spectra unconfirmed.
+- **Can a detector be `steady` if only part of its spectrum is named?** Here it can, since drift is judged at named peaks alone. Five unmoved peaks up to 444 keV give `steady` even if two above 1,100 have moved by 10 or more, and are listed as unexplained beside their missing lines. It could be `unknown` whenever a strong line is missing beyond the named peaks.
 - **How near is "nearly as well"?** A match scores about 1. A rival is near if it trails by less than 0.4, plus 0.1 for each match of the best alignment that it gives up.
-- **Is a doubt about one peak a "different alignment"?** Here it is. A peak between two close lines makes the reply ambiguous, even though both readings give almost the same calibration.
-- **Are three peaks always enough?** Here they aren't. With scale and offset both free, long lists line up three peaks by luck, so an alignment isn't confirmed if chance could explain it, or if one far peak has tilted it.
+- **Is a doubt about one peak a "different alignment"?** Here it is. A peak between two close lines makes the reply ambiguous, even though both readings give almost the same calibration. So drift is `unknown` for nearly every rich spectrum against 200 lines. It could be given whenever every near rival agrees on it.
+- **Are three peaks always enough?** Here they aren't. With scale and offset both free, long lists line up three peaks by luck, so an alignment isn't confirmed if chance could explain it, or if one far peak has tilted it. That turns some true ones away. With a tolerance of three times the peaks' error, Cs-137 and Co-60 alone are confirmed 74% of the time, and Cs-137 and Co-57 alone 9%. A looser rule would let strays be reported as drift.
 - **What are heights for?** They choose between alignments that fit about equally. They can't rule one out, since a detector's efficiency varies with energy.
 - **How much movement is drift?** More than the tolerance at any named peak, unless the request gives another limit. The client supplies the calibration to compare with.
 - **Which lines are strong?** Those with an intensity of 10 or more, unless the request gives another threshold.
+- **Should entries that coincide be refused?** Here they are, even two nuclides' lines at 511 keV, and peaks in units as small as coulombs. The server could merge them, or scale its limit to the request.
 
 ## Rules that must always hold
 1. No reference line is given to two peaks, and no peak gets two lines.
@@ -29,4 +32,5 @@
 - An unknown field is refused, so that a misspelling isn't missed.
 - Worked-out energies, positions, residuals and shifts are rounded to six places. The scale and offset aren't rounded. Drift is judged before rounding, so a shift that's shown as equal to the limit can go either way.
 - A datagram gets no reply if it doesn't begin with `{` (after any whitespace), or if it begins with `{"status":`, as replies do. Nor does a remote one that's too short even for `needs_padding`.
+- A search that's cut short can still name nothing, if it never came near an alignment. What it does name may be wrong.
 - A request gets the same report every time. A long search that hasn't ended 10 seconds after it began to wait gets `busy` instead.
