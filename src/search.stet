@@ -98,6 +98,8 @@ fn find_best(request: Request, steps: Int) -> Outcome {
   // reached. So the bar starts high, and comes down until something clears it.
   var bar = min(request.peaks.size, request.lines.size)
   loop {
+    invariant identical(search.request, request)
+
     bar = bar * 3 / 4
     search.to_beat = F64(bar)
     outcome = search.run()
