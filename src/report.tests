@@ -317,3 +317,18 @@ test "a rival doesn't hide another doubt" {
   report = of(samples.plain(barium + [1420.0], barium + [1408.0, 1409.0], 2.0))
   expect report.doubts == [:loose_end, :rival]
 }
+
+// For a detector whose positions used to be its energies.
+fn monitored(positions: [F64], energies: [F64], tolerance: F64 = 1.0) -> Request {
+  Request {
+    ..samples.plain(positions, energies, tolerance),
+    previous: Previous { scale: 1.0, offset: 0.0 },
+  }
+}
+
+test "two close strays can't vouch for each other" {
+  report = of(monitored([72.8, 74.97, 964.8, 969.0], [72.8, 74.97, 1085.8, 1089.7]))
+  expect report.matches.size == 4
+  expect report.drift == :unknown
+  expect report.status == :unconfirmed and report.doubts == [:too_few_matches]
+}
