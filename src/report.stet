@@ -131,6 +131,21 @@ spec fn differs(rival: [Match], best: [Match]) -> Bool {
   }
 }
 
+// The matches aren't just two tight clusters. Some line is at least 2% of the way in from both ends
+// of the named lines, and some peak is at least 1% in from both ends of the named peaks.
+spec fn is_spread_out(matches: [Match]) -> Bool {
+  low = matches.first() else return false
+  high = matches.last() else return false
+  (any named in matches { is_inside(low.energy, named.energy, high.energy, 50.0) })
+    and (any named in matches {
+      is_inside(low.position, named.position, high.position, 100.0)
+    })
+}
+
+spec fn is_inside(low: F64, middle: F64, high: F64, parts: F64) -> Bool {
+  parts * (middle - low) >= high - low and parts * (high - middle) >= high - low
+}
+
 // The previous calibration misreads some named peak by more than the request allows.
 spec fn has_moved(
   request: Request,
@@ -171,6 +186,10 @@ spec fn is_largest_shift(
 
 pub fn of(request: Request, steps: Int = search.default_steps) -> Report {
   claim if result.status == :confirmed { result.matches.size >= 3 }
+  claim if result.status == :confirmed or result.drift is some(:drifted | :steady) {
+    is_spread_out(result.matches)
+  }
+
   claim (result.status == :ambiguous) == (result.rival is not none)
   claim (result.status == :confirmed) == result.doubts.is_empty()
   claim if search.find(request, steps) returns findings { tells_of(result, findings) }

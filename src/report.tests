@@ -332,3 +332,29 @@ test "two close strays can't vouch for each other" {
   expect report.drift == :unknown
   expect report.status == :unconfirmed and report.doubts == [:too_few_matches]
 }
+
+test "two tight clusters of peaks are never confirmed, and never give a verdict on drift" {
+  var rng = random.new(7), bridged = 0
+
+  // With the wider tolerance, a cluster's lines can be much further apart than its peaks.
+  (tolerance, jitter) = each((1.0, 0.3), (30.0, 60.0))
+  (below, above) = (each(1..=3), each(1..=3))
+  for _ in 0..100 {
+    positions = scattered(edit rng, below, 9.0).map(position => position + 100.0)
+      + scattered(edit rng, above, 9.0).map(position => position + 1100.0)
+    scale = 0.8 + 0.4 * rng.float()
+    energies = positions.map(position => scale * position + jitter * rng.float()).sorted()
+    report = of(monitored(positions, energies, tolerance))
+
+    // Three peaks of one cluster may be well spread out, on their own scale.
+    named = report.matches.map(found => found.position)
+    if named.all(position => position < 500.0) or named.all(position => position > 500.0) {
+      continue
+    }
+
+    bridged += 1
+    expect report.status != :confirmed and report.drift == :unknown
+  }
+
+  expect bridged >= 90
+}
