@@ -1,7 +1,7 @@
 # Notes
 
 ## Open questions about the spec
-- **Should a close pair of peaks count as two pieces of evidence?** Here it does, so two strays can vouch for each other. Peaks at 72.8, 74.97, 964.8 and 969, against lines at 72.8, 74.97, 1085.8 and 1089.7 with a tolerance of 1, confirm a scale that's 14% out. Counting a pair as one would stop that, and would leave more true spectra unconfirmed.
+- **How tight is a "tight cluster of peaks"?** Matches count by their lines, and that alone doesn't keep rule 3. With a tolerance of 30, peaks at 0, 0.1, 999.9 and 1000 take lines at 0, 21, 979 and 1000, and all four count. So an alignment also `could_be_chance` if every named peak is within 1% of the peaks' span from one end or the other. It isn't 2%, so that noise in a peak can't overrule the count.
 - **Can a detector be `steady` if only part of its spectrum is named?** Here it can, since drift is judged at named peaks alone. Five unmoved peaks up to 444 keV give `steady` even if two above 1,100 have moved by 10 or more, and are listed as unexplained beside their missing lines. It could be `unknown` whenever a strong line is missing beyond the named peaks.
 - **How near is "nearly as well"?** A match scores about 1. A rival is near if it trails by less than 0.4, plus 0.1 for each match of the best alignment that it gives up.
 - **Is a doubt about one peak a "different alignment"?** Here it is. A peak between two close lines makes the reply ambiguous, even though both readings give almost the same calibration. So drift is `unknown` for nearly every rich spectrum against 200 lines. It could be given whenever every near rival agrees on it.
@@ -14,7 +14,7 @@
 ## Rules that must always hold
 1. No reference line is given to two peaks, and no peak gets two lines.
 2. Matches keep their order: a peak further along the spectrum has a higher energy.
-3. Two peaks alone are never called a confirmed calibration.
+3. Two peaks, or two tight clusters of peaks, are never a confirmed calibration, and never give a drift verdict.
 4. If a different alignment fits nearly as well, I'm told, and nothing is called confirmed.
 5. Every peak that I sent is either named or listed as unexplained, and every strong line is either matched or listed as missing. Nothing is listed that I didn't send, or twice, or under another's name.
 6. The calibration that I'm given puts each named peak within my tolerance of its line.

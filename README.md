@@ -61,11 +61,13 @@ One JSON object, in one datagram. The lists can be in any order. Use any units t
 
 | Doubt | Meaning |
 |-|-|
-| `too_few_matches` | Fewer than three peaks were named. |
-| `could_be_chance` | Unrelated peaks would line up this well about 1 time in 50, or more. List only the lines that you could expect to see. |
+| `too_few_matches` | Fewer than three matches count (see below). |
+| `could_be_chance` | Unrelated peaks would line up this well about 1 time in 50, or more, or the named peaks are just two clusters, each under 1% of their span. List only the lines that you could expect to see. |
 | `loose_end` | The first or last named peak is over two tolerances from where the others put it, so it may be a stray that has tilted the fit. |
 | `rival` | A different alignment fits nearly as well. If it differs in just one of two close lines, merge those or drop one. |
 | `search_unfinished` | The search reached its limit on work, which takes a few seconds at most. The reply has the best that it could find quickly, but there may be a better alignment, or a rival. Most requests take milliseconds. It can happen with 30 strays against 200 lines, or with 40 peaks if many are near the edge of the tolerance, as from a detector that isn't quite linear. |
+
+Close matches count as one. The span is the highest named line's energy less the lowest's. The lowest match counts, and going up, so does each whose line is at least 2% of the span above the last that counted. The first three doubts are judged as if the other matches, with their peaks and lines, weren't in the request. They're still named, scored and fitted.
 
 A refusal has just `status`, `id` and `summary`. Its status is `invalid`, `busy` (try again later) or `needs_padding`. The last is only for a sender on another machine, whose address could be forged, and which therefore never gets more than three times the bytes that it sent. Add spaces to the end of the request, up to the size that the summary gives.
 

@@ -7,14 +7,42 @@ import ./request { Request }
 // An alignment isn't confirmed if unrelated peaks would give one as good this often.
 const max_lucky_alignments = 0.02
 
+// Close matches are one piece of evidence. The lowest counts, and so does each whose line is at
+// least 2% of the named lines' span above the last that counted. Doubts are judged as if the other
+// matches, with their peaks and lines, weren't in the request.
+pub fn counted(request: Request, alignment: Alignment) -> List<Pair> {
+  lines = request.lines
+  lowest = alignment.pairs.first() else return []
+  span = lines[alignment.pairs[alignment.pairs.size - 1].line].energy - lines[lowest.line].energy
+  var kept: List<Pair> = [lowest]
+  for pair in alignment.pairs[1..] {
+    gap = lines[pair.line].energy - lines[kept[kept.size - 1].line].energy
+    if 50.0 * gap >= span { kept.push(pair) }  // 0.02 isn't exact, and could spoil a tie.
+  }
+
+  kept
+}
+
 pub fn could_explain(request: Request, alignment: Alignment) -> Bool {
   lucky_alignments(request, alignment) > max_lucky_alignments
+    or has_only_end_peaks(request, alignment)
+}
+
+// Under a wide tolerance, two tight clusters of peaks can take lines that are far enough apart to
+// count. They'd fit any two such groups of lines. Tight is within 1% of an end, so that noise in
+// the peaks can't overrule lines that are just 2% apart.
+fn has_only_end_peaks(request: Request, alignment: Alignment) -> Bool {
+  positions = alignment.pairs.map(pair => F64(request.peaks[pair.peak].position))
+  (low, high) = (positions[0], positions[positions.size - 1])
+  positions.all(
+    position => 100.0 * (position - low) < high - low or 100.0 * (high - position) < high - low
+  )
 }
 
 // A stray peak far beyond the rest can tilt the fit until it meets some line, while the others
 // barely move. So each end has to be within two tolerances of where the other matches put it.
 pub fn has_loose_end(request: Request, alignment: Alignment) -> Bool {
-  pairs = alignment.pairs
+  pairs = counted(request, alignment)
   if pairs.size < 3 { return false }
   last = pairs.size - 1
   not predicts(request, pairs[1..], pairs[0]) or not predicts(request, pairs[..last], pairs[last])
@@ -29,17 +57,19 @@ fn predicts(request: Request, others: [Pair], end: Pair) -> Bool {
 // random. There's one trial for each choice of that many peaks and lines. The ends always fit, and
 // the inner peaks, which fall in any order, each have to land near a line.
 fn lucky_alignments(request: Request, alignment: Alignment) -> F64 {
-  count = alignment.pairs.size
-  var expected = choices(request.peaks.size, count) * choices(request.lines.size, count)
-  hit_rate = 2.0 * worst_bend(request, alignment)
+  pairs = counted(request, alignment)
+  (count, left_out) = (pairs.size, alignment.pairs.size - pairs.size)
+  var expected =
+    choices(request.peaks.size - left_out, count) * choices(request.lines.size - left_out, count)
+  hit_rate = 2.0 * worst_bend(request, pairs)
   for inner in 1..count - 1 { expected *= F64(inner) * hit_rate }
   expected
 }
 
 // How far the matches stray from the chord between the two ends, as a share of its rise.
-fn worst_bend(request: Request, alignment: Alignment) -> F64 {
-  positions = stretched(alignment.pairs.map(pair => F64(request.peaks[pair.peak].position)))
-  energies = stretched(alignment.pairs.map(pair => F64(request.lines[pair.line].energy)))
+fn worst_bend(request: Request, pairs: [Pair]) -> F64 {
+  positions = stretched(pairs.map(pair => F64(request.peaks[pair.peak].position)))
+  energies = stretched(pairs.map(pair => F64(request.lines[pair.line].energy)))
   var worst = 0.0
   for i, position in positions { worst = max(worst, (position - energies[i]).abs()) }
   worst

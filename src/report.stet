@@ -257,7 +257,7 @@ pub fn of(request: Request, steps: Int = search.default_steps) -> Report {
 
   missing = missing_lines(request, matches, fitted)
   evidence = Evidence {
-    matches: matches.size,
+    counted_matches: best.map(reading => chance.counted(request, reading.alignment).size) else 0,
     could_be_chance: best is some(reading) and chance.could_explain(request, reading.alignment),
     has_loose_end: best is some(reading) and chance.has_loose_end(request, reading.alignment),
     has_rival: rival is not none,
@@ -278,6 +278,10 @@ pub fn of(request: Request, steps: Int = search.default_steps) -> Report {
   var summary = if movement is some(known) { "{known.explanation} " } else { "" }
   summary.add("Named {matches.size} of {request.peaks.size.with_noun("peak", "peaks")}")
   summary.add(", with {missing.size.with_noun("strong line", "strong lines")} missing.")
+  if matches.size >= 3 and doubts.has(:too_few_matches) {
+    summary.add(" Close peaks count as one.")
+  }
+
   for doubt in doubts { summary.add(" {doubt.explanation}") }
 
   Report {

@@ -62,6 +62,7 @@ test "two peaks give a calibration, but don't confirm it" {
   report = of(samples.plain([2342.4, 2661.0], [1173.2, 1332.5]))
   expect report.status == :unconfirmed and report.doubts == [:too_few_matches]
   expect report.matches.size == 2 and report.calibration is not none
+  expect not report.summary.contains("Close peaks")
 }
 
 test "one peak gives no calibration" {
@@ -331,6 +332,81 @@ test "two close strays can't vouch for each other" {
   expect report.matches.size == 4
   expect report.drift == :unknown
   expect report.status == :unconfirmed and report.doubts == [:too_few_matches]
+  expect report.summary.contains("Close peaks count as one.")
+}
+
+test "a match counts from 2% of the span above the last one that counted" {
+  (energies, is_enough): (List<F64>, Bool) = each(
+    ([100.0, 121.0, 1100.0], true),
+    ([100.0, 120.0, 1100.0], true),
+    ([100.0, 119.0, 1100.0], false),
+    ([100.0, 107.0, 450.0], true),
+    ([100.0, 1080.0, 1100.0], true),
+    ([100.0, 1081.0, 1100.0], false),
+    ([100.0, 112.0, 123.0, 1100.0], true),  // No gap is 2%, but two together are.
+    ([-1100.0, -1081.0, -100.0], false),
+  )
+  report = of(monitored(energies, energies))
+  expect report.matches.size == energies.size
+  expect report.doubts == if is_enough { [] } else { [:too_few_matches] }
+  expect report.drift == if is_enough { Drift.steady } else { :unknown }
+  expect report.summary.contains("Close peaks count as one.") == not is_enough
+}
+
+test "it's the lines that have to be 2% apart, and not the peaks" {
+  expect of(samples.plain([100.0, 119.99, 1100.0], [100.0, 120.01, 1100.0], 2.0)).doubts == []
+  expect of(samples.plain([100.0, 120.01, 1100.0], [100.0, 119.99, 1100.0], 2.0)).doubts
+    == [:too_few_matches]
+}
+
+test "two clusters of peaks could be chance if they're under 1% wide, whatever their lines" {
+  (width, is_tight) = each((0.1, true), (9.9, true), (10.1, false))
+  report = of(samples.plain([0.0, width, 1000.0 - width, 1000.0], [0.0, 21.0, 979.0, 1000.0], 30.0))
+  expect report.matches.size == 4
+  expect report.doubts == if is_tight { [:could_be_chance] } else { [] }
+}
+
+test "a close pair is still named, when there are enough matches without it" {
+  energies = [79.61, 81.0, 356.01, 661.66, 1332.49]
+  report = of(monitored(energies, energies, 0.3))
+  expect report.status == :confirmed and report.drift == :steady and report.matches.size == 5
+  expect not report.summary.contains("Close peaks")
+}
+
+test "a close neighbor doesn't hold a loose end in place" {
+  barium = [276.4, 302.9, 356.0, 383.8]
+  report = of(samples.plain(barium + [1420.0, 1425.0], barium + [1408.0, 1413.0], 2.0))
+  expect report.matches.size == 6 and report.doubts == [:loose_end]
+}
+
+test "a twin just above a match changes no doubt" {
+  var rng = random.new(8), seen = Set<List<Doubt>>()
+  for _ in 0..600 {
+    energies = List.filled_by(rng.between(2, 5), i => 300.0 * F64(i) + 250.0 * rng.float())
+    positions = energies.map(energy => energy + 0.4 * rng.normal())
+    lines = energies + scattered(edit rng, rng.between(0, 3), 2000.0)
+    alone = of(samples.plain(positions, lines.sorted()))
+    twin = rng.choice(alone.matches) else panic("any two peaks fit")
+    gap = 0.015 * (alone.matches[alone.matches.size - 1].energy - alone.matches[0].energy)
+    paired = of(
+      samples.plain(
+        (positions + [twin.position + gap]).sorted(),
+        (lines + [twin.energy + gap]).sorted(),
+      )
+    )
+
+    // The twin is scored and fitted, so it can change which alignment is the best, or its rival.
+    if paired.matches.map(named => named.energy)
+        != (alone.matches.map(named => named.energy) + [twin.energy + gap]).sorted() {
+      continue
+    }
+
+    doubts = alone.doubts.filter(doubt => doubt != :rival)
+    expect paired.doubts.filter(doubt => doubt != :rival) == doubts
+    seen.add(doubts)
+  }
+
+  expect seen.has_all(Set.of([List<Doubt>(), [:too_few_matches], [:could_be_chance], [:loose_end]]))
 }
 
 test "two tight clusters of peaks are never confirmed, and never give a verdict on drift" {

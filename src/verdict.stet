@@ -16,7 +16,7 @@ pub type Status = confirmed | ambiguous | unconfirmed
 pub Status is Json
 
 pub data Evidence {
-  matches: Size,
+  counted_matches: Size,  // Close matches count as one.
   could_be_chance: Bool,
   has_loose_end: Bool,
   has_rival: Bool,
@@ -29,8 +29,8 @@ pub fn doubts(evidence: Evidence) -> List<Doubt> {
 
 fn applies(doubt: Doubt, evidence: Evidence) -> Bool {
   match doubt {
-    :too_few_matches => evidence.matches < 3
-    :could_be_chance => evidence.could_be_chance and evidence.matches >= 3
+    :too_few_matches => evidence.counted_matches < 3
+    :could_be_chance => evidence.could_be_chance and evidence.counted_matches >= 3
     :loose_end => evidence.has_loose_end
     :rival => evidence.has_rival
     :search_unfinished => not evidence.is_search_finished
@@ -39,7 +39,7 @@ fn applies(doubt: Doubt, evidence: Evidence) -> Bool {
 
 pub fn status(evidence: Evidence) -> Status {
   claim (result == :confirmed)
-    == (evidence.matches >= 3
+    == (evidence.counted_matches >= 3
       and not evidence.could_be_chance
       and not evidence.has_loose_end
       and not evidence.has_rival
