@@ -434,3 +434,15 @@ test "two tight clusters of peaks are never confirmed, and never give a verdict 
 
   expect bridged >= 90
 }
+
+// Five of europium-152's lines, each with its peak in place, and some others.
+fn europium_and(positions: [F64], energies: [F64]) -> Request {
+  in_place = [121.78, 244.7, 344.28, 411.12, 443.96]
+  monitored((in_place + positions).sorted(), (in_place + energies).sorted())
+}
+
+test "a detector isn't called steady when the top of its spectrum may have moved" {
+  report = of(europium_and([1122.08, 1422.01], [1112.08, 1408.01]))
+  expect report.status == :confirmed and report.matches.size == 5
+  expect report.drift == :unknown
+}
