@@ -446,3 +446,29 @@ test "a detector isn't called steady when the top of its spectrum may have moved
   expect report.status == :confirmed and report.matches.size == 5
   expect report.drift == :unknown
 }
+
+test "a detector is never called steady when the peaks at one end have all moved a little" {
+  var rng = random.new(9), confirmed = 0
+  (is_top, direction, sign) = (each(true, false), each(1.0, -1.0), each(1.0, -1.0))
+  (moved, limit) = (each(1..=3), each(0.3, 1.0, 4.0))
+  for _ in 0..20 {
+    energies =
+      List.filled_by(10, i => sign * (500.0 + 200.0 * F64(i) + 120.0 * rng.float())).sorted()
+    (scale, offset) = (0.1 + rng.float(), 40.0 * rng.float() - 20.0)
+
+    // Each of those peaks is now misread by more than the limit plus the tolerance, and under 3%.
+    positions = List.filled_by(10, i => {
+      has_moved = if is_top { i >= 10 - moved } else { i < moved }
+      (least, most) = (limit + 1.01, 0.029 * energies[i].abs())
+      error = if has_moved { direction * (least + (most - least) * rng.float()) } else { 0.0 }
+      (energies[i] + error - offset) / scale
+    })
+
+    previous = Previous { scale, offset, max_shift: limit }
+    report = of(Request { ..samples.plain(positions, energies), previous })
+    expect report.drift != :steady
+    if report.status == :confirmed { confirmed += 1 }
+  }
+
+  expect confirmed >= 10
+}
