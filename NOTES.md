@@ -2,7 +2,6 @@
 
 ## Open questions about the spec
 - **How tight is a "tight cluster of peaks"?** Matches count by their lines, and that alone doesn't keep rule 3. With a tolerance of 30, peaks at 0, 0.1, 999.9 and 1000 take lines at 0, 21, 979 and 1000, and all four count. So an alignment also `could_be_chance` if every named peak is within 1% of the peaks' span from one end or the other. It isn't 2%, so that noise in a peak can't overrule the count.
-- **Can a detector be `steady` if only part of its spectrum is named?** Here it can, since drift is judged at named peaks alone. Five unmoved peaks up to 444 keV give `steady` even if two above 1,100 have moved by 10 or more, and are listed as unexplained beside their missing lines. It could be `unknown` whenever a strong line is missing beyond the named peaks.
 - **How near is "nearly as well"?** A match scores about 1. A rival is near if it trails by less than 0.4, plus 0.1 for each match of the best alignment that it gives up.
 - **Is a doubt about one peak a "different alignment"?** Here it is. A peak between two close lines makes the reply ambiguous, even though both readings give almost the same calibration. So drift is `unknown` for nearly every rich spectrum against 200 lines. It could be given whenever every near rival agrees on it.
 - **Are three peaks always enough?** Here they aren't. With scale and offset both free, long lists line up three peaks by luck, so an alignment isn't confirmed if chance could explain it, or if one far peak has tilted it. That turns some true ones away. With a tolerance of three times the peaks' error, Cs-137 and Co-60 alone are confirmed 74% of the time, and Cs-137 and Co-57 alone 9%. A looser rule would let strays be reported as drift.
@@ -22,6 +21,7 @@
 8. On one that is, I'm told that it has drifted exactly when my previous calibration misreads a named peak by more than my limit.
 9. A valid request is never refused as invalid, and every field that I send counts.
 10. A sender whose address isn't in 127.0.0.0/8, or ::1, never gets more than three times the bytes that it sent.
+11. I'm never told `steady` if an unexplained peak and a missing strong line lie beyond the same end of the matches, and my previous calibration puts them further apart than my limit, but within 3% of the size of the line's energy.
 
 ## Other rules that a user would notice
 - The scale is always positive, and neither it nor the offset is otherwise limited. The previous calibration plays no part in the search, so it can't hide a drift.
@@ -33,4 +33,5 @@
 - Worked-out energies, positions, residuals and shifts are rounded to six places. The scale and offset aren't rounded. Drift is judged before rounding, so a shift that's shown as equal to the limit can go either way.
 - A datagram gets no reply if it doesn't begin with `{` (after any whitespace), or if it begins with `{"status":`, as replies do. Nor does a remote one that's too short even for `needs_padding`.
 - A search that's cut short can still name nothing, if it never came near an alignment. What it does name may be wrong.
+- If several lines may have moved, the summary names the lowest. It names one only where that has cost a `steady`.
 - A request gets the same report every time. A long search that hasn't ended 10 seconds after it began to wait gets `busy` instead.

@@ -57,7 +57,7 @@ One JSON object, in one datagram. The lists can be in any order. Use any units t
 | `unexplained` | `{position, height, energy}` for each other peak. |
 | `missing` | `{line, energy, position}` for each strong line with no peak, and where that would be. |
 | `rival` | `{calibration, matches}` for the closest different alignment, if one fits nearly as well. |
-| `drift`, `shift` | Only with `previous`. `drift` is `drifted`, `steady`, or `unknown` unless the status is `confirmed`. `shift` is the previous calibration's largest error at a named peak, and is positive if the peaks have moved up. `steady` says nothing about the spectrum beyond the named peaks. |
+| `drift`, `shift` | Only with `previous`. `drift` is `drifted`, `steady` or `unknown` (see Drift). `shift` is the previous calibration's largest error at a named peak, and is positive if the peaks have moved up. |
 
 | Doubt | Meaning |
 |-|-|
@@ -75,6 +75,17 @@ A refusal has just `status`, `id` and `summary`. Its status is `invalid`, `busy`
 An alignment is two or more matches in order, whose least-squares line puts each peak within the tolerance of its line. Each match scores 1 − (residual / tolerance)². The alignment also gains 0.2 times its share of the peaks' total height, and 0.2 times its share of the lines' total intensity. The highest score wins.
 
 A rival has a match that the best doesn't. It fits nearly as well if it trails by less than 0.4, plus 0.1 for each of the best's matches that it gives up.
+
+## Drift
+A calibration says `drifted` if `previous` misreads one of its named peaks by more than your limit, which is `max_shift` or else the tolerance. Otherwise it says `steady`. The reply has that verdict if it's `confirmed`, and otherwise `unknown`.
+
+`steady` becomes `unknown` if one end of the spectrum may have moved. That's when an unexplained peak and a missing strong line lie beyond the same end of the matches, and `previous` puts the peak further from the line than your limit, but within 3% of the size of the line's energy. The summary names the line.
+
+That rule can't tell a peak that has moved from a stray, so a stray near an unseen line costs you a `steady`. And you can still get `steady` when:
+- an end has moved by more than 3%. Below about 33 times your limit, any move past the limit is more than that.
+- the peak that moved lies between named peaks, or its line does.
+- its line isn't strong or isn't listed, or the peak has vanished.
+- it has moved onto another line, and is named as that.
 
 ## How sure this is
 **Proved** of every report, before it's written as JSON:

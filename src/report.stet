@@ -159,6 +159,29 @@ spec fn has_moved(
   }
 }
 
+// A strong line and an unexplained peak lie beyond the same end of the matches, and the previous
+// calibration puts them further apart than the request allows, but within 3% of the line's energy.
+spec fn may_have_moved(
+  request: Request,
+  previous: Previous,
+  matches: [Match],
+  unexplained: [Unexplained],
+  absent: Missing,
+) -> Bool {
+  allowed = previous.max_shift else request.tolerance
+  any stray in unexplained {
+    distance = (previous.scale * stray.position + previous.offset - absent.energy).abs()
+    distance > allowed
+      and 100.0 * distance <= 3.0 * absent.energy.abs()
+      and ((every named in matches {
+        stray.position < named.position and absent.energy < named.energy
+      })
+        or (every named in matches {
+          stray.position > named.position and absent.energy > named.energy
+        }))
+  }
+}
+
 // Someone who's told that the detector is steady will go on using the previous calibration, so that
 // has to put each named peak near its line. The last factor allows for rounding.
 spec fn is_still_usable(request: Request, previous: Previous, matches: [Match]) -> Bool {
@@ -222,6 +245,10 @@ pub fn of(request: Request, steps: Int = search.default_steps) -> Report {
       and result.drift
         == if has_moved(request, previous, result.matches, fitted) {
           Drift.drifted
+        } else if any absent in result.missing {
+          may_have_moved(request, previous, result.matches, result.unexplained, absent)
+        } {
+          Drift.unknown
         } else {
           Drift.steady
         }
@@ -255,6 +282,7 @@ pub fn of(request: Request, steps: Int = search.default_steps) -> Report {
     }
   }
 
+  unexplained = unexplained_peaks(request, matches, fitted)
   missing = missing_lines(request, matches, fitted)
   evidence = Evidence {
     counted_matches: best.map(reading => chance.counted(request, reading.alignment).size) else 0,
@@ -271,11 +299,22 @@ pub fn of(request: Request, steps: Int = search.default_steps) -> Report {
     none
   }
 
-  movement = request.previous.map(
+  at_named_peaks = request.previous.map(
     previous => drift.judge(status, shift, previous.max_shift else request.tolerance)
   )
 
+  suspect = if request.previous is some(previous) and at_named_peaks == :steady {
+    moved_line(request, previous, matches, unexplained, missing)
+  } else {
+    none
+  }
+
+  movement = if suspect is none { at_named_peaks } else { some(Drift.unknown) }
   var summary = if movement is some(known) { "{known.explanation} " } else { "" }
+  if suspect is some(absent) {
+    summary.add("The line {absent.line} at {absent.energy} may have moved. ")
+  }
+
   summary.add("Named {matches.size} of {request.peaks.size.with_noun("peak", "peaks")}")
   summary.add(", with {missing.size.with_noun("strong line", "strong lines")} missing.")
   if matches.size >= 3 and doubts.has(:too_few_matches) {
@@ -293,10 +332,41 @@ pub fn of(request: Request, steps: Int = search.default_steps) -> Report {
     shift: shift.map(rounded),
     calibration: fitted,
     matches,
-    unexplained: unexplained_peaks(request, matches, fitted),
+    unexplained,
     missing,
     rival: contender,
   }
+}
+
+// Named peaks say nothing about the spectrum beyond them. This finds a missing line out there with
+// an unexplained peak a little way off, which may be its own peak, moved, or may be a stray.
+fn moved_line(
+  request: Request,
+  previous: Previous,
+  matches: [Match],
+  unexplained: [Unexplained],
+  missing: [Missing],
+) -> Missing? {
+  claim (result is not none) == any absent in missing {
+    may_have_moved(request, previous, matches, unexplained, absent)
+  }
+
+  claim if result is some(absent) {
+    may_have_moved(request, previous, matches, unexplained, absent)
+  }
+
+  allowed = previous.max_shift else request.tolerance
+  missing.first_where(absent => unexplained.any(stray => {
+    distance = (previous.scale * stray.position + previous.offset - absent.energy).abs()
+    distance > allowed
+      and 100.0 * distance <= 3.0 * absent.energy.abs()
+      and are_beyond_one_end(matches, stray.position, absent.energy)
+  }))
+}
+
+fn are_beyond_one_end(matches: [Match], position: F64, energy: F64) -> Bool {
+  matches.all(named => position < named.position and energy < named.energy)
+    or matches.all(named => position > named.position and energy > named.energy)
 }
 
 fn largest_shift(previous: Previous, matches: [Match], fitted: Calibration) -> F64? {

@@ -445,6 +445,60 @@ test "a detector isn't called steady when the top of its spectrum may have moved
   report = of(europium_and([1122.08, 1422.01], [1112.08, 1408.01]))
   expect report.status == :confirmed and report.matches.size == 5
   expect report.drift == :unknown
+  expect report.summary
+    == "Can't tell whether the detector has drifted. The line 1112.08 at 1112.08 may have moved. "
+      + "Named 5 of 7 peaks, with 2 strong lines missing."
+}
+
+test "an end that may have moved doesn't matter if it's within the limit, or the rest has drifted" {
+  (previous, expected) = each(
+    (Previous { scale: 1.0, offset: 0.0, max_shift: 20.0 }, Drift.steady),
+    (Previous { scale: 1.0, offset: 5.0 }, Drift.drifted),
+  )
+  report = of(Request { ..europium_and([1122.08, 1422.01], [1112.08, 1408.01]), previous })
+  expect report.status == :confirmed and report.drift == expected
+  expect not report.summary.contains("may have moved")
+}
+
+test "a line may have moved if a stray beyond the same end is past the limit, but within 3%" {
+  (position, energy, expected) = each(
+    (1460.8, 1408.01, Drift.steady),
+    (5150.0, 5000.0, :unknown),
+    (5150.01, 5000.0, :steady),
+    (4850.0, 5000.0, :unknown),
+    (4849.99, 5000.0, :steady),
+    (82.9, 80.6, :unknown),
+    (305.0, 300.0, :steady),  // Both are among the matches.
+    (448.0, 440.0, :steady),  // Only the peak is beyond them.
+    (440.0, 448.0, :steady),  // Only the line is.
+  )
+
+  // In a mirror, the top of the spectrum is its bottom.
+  sign = each(1.0, -1.0)
+  request = europium_and([position], [energy])
+  report = of(
+    monitored(
+      request.peaks.map(peak => sign * peak.position).sorted(),
+      request.lines.map(line => sign * line.energy).sorted(),
+    )
+  )
+  expect report.status == :confirmed and report.matches.size == 5
+  expect report.drift == expected
+}
+
+test "it's the previous calibration that measures how far a line may have moved" {
+  (offset, expected) = each((0.0, Drift.steady), (0.5, :unknown), (-0.5, :steady))
+  previous = Previous { scale: 1.0, offset, max_shift: 20.0 }
+  expect of(Request { ..europium_and([1020.0], [1000.0]), previous }).drift == expected
+}
+
+test "the line that's said to have moved is a strong one, with a stray near it" {
+  var request = europium_and([1122.08, 1422.01], [30.0, 1112.08, 1408.01])
+  request.lines[6].intensity = 9.0
+  request.lines[7].name = "Eu-152"
+  expect of(request).summary.contains("The line Eu-152 at 1408.01 may have moved.")
+  request.lines[7].intensity = 9.0
+  expect of(request).drift == :steady
 }
 
 test "a detector is never called steady when the peaks at one end have all moved a little" {
