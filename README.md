@@ -57,7 +57,7 @@ One JSON object, in one datagram. The lists can be in any order. Use any units t
 | `unexplained` | `{position, height, energy}` for each other peak. |
 | `missing` | `{line, energy, position}` for each strong line with no peak, and where that would be. |
 | `rival` | `{calibration, matches}` for the closest different alignment, if one fits nearly as well. |
-| `drift`, `shift` | Only with `previous`. `drift` is `drifted`, `steady` or `unknown` (see Drift). `shift` is the previous calibration's largest error at a named peak, and is positive if the peaks have moved up. |
+| `drift`, `shift` | Only with `previous`. `drift` is `drifted`, `steady` or `unknown` (see Drift). `shift` is the previous calibration's largest error at a peak that the best alignment names, and is positive if the peaks have moved up. |
 
 | Doubt | Meaning |
 |-|-|
@@ -77,7 +77,9 @@ An alignment is two or more matches in order, whose least-squares line puts each
 A rival has a match that the best doesn't. It fits nearly as well if it trails by less than 0.4, plus 0.1 for each of the best's matches that it gives up.
 
 ## Drift
-A calibration says `drifted` if `previous` misreads one of its named peaks by more than your limit, which is `max_shift` or else the tolerance. Otherwise it says `steady`. The reply has that verdict if it's `confirmed`, and otherwise `unknown`.
+A calibration says `drifted` if `previous` misreads one of its named peaks by more than your limit, which is `max_shift` or else the tolerance. Otherwise it says `steady`. A `confirmed` reply has that verdict.
+
+If `rival` is the only doubt, the best alignment and every rival that fits nearly as well are judged, each by its own calibration at its own peaks. That's all of them, and not just the one that's shown. If they all say the same, that's the verdict, and the summary says that the readings agree. It's `unknown` if they don't, or if the limit on work is reached first, which can happen once some 15 peaks each have a choice of lines. With any other doubt, it's `unknown`.
 
 `steady` becomes `unknown` if one end of the spectrum may have moved. That's when an unexplained peak and a missing strong line lie beyond the same end of the matches, and `previous` puts the peak further from the line than your limit, but within 3% of the size of the line's energy. The summary names the line.
 

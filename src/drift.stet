@@ -1,8 +1,8 @@
 // Compares a new calibration with the one that the detector was last known to have.
 import json { Json }
+import ./alignment { Alignment }
 import ./calibration { Calibration }
-import ./request { Previous }
-import ./verdict { Status }
+import ./request { Previous, Request }
 
 pub table Drift | explanation: Str {
   drifted       | "The detector has drifted."
@@ -39,12 +39,16 @@ pub fn shift(previous: Previous, current: Calibration, positions: [F64]) -> F64?
     .max_by(shift => shift.abs())
 }
 
-pub fn judge(status: Status, shift: F64?, max_shift: F64) -> Drift {
-  if status == :confirmed and shift is some(amount) {
-    if amount.abs() > max_shift { :drifted } else { :steady }
-  } else {
-    :unknown
-  }
+// What one alignment says, by its own calibration and at its own peaks.
+pub fn of(request: Request, alignment: Alignment, current: Calibration) -> Drift {
+  previous = request.previous else return :unknown
+  positions = alignment.pairs.map(pair => F64(request.peaks[pair.peak].position))
+  judge(shift(previous, current, positions), previous.max_shift else request.tolerance)
+}
+
+fn judge(shift: F64?, max_shift: F64) -> Drift {
+  amount = shift else return :unknown
+  if amount.abs() > max_shift { :drifted } else { :steady }
 }
 
 test "the shift is taken where it's largest, in either direction" {
@@ -54,5 +58,5 @@ test "the shift is taken where it's largest, in either direction" {
   expect shift(previous, current, [0.0, 50.0]) == 15.0
 }
 
-expect judge(:confirmed, 1.0, 1.0) == :steady
-expect judge(:confirmed, -1.01, 1.0) == :drifted
+expect judge(1.0, 1.0) == :steady
+expect judge(-1.01, 1.0) == :drifted

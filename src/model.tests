@@ -53,6 +53,22 @@ pub fn rival_given(request: Request, best: Scored, hint: List<(Int, Int)>?) -> S
   closest_rival([best] + scoring_above(request, floor - 1e-6, best.pairs))
 }
 
+// What `best` and each of its rivals among `all` say about drift. True means drifted.
+pub fn verdicts(request: Request, best: Scored, all: [Scored]) -> Set<Bool> {
+  previous = request.previous else panic("there's a calibration to compare with")
+  limit = previous.max_shift else request.tolerance
+  readings = [best] + all.filter(other => is_rival(best, other))
+  Set.of(readings.map(reading => reading.pairs.any(((peak, _)) => {
+    position = request.peaks[peak].position
+    ((previous.scale - reading.scale) * position + previous.offset - reading.offset).abs() > limit
+  })))
+}
+
+// Lists at least every rival.
+pub fn near(request: Request, best: Scored) -> List<Scored> {
+  scoring_above(request, best.score - 0.4 - 0.1 * F64(best.pairs.size) - 1e-6, best.pairs)
+}
+
 // Lists at least the alignments that score above `floor`, if each of their matches that's in
 // `discounted` counts 0.1 less.
 fn scoring_above(request: Request, floor: F64, discounted: [(Int, Int)]) -> List<Scored> {

@@ -30,11 +30,12 @@ pub fn quick_reply_to(datagram: [u8]) -> Text? {
   claim if request.decode(datagram) returns asked and result is some(reply) {
     json.spells(reply, report.of(asked, quick_steps))
       and not report.of(asked, quick_steps).doubts.has(:search_unfinished)
+      and not report.of(asked, quick_steps).is_cut_short
   }
 
   asked = request.decode(datagram) catch e { return refusal(datagram, :invalid, e.reason) }
   attempt = report.of(asked, quick_steps)
-  if attempt.doubts.has(:search_unfinished) { none } else { json.encode(attempt) }
+  if attempt.is_cut_short { none } else { json.encode(attempt) }
 }
 
 pub fn busy_reply_to(datagram: [u8]) -> Text {

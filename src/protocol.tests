@@ -1,5 +1,6 @@
 import ./calibration { Calibration }
 import ./request { Line, Number, Peak, Previous, Tolerance }
+import ./samples
 import ./verdict { Doubt }
 
 test "a remote sender is asked to pad a short request, and then gets its reply" {
@@ -30,6 +31,15 @@ data Sent is Json {
 // Fails if the reply has a NaN or an infinity.
 fn report_for(sent: Sent) -> report.Report {
   json.decode_strict<report.Report>(reply_to(json.encode(sent)), accepts_non_finite: false)
+}
+
+test "the quick try isn't the reply if it had no time to judge every reading" {
+  asked = samples.twinned(14)
+  sent = Sent { peaks: asked.peaks, lines: asked.lines, tolerance: 1.0, previous: asked.previous }
+  expect quick_reply_to(json.encode(Sent { ..sent, previous: none })) is not none
+  expect quick_reply_to(json.encode(sent)) is none
+  answer = report_for(sent)
+  expect answer.doubts == [:rival] and answer.drift == :steady
 }
 
 test "numbers at the ends of their ranges give a finite reply" {

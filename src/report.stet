@@ -19,7 +19,7 @@ pub data Missing is Json { line: Text, energy: F64, position: F64? }
 pub data Rival is Json { calibration: Calibration, matches: List<Match> }
 
 // `status` has to stay first, since that's how a datagram is recognized as a reply.
-pub data Report is Json {
+pub data Report {
   status: Status,
   id: Label?,
   summary: Text,
@@ -31,7 +31,10 @@ pub data Report is Json {
   unexplained: List<Unexplained>,
   missing: List<Missing>,
   rival: Rival?,
+  is_cut_short: Bool = false,  // More steps might change it, if only its verdict on drift.
 }
+
+pub Report is Json { skip is_cut_short }
 
 // A request has one peak at each position and one line at each energy, so this also says that no
 // peak or line is used twice.
@@ -217,7 +220,10 @@ pub fn of(request: Request, steps: Int = search.default_steps) -> Report {
   claim (result.status == :confirmed) == result.doubts.is_empty()
   claim if search.find(request, steps) returns findings { tells_of(result, findings) }
   claim if result.rival is some(other) { differs(other.matches, result.matches) }
-  claim if result.drift is some(:drifted | :steady) { result.status == :confirmed }
+  claim if result.drift is some(:drifted | :steady) {
+    every doubt in result.doubts { doubt == :rival }
+  }
+
   claim is_in_order(result.matches)
   claim if result.rival is some(rival) { is_in_order(rival.matches) }
   claim if result.calibration is some(fitted) {
@@ -252,6 +258,21 @@ pub fn of(request: Request, steps: Int = search.default_steps) -> Report {
         } else {
           Drift.steady
         }
+  }
+
+  claim if request.previous is some(previous) and result.drift is some(:drifted | :steady) {
+    has_drifted = result.drift == :drifted
+    result.calibration is some(fitted)
+      and has_moved(request, previous, result.matches, fitted) == has_drifted
+      and if result.rival is some(rival) {
+        has_moved(request, previous, rival.matches, rival.calibration) == has_drifted
+      }
+  }
+
+  claim if request.previous is some(previous) and result.drift is some(:steady) {
+    not any absent in result.missing {
+      may_have_moved(request, previous, result.matches, result.unexplained, absent)
+    }
   }
 
   claim if request.previous is some(previous) and result.calibration is some(fitted) {
@@ -299,9 +320,7 @@ pub fn of(request: Request, steps: Int = search.default_steps) -> Report {
     none
   }
 
-  at_named_peaks = request.previous.map(
-    previous => drift.judge(status, shift, previous.max_shift else request.tolerance)
-  )
+  at_named_peaks = agreed_drift(request, best, rival, doubts, steps)
 
   suspect = if request.previous is some(previous) and at_named_peaks == :steady {
     moved_line(request, previous, matches, unexplained, missing)
@@ -309,7 +328,12 @@ pub fn of(request: Request, steps: Int = search.default_steps) -> Report {
     none
   }
 
-  movement = if suspect is none { at_named_peaks } else { some(Drift.unknown) }
+  movement = request.previous.map(_ => if suspect is none {
+    at_named_peaks else :unknown
+  } else {
+    Drift.unknown
+  })
+
   var summary = if movement is some(known) { "{known.explanation} " } else { "" }
   if suspect is some(absent) {
     summary.add("The line {absent.line} at {absent.energy} may have moved. ")
@@ -322,6 +346,9 @@ pub fn of(request: Request, steps: Int = search.default_steps) -> Report {
   }
 
   for doubt in doubts { summary.add(" {doubt.explanation}") }
+  if rival is not none and movement is some(:drifted | :steady) {
+    summary.add(" The readings agree on drift.")
+  }
 
   Report {
     status,
@@ -335,7 +362,23 @@ pub fn of(request: Request, steps: Int = search.default_steps) -> Report {
     unexplained,
     missing,
     rival: contender,
+    is_cut_short: not is_finished or at_named_peaks is none,
   }
+}
+
+// What every plausible reading says about drift, if there's no doubt but a rival. Returns none if
+// the steps ran out before that was known.
+fn agreed_drift(
+  request: Request,
+  best: Reading?,
+  rival: Reading?,
+  doubts: [Doubt],
+  steps: Int,
+) -> Drift? {
+  if request.previous is none or doubts.any(doubt => doubt != :rival) { return :unknown }
+  reading = best else return :unknown
+  closest = rival else return drift.of(request, reading.alignment, reading.calibration)
+  search.shared_drift(request, reading, closest, steps)
 }
 
 // Named peaks say nothing about the spectrum beyond them. This finds a missing line out there with

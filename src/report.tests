@@ -240,7 +240,7 @@ test "the summary begins with the verdict on drift" {
     .starts_with("Can't tell whether the detector has drifted. Named 2")
 }
 
-test "drift is unknown unless the calibration is confirmed" {
+test "drift is unknown if there's any doubt but a rival" {
   positions = each(List<F64>(), [2342.4, 2661.0], [1319.4, 2343.4, 2661.0, 2917.6])
   expect compared(positions, each(0.5, 0.7)).drift == :unknown
 }
@@ -525,4 +525,78 @@ test "a detector is never called steady when the peaks at one end have all moved
   }
 
   expect confirmed >= 10
+}
+
+// Radium's daughters, and a peak that could be uranium-235's or radium-226's.
+fn background_and(positions: [F64], energies: [F64]) -> Request {
+  daughters = [351.93, 609.31, 1120.29, 1764.49]
+  monitored([186.0] + daughters + positions, [185.72, 186.21] + daughters + energies, 0.5)
+}
+
+test "a doublet is ambiguous, but doesn't cost the verdict on drift" {
+  (scale, expected) = each((1.0, Drift.steady), (1.01, :drifted))
+  report = of(Request { ..background_and([], []), previous: Previous { scale, offset: 0.0 } })
+  expect report.status == :ambiguous and report.doubts == [:rival] and report.drift == expected
+  expect report.matches[0].energy == 186.21
+  expect report.rival.map(rival => rival.matches[0].energy) == 185.72
+  expect report.summary.starts_with(expected.explanation)
+  expect report.summary.ends_with("The readings agree on drift.")
+}
+
+test "readings that agree on steady still give way to an end that may have moved" {
+  report = of(background_and([2630.0], [2614.51]))
+  expect report.doubts == [:rival] and report.drift == :unknown
+  expect report.summary.contains("2614.51 may have moved") and not report.summary.contains("agree")
+}
+
+test "readings with different calibrations give a verdict only if it's the same" {
+  (offset, expected) = each((0.0, Drift.unknown), (100.0, :unknown), (50.0, :drifted))
+  comb = [100.0, 200.0, 300.0, 400.0]
+  report =
+    of(Request { ..samples.plain(comb, comb + [500.0]), previous: Previous { scale: 1.0, offset } })
+  expect report.status == :ambiguous and report.drift == expected
+  expect report.summary.contains("agree") == (expected == :drifted)
+}
+
+test "a rival that isn't shown can withhold the verdict" {
+  request = monitored([100.0, 200.0, 300.0, 400.0], [100.0, 200.0, 200.1, 300.0, 400.0, 501.2])
+  report = of(request)
+  expect report.doubts == [:rival] and report.shift == 0.0
+  expect report.rival.map(rival => rival.matches.map(named => named.energy))
+    == [100.0, 200.1, 300.0, 400.0]
+  expect report.drift == :unknown and not report.is_cut_short
+}
+
+test "readings that agree don't outweigh another doubt" {
+  barium = [276.4, 302.9, 356.0, 383.8]
+  report = of(monitored(barium + [1420.0], barium + [1408.0, 1409.0], 2.0))
+  expect report.doubts == [:loose_end, :rival] and report.drift == :unknown
+}
+
+test "if the steps run out before every reading is judged, that only costs the verdict" {
+  request = samples.twinned(6)
+  var seen = Set<Drift?>()
+  for steps in 0..150_000 by 1000 {
+    report = of(request, steps)
+    expect report.doubts == of(Request { ..request, previous: none }, steps).doubts
+    expect report.drift == if report.is_cut_short { Drift.unknown } else { :steady }
+    if report.doubts == [:rival] { seen.add(report.drift) }
+  }
+
+  expect seen.size == 2
+}
+
+test "the previous calibration changes nothing but the drift, the shift and the summary" {
+  for seed in 0..500 {
+    request = samples.crowded(u64(seed))
+    plain = of(request)
+    fitted = plain.calibration else continue
+    previous = Previous {
+      scale: fitted.scale,
+      offset: fitted.offset + F64(seed % 3) * request.tolerance,
+    }
+
+    report = of(Request { ..request, previous })
+    expect Report { ..report, drift: none, shift: none, summary: plain.summary } == plain
+  }
 }

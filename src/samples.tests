@@ -1,6 +1,6 @@
 // Requests for the other tests to use.
 import random
-import ./request { Line, Peak, Request }
+import ./request { Line, Peak, Previous, Request }
 
 // Both lists have to be in rising order.
 pub fn plain(positions: [F64], energies: [F64], tolerance: F64 = 1.0) -> Request {
@@ -9,6 +9,14 @@ pub fn plain(positions: [F64], energies: [F64], tolerance: F64 = 1.0) -> Request
     lines: energies.map(energy => Line { name: "{energy}", energy }),
     tolerance,
   }
+}
+
+// A steady detector with 20 peaks. Some are between two close lines, and each of those doubles the
+// number of readings.
+pub fn twinned(twins: Size) -> Request {
+  positions = List.filled_by(20, i => 100.0 * F64(i + 1) + 30.0 * F64(i * i).sin())
+  energies = positions + positions[..twins].map(position => position + 0.1)
+  Request { ..plain(positions, energies.sorted()), previous: Previous { scale: 1.0, offset: 0.0 } }
 }
 
 // A few peaks and lines, crowded enough that they line up in many ways.

@@ -5,6 +5,7 @@
 import ./alignment { Alignment, Pair }
 import ./calibration { Calibration }
 import ./corridor { Candidate, Tally }
+import ./drift { Drift }
 import ./nearest
 import ./request { Request }
 import ./scoring { Worths }
@@ -54,6 +55,7 @@ type Search {
   to_beat: F64 = 0.0,
   found: Reading? = none,
   excluded: Alignment = Alignment(),   // Neither this nor any part of it may be the answer.
+  ignored: Drift? = none,              // Nor may an alignment that says this about drift.
   postponed: List<(Pair, Pair)> = [],  // the ends of corridors to come back to, widest first
 
   // All the possible matches of the corridor that has taken the most steps.
@@ -89,6 +91,16 @@ pub fn find(request: Request, steps: Int = default_steps) -> Findings {
   Findings { best: first.reading, rival: none, is_finished: first.is_finished }
 }
 
+// What the best alignment and all of its near rivals say about drift. It's unknown if they
+// disagree, and none if the steps ran out before that was known.
+pub fn shared_drift(request: Request, best: Reading, closest: Reading, steps: Int) -> Drift? {
+  verdict = drift.of(request, best.alignment, best.calibration)
+  if drift.of(request, closest.alignment, closest.calibration) != verdict { return :unknown }
+  dissent = find_rival(request, best, steps, ignored: verdict)
+  if dissent.reading is not none { return :unknown }
+  if dissent.is_finished { verdict } else { none }
+}
+
 fn find_best(request: Request, steps: Int) -> Outcome {
   claim fits(request, result.reading)
 
@@ -112,13 +124,22 @@ fn find_best(request: Request, steps: Int) -> Outcome {
 }
 
 // Finds the closest alignment that fits nearly as well as the best, and has a match that the best
-// doesn't. Its score includes the handicap.
-fn find_rival(request: Request, best: Reading, steps: Int) -> Outcome {
+// doesn't. Its score includes the handicap. It passes over those whose verdict on drift is
+// `ignored`.
+fn find_rival(request: Request, best: Reading, steps: Int, ignored: Drift? = none) -> Outcome {
   claim fits(request, result.reading) and disagrees(result.reading, best.alignment)
 
   var worths = Worths(request)
   to_beat = worths.handicap(best.alignment, best.score)
-  var search = Search { request, worths, steps_left: steps, to_beat, excluded: best.alignment }
+  var search = Search {
+    request,
+    worths,
+    steps_left: steps,
+    to_beat,
+    excluded: best.alignment,
+    ignored,
+  }
+
   search.run()
 }
 
@@ -294,6 +315,7 @@ fn Search.offer_path(edit self, score: F64) {
     return
   }
 
+  if @ignored is some(verdict) and drift.of(@request, @path, fitted) == verdict { return }
   @found = Reading { alignment: @path, calibration: fitted, score }
   @to_beat = score
 }

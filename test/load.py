@@ -44,10 +44,26 @@ def largest_request_is_solved():
 
     # A second line under one peak adds a whole rival to the reply.
     request["lines"].append({"name": "twin", "energy": request["peaks"][0]["position"] * 0.37 + 3})
+    request["previous"] = {"scale": 0.37, "offset": 3}
     reply = ask(request, padded_to=65507)  # the most that a datagram holds in IPv4
     assert reply["status"] == "ambiguous" and reply["doubts"] == ["rival"], reply["summary"]
+    assert reply["drift"] == "steady", reply["summary"]
     assert abs(reply["calibration"]["scale"] - 0.37) < 1e-4
     assert len(reply["matches"]) == len(reply["missing"]) == len(reply["rival"]["matches"]) == 100
+
+
+def too_many_readings_only_cost_the_verdict():
+    # Each of 25 peaks has a second line, so there are 2^25 readings to judge.
+    energies = [30 * i + random.uniform(0, 20) for i in range(100)]
+    request = {
+        "peaks": [{"position": e, "height": 1} for e in energies],
+        "lines": [{"name": "x", "energy": e} for e in energies + [e + 0.1 for e in energies[::4]]],
+        "tolerance": 0.5,
+    }
+    plain = ask(request)
+    reply = ask({**request, "previous": {"scale": 1, "offset": 0}})
+    assert reply["doubts"] == ["rival"] and reply["drift"] == "unknown", reply["summary"]
+    assert {**plain, **{key: reply[key] for key in ["drift", "shift", "summary"]}} == reply
 
 
 def hopeless_request_gives_up():
@@ -82,6 +98,7 @@ with subprocess.Popen(command, stdout=subprocess.PIPE, text=True) as server:
         largest_request_is_solved()
         hopeless_request_gives_up()
         flood_does_not_hold_up_a_small_request()
+        too_many_readings_only_cost_the_verdict()
     finally:
         server.terminate()
 
