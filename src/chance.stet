@@ -7,15 +7,44 @@ import ./request { Request }
 // An alignment isn't confirmed if unrelated peaks would give one as good this often.
 const max_lucky_alignments = 0.02
 
+// `middle` is at least one of that many `parts` of the way in from both ends.
+pub spec fn is_inside(low: F64, middle: F64, high: F64, parts: F64) -> Bool {
+  parts * (middle - low) >= high - low and parts * (high - middle) >= high - low
+}
+
+pub spec fn has_inner_line(request: Request, pairs: [Pair]) -> Bool {
+  low = request.lines[pairs[0].line].energy
+  high = request.lines[pairs[pairs.size - 1].line].energy
+  any pair in pairs { is_inside(low, request.lines[pair.line].energy, high, 50.0) }
+}
+
+pub spec fn has_inner_peak(request: Request, pairs: [Pair]) -> Bool {
+  low = request.peaks[pairs[0].peak].position
+  high = request.peaks[pairs[pairs.size - 1].peak].position
+  any pair in pairs {
+    is_inside(low, request.peaks[pair.peak].position, high, 100.0)
+  }
+}
+
 // Close matches are one piece of evidence. The lowest counts, and so does each whose line is at
 // least 2% of the named lines' span above the last that counted. Doubts are judged as if the other
 // matches, with their peaks and lines, weren't in the request.
 pub fn counted(request: Request, alignment: Alignment) -> List<Pair> {
+  claim result.size <= alignment.pairs.size
+  claim if result.size >= 3 { has_inner_line(request, alignment.pairs) }
+
   lines = request.lines
   lowest = alignment.pairs.first() else return []
   span = lines[alignment.pairs[alignment.pairs.size - 1].line].energy - lines[lowest.line].energy
   var kept: List<Pair> = [lowest]
   for pair in alignment.pairs[1..] {
+    invariant kept.size >= 1 and kept[0] == lowest and alignment.pairs.has(kept[kept.size - 1])
+    invariant if kept.size == 2 {
+      50.0 * (lines[kept[1].line].energy - lines[lowest.line].energy) >= span
+    }
+
+    invariant if kept.size >= 3 { has_inner_line(request, alignment.pairs) }
+
     gap = lines[pair.line].energy - lines[kept[kept.size - 1].line].energy
     if 50.0 * gap >= span { kept.push(pair) }  // 0.02 isn't exact, and could spoil a tie.
   }
@@ -24,6 +53,8 @@ pub fn counted(request: Request, alignment: Alignment) -> List<Pair> {
 }
 
 pub fn could_explain(request: Request, alignment: Alignment) -> Bool {
+  claim result or has_inner_peak(request, alignment.pairs)
+
   lucky_alignments(request, alignment) > max_lucky_alignments
     or has_only_end_peaks(request, alignment)
 }

@@ -39,8 +39,25 @@ pub fn shift(previous: Previous, current: Calibration, positions: [F64]) -> F64?
     .max_by(shift => shift.abs())
 }
 
+pub spec fn misreads_a_peak(
+  request: Request,
+  previous: Previous,
+  alignment: Alignment,
+  current: Calibration,
+) -> Bool {
+  allowed = previous.max_shift else request.tolerance
+  any pair in alignment.pairs {
+    misreading(previous, current, request.peaks[pair.peak].position).abs() > allowed
+  }
+}
+
 // What one alignment says, by its own calibration and at its own peaks.
 pub fn of(request: Request, alignment: Alignment, current: Calibration) -> Drift {
+  claim (result == :unknown) == (request.previous is none or alignment.pairs.is_empty())
+  claim if request.previous is some(previous) {
+    (result == :drifted) == misreads_a_peak(request, previous, alignment, current)
+  }
+
   previous = request.previous else return :unknown
   positions = alignment.pairs.map(pair => F64(request.peaks[pair.peak].position))
   judge(shift(previous, current, positions), previous.max_shift else request.tolerance)

@@ -1,5 +1,6 @@
 // Turns one datagram into its reply. Each is a JSON object.
 import json { Json }
+import ./inquiry
 import ./report
 import ./request { Label }
 
@@ -30,12 +31,11 @@ pub fn quick_reply_to(datagram: [u8]) -> Text? {
   claim if request.decode(datagram) returns asked and result is some(reply) {
     json.spells(reply, report.of(asked, quick_steps))
       and not report.of(asked, quick_steps).doubts.has(:search_unfinished)
-      and not report.of(asked, quick_steps).is_cut_short
+      and inquiry.of(asked, quick_steps).is_finished()
   }
 
   asked = request.decode(datagram) catch e { return refusal(datagram, :invalid, e.reason) }
-  attempt = report.of(asked, quick_steps)
-  if attempt.is_cut_short { none } else { json.encode(attempt) }
+  json.encode(try report.if_finished(asked, quick_steps))
 }
 
 pub fn busy_reply_to(datagram: [u8]) -> Text {

@@ -3,9 +3,10 @@ import json { Json }
 import ./calibration { Calibration }
 import ./chance
 import ./drift { Drift }
+import ./inquiry { Inquiry }
 import ./request { Label, Number, Previous, Request, Tolerance }
 import ./search { Findings, Reading }
-import ./verdict { Doubt, Evidence, Status }
+import ./verdict { Doubt, Status }
 
 part report_lemmas
 
@@ -19,7 +20,7 @@ pub data Missing is Json { line: Text, energy: F64, position: F64? }
 pub data Rival is Json { calibration: Calibration, matches: List<Match> }
 
 // `status` has to stay first, since that's how a datagram is recognized as a reply.
-pub data Report {
+pub data Report is Json {
   status: Status,
   id: Label?,
   summary: Text,
@@ -31,10 +32,7 @@ pub data Report {
   unexplained: List<Unexplained>,
   missing: List<Missing>,
   rival: Rival?,
-  is_cut_short: Bool = false,  // More steps might change it, if only its verdict on drift.
 }
-
-pub Report is Json { skip is_cut_short }
 
 // A request has one peak at each position and one line at each energy, so this also says that no
 // peak or line is used twice.
@@ -120,7 +118,7 @@ spec fn follows(request: Request, matches: [Match], reading: Reading) -> Bool {
   matches.size == reading.alignment.pairs.size and every i, pair in reading.alignment.pairs {
     pair.peak < request.peaks.size
       and pair.line < request.lines.size
-      and matches[i].position == request.peaks[pair.peak].position
+      and identical(matches[i].position, F64(request.peaks[pair.peak].position))
       and matches[i].energy == request.lines[pair.line].energy
   }
 }
@@ -139,14 +137,12 @@ spec fn differs(rival: [Match], best: [Match]) -> Bool {
 spec fn is_spread_out(matches: [Match]) -> Bool {
   low = matches.first() else return false
   high = matches.last() else return false
-  (any named in matches { is_inside(low.energy, named.energy, high.energy, 50.0) })
+  (any named in matches {
+    chance.is_inside(low.energy, named.energy, high.energy, 50.0)
+  })
     and (any named in matches {
-      is_inside(low.position, named.position, high.position, 100.0)
+      chance.is_inside(low.position, named.position, high.position, 100.0)
     })
-}
-
-spec fn is_inside(low: F64, middle: F64, high: F64, parts: F64) -> Bool {
-  parts * (middle - low) >= high - low and parts * (high - middle) >= high - low
 }
 
 // The previous calibration misreads some named peak by more than the request allows.
@@ -211,6 +207,7 @@ spec fn is_largest_shift(
 }
 
 pub fn of(request: Request, steps: Int = search.default_steps) -> Report {
+  claim identical(result, write_up(request, inquiry.of(request, steps)))
   claim if result.status == :confirmed { result.matches.size >= 3 }
   claim if result.status == :confirmed or result.drift is some(:drifted | :steady) {
     is_spread_out(result.matches)
@@ -289,7 +286,36 @@ pub fn of(request: Request, steps: Int = search.default_steps) -> Report {
     }
   }
 
-  Findings { best, rival, is_finished } = search.find(request, steps)
+  found = inquiry.of(request, steps)
+  report = write_up(request, found)
+  prove if report.rival is some(other) { differs(other.matches, report.matches) } by {
+    if found.findings.best is some(first)
+        and found.findings.rival is some(second)
+        and report.rival is some(other) {
+      other_pair_is_other_match(request, first, second, report.matches, other.matches)
+    }
+  }
+
+  proof if found.findings.best is some(first) { same_by_matches(request, first, report.matches) }
+  proof if found.findings.rival is some(second) and report.rival is some(other) {
+    same_by_matches(request, second, other.matches)
+  }
+
+  report
+}
+
+// Returns the same as `of`, or none if more steps might change that.
+pub fn if_finished(request: Request, steps: Int) -> Report? {
+  claim if result is some(report) {
+    identical(report, of(request, steps)) and inquiry.of(request, steps).is_finished()
+  }
+
+  found = inquiry.of(request, steps)
+  if found.is_finished() { write_up(request, found) } else { none }
+}
+
+fn write_up(request: Request, found: Inquiry) -> Report {
+  Findings { best, rival, .. } = found.findings
   fitted = best?.calibration
   matches = if best is some(reading) { matches_of(request, reading) } else { [] }
   contender = rival.map(reading => Rival {
@@ -297,43 +323,23 @@ pub fn of(request: Request, steps: Int = search.default_steps) -> Report {
     matches: matches_of(request, reading),
   })
 
-  prove if contender is some(other) { differs(other.matches, matches) } by {
-    if best is some(first) and rival is some(second) and contender is some(other) {
-      other_pair_is_other_match(request, first, second, matches, other.matches)
-    }
-  }
-
   unexplained = unexplained_peaks(request, matches, fitted)
   missing = missing_lines(request, matches, fitted)
-  evidence = Evidence {
-    counted_matches: best.map(reading => chance.counted(request, reading.alignment).size) else 0,
-    could_be_chance: best is some(reading) and chance.could_explain(request, reading.alignment),
-    has_loose_end: best is some(reading) and chance.has_loose_end(request, reading.alignment),
-    has_rival: rival is not none,
-    is_search_finished: is_finished,
-  }
-
-  (status, doubts) = (verdict.status(evidence), verdict.doubts(evidence))
+  (status, doubts) = (verdict.status(found.evidence), verdict.doubts(found.evidence))
   shift = if request.previous is some(previous) and fitted is some(current) {
     largest_shift(previous, matches, current)
   } else {
     none
   }
 
-  at_named_peaks = agreed_drift(request, best, rival, doubts, steps)
-
-  suspect = if request.previous is some(previous) and at_named_peaks == :steady {
+  suspect = if request.previous is some(previous) and found.drift == :steady {
     moved_line(request, previous, matches, unexplained, missing)
   } else {
     none
   }
 
-  movement = request.previous.map(_ => if suspect is none {
-    at_named_peaks else :unknown
-  } else {
-    Drift.unknown
-  })
-
+  judged = if suspect is none { found.drift else :unknown } else { Drift.unknown }
+  movement = request.previous.map(_ => judged)
   var summary = if movement is some(known) { "{known.explanation} " } else { "" }
   if suspect is some(absent) {
     summary.add("The line {absent.line} at {absent.energy} may have moved. ")
@@ -346,9 +352,7 @@ pub fn of(request: Request, steps: Int = search.default_steps) -> Report {
   }
 
   for doubt in doubts { summary.add(" {doubt.explanation}") }
-  if rival is not none and movement is some(:drifted | :steady) {
-    summary.add(" The readings agree on drift.")
-  }
+  if rival is not none and judged != :unknown { summary.add(" The readings agree on drift.") }
 
   Report {
     status,
@@ -362,23 +366,7 @@ pub fn of(request: Request, steps: Int = search.default_steps) -> Report {
     unexplained,
     missing,
     rival: contender,
-    is_cut_short: not is_finished or at_named_peaks is none,
   }
-}
-
-// What every plausible reading says about drift, if there's no doubt but a rival. Returns none if
-// the steps ran out before that was known.
-fn agreed_drift(
-  request: Request,
-  best: Reading?,
-  rival: Reading?,
-  doubts: [Doubt],
-  steps: Int,
-) -> Drift? {
-  if request.previous is none or doubts.any(doubt => doubt != :rival) { return :unknown }
-  reading = best else return :unknown
-  closest = rival else return drift.of(request, reading.alignment, reading.calibration)
-  search.shared_drift(request, reading, closest, steps)
 }
 
 // Named peaks say nothing about the spectrum beyond them. This finds a missing line out there with

@@ -564,7 +564,10 @@ test "a rival that isn't shown can withhold the verdict" {
   expect report.doubts == [:rival] and report.shift == 0.0
   expect report.rival.map(rival => rival.matches.map(named => named.energy))
     == [100.0, 200.1, 300.0, 400.0]
-  expect report.drift == :unknown and not report.is_cut_short
+  expect report.drift == :unknown
+
+  // That's an answer, so it needn't wait for a long search.
+  expect if_finished(request, 100_000) == report
 }
 
 test "readings that agree don't outweigh another doubt" {
@@ -579,7 +582,7 @@ test "if the steps run out before every reading is judged, that only costs the v
   for steps in 0..150_000 by 1000 {
     report = of(request, steps)
     expect report.doubts == of(Request { ..request, previous: none }, steps).doubts
-    expect report.drift == if report.is_cut_short { Drift.unknown } else { :steady }
+    expect report.drift == if if_finished(request, steps) is none { Drift.unknown } else { :steady }
     if report.doubts == [:rival] { seen.add(report.drift) }
   }
 

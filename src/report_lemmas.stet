@@ -13,6 +13,20 @@ proof fn other_pair_is_other_match(
   claim differs(others, named)
 }
 
+// What's true of a reading's pairs is true of its matches.
+proof fn same_by_matches(request: Request, reading: Reading, matches: [Match]) {
+  require follows(request, matches, reading), matches.size >= 2
+  claim if chance.has_inner_line(request, reading.alignment.pairs)
+      and chance.has_inner_peak(request, reading.alignment.pairs) {
+    is_spread_out(matches)
+  }
+
+  claim if request.previous is some(previous) {
+    has_moved(request, previous, matches, reading.calibration)
+      == drift.misreads_a_peak(request, previous, reading.alignment, reading.calibration)
+  }
+}
+
 proof fn unmoved_is_usable(
   request: Request,
   previous: Previous,

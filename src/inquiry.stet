@@ -1,0 +1,41 @@
+// All of the work on a request that's limited by steps. A report is written from what it finds.
+import ./chance
+import ./drift { Drift }
+import ./request { Request }
+import ./search { Findings }
+import ./verdict { Evidence }
+
+pub data Inquiry {
+  findings: Findings,
+  evidence: Evidence,
+  // the verdict at the named peaks, or none if the steps ran out before it was known
+  drift: Drift?,
+}
+
+// If it isn't, more steps might change the report, if only its verdict on drift.
+pub fn Inquiry.is_finished(self) -> Bool { @findings.is_finished and @drift is not none }
+
+pub fn of(request: Request, steps: Int) -> Inquiry {
+  findings = search.find(request, steps)
+  best = findings.best
+  evidence = Evidence {
+    counted_matches: best.map(reading => chance.counted(request, reading.alignment).size) else 0,
+    could_be_chance: best is some(reading) and chance.could_explain(request, reading.alignment),
+    has_loose_end: best is some(reading) and chance.has_loose_end(request, reading.alignment),
+    has_rival: findings.rival is not none,
+    is_search_finished: findings.is_finished,
+  }
+
+  Inquiry { findings, evidence, drift: agreed_drift(request, findings, evidence, steps) }
+}
+
+// What every plausible reading says about drift, if there's no doubt but a rival.
+fn agreed_drift(request: Request, findings: Findings, evidence: Evidence, steps: Int) -> Drift? {
+  if request.previous is none or verdict.doubts(evidence).any(doubt => doubt != :rival) {
+    return :unknown
+  }
+
+  best = findings.best else return :unknown
+  closest = findings.rival else return drift.of(request, best.alignment, best.calibration)
+  search.shared_drift(request, best, closest, steps)
+}
