@@ -40,4 +40,4 @@ And these follow from the design:
 - A datagram gets no reply if it doesn't begin with `{` (after any whitespace), or if it begins with `{"status":`, as replies do. Nor does a remote one that's too short even for `needs_padding`.
 - A search that's cut short can still name nothing, if it never came near an alignment. What it does name may be wrong.
 - If several lines may have moved, the summary names the lowest. It names one only where that has cost a `steady`.
-- A request gets the same report every time. A long search that hasn't ended 10 seconds after it began to wait gets `busy` instead.
+- A request gets the same report every time. A long search that hasn't ended 10 seconds after it began to wait gets `busy` instead. Judging many rivals for drift can make a search a long one.

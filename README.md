@@ -96,16 +96,19 @@ That rule can't tell a peak that has moved from a stray, so a stray near an unse
 - Each peak is either named or unexplained. A line is listed as missing exactly when it's strong and has no peak.
 - Every peak and line in the report is one of the request's, is listed once, and has its own name or height. The id is the request's.
 - Each residual is the peak's calibrated energy less its line's, and a rival's use its own calibration.
-- `confirmed` needs at least three matches. A report is `confirmed` exactly when it has no doubts, and `ambiguous` exactly when it has a rival.
+- `confirmed`, `drifted` and `steady` never rest on two peaks or two tight clusters. Some named line is at least 2% of the span in from both ends, and some named peak is at least 1% in from both ends of the named peaks.
+- A report is `confirmed` exactly when it has no doubts, and `ambiguous` exactly when it has a rival.
 - If the search says that it found a rival, or that it was cut short, the report says so too and isn't `confirmed`. A rival has a match that the best alignment doesn't.
-- `drifted` and `steady` are only said of a confirmed calibration. Given `previous`, a confirmed report always says one of them, and says `drifted` exactly when the two calibrations differ at some named peak by more than `max_shift`, or the tolerance if that's left out. `shift` is the largest such difference.
-- After `steady`, the previous calibration is still usable. It puts each named peak within that limit plus the tolerance of its line, give or take a millionth of that sum.
+- `drifted` and `steady` are only said if there's no doubt but a rival, and both the best alignment and the rival that's shown say so. That the other rivals do is only tested.
+- Given `previous`, a confirmed report says `drifted` exactly when the two calibrations differ at some named peak by more than your limit. Otherwise it says `unknown` if an end may have moved, by the rule above, and `steady` if not. No report says `steady` if an end may have moved.
+- `shift` is the largest difference between the two calibrations at a named peak.
+- After `steady`, the previous calibration is still usable. It puts each named peak within your limit plus the tolerance of its line, give or take a millionth of that sum.
 
 These stop at the search: they hold of whatever alignment it finds. They don't say that it finds one, or that a `confirmed` one is the true one. Differences and distances are worked out in floating point.
 
 **Proved** of a datagram that the JSON reader accepts:
 - The request that's solved has the same peaks, lines, id, tolerance, `strong_intensity` and `previous` that were read. It isn't called invalid if it has at most 100 peaks and 200 lines, each at least 0.000001 from the others.
-- The text that's written for it is that request's report, in JSON. The quick first try at a search is never written if it was cut short.
+- The text that's written for it is that request's report, in JSON. The quick first try is never written if it says that it was cut short, even if only in judging the rivals' drift.
 
 **Proved** of the server: it sends nothing on the network but replies. In handling a datagram, it sends at most one, and only to that datagram's sender. Unless the sender has a loopback address, the reply is at most three times the datagram's size. A datagram that begins with `{"status":` is never answered, and any other local one that begins with `{` always is.
 
@@ -115,10 +118,12 @@ No proof rules out a panic, which would cost that request its reply.
 
 **Only tested:**
 - That the search finds the best alignment, and a rival whenever there is one. It's compared with trying every alignment, on 1,500 spectra of up to seven peaks. On about 1,150 with 10 to 40 peaks, it's compared with a plain search that skips only what can't score enough. Those have strays, doublets, combs and repeated patterns. Above 40 peaks, there are only a few examples.
+- That an ambiguous report gives a verdict exactly when every near rival agrees. That's compared with judging every alignment of the small spectra, and with the plain search on 230 of 10 to 30 peaks.
+- That `previous` changes nothing but `drift`, `shift` and the summary.
 - That the search says when it was cut short, and still gives a good alignment for bent or noisy spectra of 50 to 90 lines.
 - That a search which finishes on the quick try would give the same answer with more time.
 - The rounding, the energies of unexplained peaks, the positions of missing lines, the summary, and that the calibration is the least-squares line, with a positive scale.
-- `could_be_chance` and `loose_end`. Chance is an estimate: in simulations, unrelated peaks were confirmed in at most 3% of trials if they were scattered at random, but in up to 11% if both the peaks and the lines came in close pairs. No real detector's data has been tried.
+- Exactly which matches count, `could_be_chance` and `loose_end`. Chance is an estimate: in simulations, unrelated peaks got a verdict on drift in up to about 3% of trials if they were scattered at random. If both the peaks and the lines came in close pairs, it was usually under 2%, and 8% at worst, with two pairs about as wide as the tolerance. No real detector's data has been tried.
 - The JSON fields' names, the defaults for `intensity` and `strong_intensity`, and which requests are refused.
 - That the server pairs each datagram with its sender, and sends the text that was written for it. Remote senders are tested on a simulated network, but no test sends from another machine.
 - That the longest reply fits in a datagram, and behavior under load.
