@@ -84,7 +84,7 @@ If `rival` is the only doubt, the best alignment and every rival that fits nearl
 `steady` becomes `unknown` if one end of the spectrum may have moved. That's when an unexplained peak and a missing strong line lie beyond the same end of the matches, and `previous` puts the peak further from the line than your limit, but within 3% of the size of the line's energy. The summary names the line.
 
 That rule can't tell a peak that has moved from a stray, so a stray near an unseen line costs you a `steady`. And you can still get `steady` when:
-- an end has moved by more than 3%. Below about 33 times your limit, any move past the limit is more than that.
+- an end has moved by more than 3%. For a line whose energy is under about 33 times your limit, any move past the limit is more than that.
 - the peak that moved lies between named peaks, or its line does.
 - its line isn't strong or isn't listed, or the peak has vanished.
 - it has moved onto another line, and is named as that.

@@ -12,7 +12,7 @@ pub data Inquiry {
   drift: Drift?,
 }
 
-// If it isn't, more steps might change the report, if only its verdict on drift.
+// Unless it has finished, more steps might change the report, if only its verdict on drift.
 pub fn Inquiry.is_finished(self) -> Bool { @findings.is_finished and @drift is not none }
 
 pub fn of(request: Request, steps: Int) -> Inquiry {
