@@ -1,12 +1,12 @@
 # Notes
 
 ## Open questions about the spec
-- **How tight is a "tight cluster of peaks"?** Matches count by their lines, and that alone doesn't keep rule 3. With a tolerance of 30, peaks at 0, 0.1, 999.9 and 1000 take lines at 0, 21, 979 and 1000, and all four count. So an alignment also `could_be_chance` if every named peak is within 1% of the peaks' span from one end or the other. It isn't 2%, so that noise in a peak can't overrule the count.
+None.
 
 ## Rules that must always hold
 1. No reference line is given to two peaks, and no peak gets two lines.
 2. Matches keep their order: a peak further along the spectrum has a higher energy.
-3. Two peaks, or two tight clusters of peaks, are never a confirmed calibration, and never give a drift verdict.
+3. Two peaks, or two tight clusters of peaks, are never a confirmed calibration, and never give a drift verdict. With `max_bow`, nor are three peaks, or three tight clusters.
 4. If a different alignment fits nearly as well, I'm told, and nothing is called confirmed.
 5. Every peak that I sent is either named or listed as unexplained, and every strong line is either matched or listed as missing. Nothing is listed that I didn't send, or twice, or under another's name.
 6. The calibration that I'm given puts each named peak within my tolerance of its line.
@@ -16,13 +16,16 @@
 10. A sender whose address isn't in 127.0.0.0/8, or ::1, never gets more than three times the bytes that it sent.
 11. I'm never told `steady` if an unexplained peak and a missing strong line lie beyond the same end of the matches, and my previous calibration puts them further apart than my limit, but within 3% of the size of the line's energy.
 12. `previous` changes nothing in a report but `drift`, `shift` and the summary.
+13. No calibration that I'm given, a rival's included, bows more than I allowed, or turns back between my lowest peak and my highest.
 
 ## Other rules that a user would notice
 The owner has decided these:
 - Close matches count as one piece of evidence, and an end that may have moved costs a `steady`.
+- A cluster of peaks is tight if it's under 1% of the named peaks' span, for a straight line or a curve.
 - A doubt about one peak is a rival, and makes the reply `ambiguous`. If that's the only doubt, drift is the verdict of the best alignment and of every rival that fits nearly as well, each by its own calibration at its own peaks. It's `unknown` if they disagree, or if the limit on work is reached first.
 - A rival fits nearly as well if it trails by less than 0.4, plus 0.1 for each match of the best alignment that it gives up.
 - Three peaks aren't always enough. Chance and a loose end are judged even then, though that turns true spectra away. With a tolerance of three times the peaks' error, Cs-137 and Co-60 alone are confirmed 74% of the time, and Cs-137 and Co-57 alone 9%.
+- A fit that's held at `max_bow` is mentioned in the summary, and isn't a doubt.
 - Heights choose between alignments that fit about equally. They can't rule one out, since a detector's efficiency varies with energy.
 - Drift is more than the tolerance at any named peak, unless the request gives another limit. It's judged before rounding, so a shift that's shown as equal to the limit can go either way.
 - A line is strong from an intensity of 10, unless the request gives another threshold.
@@ -30,13 +33,14 @@ The owner has decided these:
 
 And these follow from the design:
 - An alignment that only leaves out some of the best's matches isn't a rival, so it has no say on drift. A rival has a say even if it has only two matches, or could be chance.
-- The scale is always positive, and neither it nor the offset is otherwise limited. The previous calibration plays no part in the search, so it can't hide a drift.
+- A calibration rises across all of the peaks, and its scale and offset aren't otherwise limited. So a curve's scale can be negative, and a far stray peak can rule a curve out. The previous calibration plays no part in the search, so it can't hide a drift.
+- With `max_bow`, `could_be_chance` and `loose_end` are only judged once four matches count.
 - A strong line is listed as missing even if it falls outside the spectrum, whose range the server doesn't know. Its absence doesn't count against a calibration.
 - Two peaks, or two lines, that are less than 0.000001 apart are refused. That's in floating point, where 1 and 1.000001 are a little closer.
-- Positions, energies and the previous scale and offset run from -1e9 to 1e9, heights and intensities from 0 to 1e15, and the tolerance and `max_shift` from 0.000001 to 1e9.
+- Positions, energies and the previous scale, offset and curvature run from -1e9 to 1e9, heights and intensities from 0 to 1e15, and the tolerance, `max_bow` and `max_shift` from 0.000001 to 1e9.
 - A name or an id has 1 to 48 bytes, and none below a space. Names needn't differ.
 - An unknown field is refused, so that a misspelling isn't missed.
-- Worked-out energies, positions, residuals and shifts are rounded to six places. The scale and offset aren't rounded.
+- Worked-out energies, positions, residuals, shifts and bows are rounded to six places. The scale, offset and curvature aren't rounded.
 - A datagram gets no reply if it doesn't begin with `{` (after any whitespace), or if it begins with `{"status":`, as replies do. Nor does a remote one that's too short even for `needs_padding`.
 - A search that's cut short can still name nothing, if it never came near an alignment. What it does name may be wrong.
 - If several lines may have moved, the summary names the lowest. It names one only where that has cost a `steady`.
