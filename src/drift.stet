@@ -12,10 +12,14 @@ pub table Drift | explanation: Str {
 
 pub Drift is Json
 
+pub spec fn old_energy(previous: Previous, position: F64) -> F64 {
+  previous.curvature * position * position + previous.scale * position + previous.offset
+}
+
 // The energy that the previous calibration gives a peak, less the one that the current one gives
 // it.
 pub spec fn misreading(previous: Previous, current: Calibration, position: F64) -> F64 {
-  (previous.scale * position + previous.offset) - (current.scale * position + current.offset)
+  old_energy(previous, position) - (current.scale * position + current.offset)
 }
 
 // How far the previous calibration misreads the energy at `positions`, where it's furthest out.
@@ -33,9 +37,8 @@ pub fn shift(previous: Previous, current: Calibration, positions: [F64]) -> F64?
     }
   }
 
-  before = Calibration { scale: previous.scale, offset: previous.offset }
   positions
-    .map(position => before.energy_at(position) - current.energy_at(position))
+    .map(position => previous.energy_at(position) - current.energy_at(position))
     .max_by(shift => shift.abs())
 }
 

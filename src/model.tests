@@ -60,7 +60,10 @@ pub fn verdicts(request: Request, best: Scored, all: [Scored]) -> Set<Bool> {
   readings = [best] + all.filter(other => is_rival(best, other))
   Set.of(readings.map(reading => reading.pairs.any(((peak, _)) => {
     position = request.peaks[peak].position
-    ((previous.scale - reading.scale) * position + previous.offset - reading.offset).abs() > limit
+    shift = previous.curvature * position.powi(2)
+      + (previous.scale - reading.scale) * position
+      + (previous.offset - reading.offset)
+    shift.abs() > limit
   })))
 }
 

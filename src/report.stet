@@ -169,7 +169,7 @@ spec fn may_have_moved(
 ) -> Bool {
   allowed = previous.max_shift else request.tolerance
   any stray in unexplained {
-    distance = (previous.scale * stray.position + previous.offset - absent.energy).abs()
+    distance = (drift.old_energy(previous, stray.position) - absent.energy).abs()
     distance > allowed
       and 100.0 * distance <= 3.0 * absent.energy.abs()
       and ((every named in matches {
@@ -186,7 +186,7 @@ spec fn may_have_moved(
 spec fn is_still_usable(request: Request, previous: Previous, matches: [Match]) -> Bool {
   allowed = previous.max_shift else request.tolerance
   every named in matches {
-    (previous.scale * named.position + previous.offset - named.energy).abs()
+    (drift.old_energy(previous, named.position) - named.energy).abs()
       <= (allowed + request.tolerance) * 1.000001
   }
 }
@@ -388,7 +388,7 @@ fn moved_line(
 
   allowed = previous.max_shift else request.tolerance
   missing.first_where(absent => unexplained.any(stray => {
-    distance = (previous.scale * stray.position + previous.offset - absent.energy).abs()
+    distance = (previous.energy_at(stray.position) - absent.energy).abs()
     distance > allowed
       and 100.0 * distance <= 3.0 * absent.energy.abs()
       and are_beyond_one_end(matches, stray.position, absent.energy)

@@ -603,3 +603,19 @@ test "the previous calibration changes nothing but the drift, the shift and the 
     expect Report { ..report, drift: none, shift: none, summary: plain.summary } == plain
   }
 }
+
+const bowed_peaks: List<F64> = [100.0, 250.0, 500.0, 700.0, 1100.0]
+const old_curve = Previous { scale: 1.0, offset: 0.0, curvature: 0.00004 }
+
+test "a previous curve is compared whole, and doesn't bend the new calibration" {
+  report = of(Request { ..samples.plain(bowed_peaks, bowed_peaks), previous: old_curve })
+  expect report.status == :confirmed and report.drift == :drifted and report.shift == 48.4
+  expect json.encode(report).contains(`"calibration":{"scale":1,"offset":0},"matches"`)
+}
+
+test "it's the whole previous curve that measures how far a line may have moved" {
+  // The curvature adds 0.2 at the last match, and 1.04 at the stray.
+  (curvature, expected) = each((0.0, Drift.steady), (0.000001, :unknown), (-0.000001, :steady))
+  previous = Previous { scale: 1.0, offset: 0.0, curvature, max_shift: 21.0 }
+  expect of(Request { ..europium_and([1020.0], [1000.0]), previous }).drift == expected
+}

@@ -39,11 +39,11 @@ proof fn unmoved_is_usable(
 
   allowed = previous.max_shift else request.tolerance
   prove every named in matches {
-    (previous.scale * named.position + previous.offset - named.energy).abs()
+    (drift.old_energy(previous, named.position) - named.energy).abs()
       <= (allowed + request.tolerance) * 1.000001
   } by {
     errors_add(
-      previous.scale * named.position + previous.offset,
+      drift.old_energy(previous, named.position),
       fitted.scale * named.position + fitted.offset,
       named.energy,
       allowed,
@@ -59,7 +59,7 @@ proof fn errors_add(
   allowed: Tolerance,
   tolerance: Tolerance,
 ) {
-  require before.abs() <= 1e19
+  require before.abs() <= 1e28
   require not ((before - now).abs() > allowed), (now - energy).abs() <= tolerance
   claim (before - energy).abs() <= (allowed + tolerance) * 1.000001
 }

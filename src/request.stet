@@ -21,7 +21,16 @@ pub data Peak is Json { position: Number, height: Amount }
 pub data Line is Json { name: Label, energy: Number, intensity: Amount = 100.0 }
 
 // The last known calibration. A shift of up to `max_shift`, or else the tolerance, isn't drift.
-pub data Previous is Json { scale: Number, offset: Number, max_shift: Tolerance? = none }
+pub data Previous is Json {
+  scale: Number,
+  offset: Number,
+  curvature: Number = 0.0,
+  max_shift: Tolerance? = none,
+}
+
+pub fn Previous.energy_at(self, position: F64) -> F64 {
+  @curvature * position * position + @scale * position + @offset
+}
 
 // A request as it's sent, with its lists in any order.
 data Message is Json {

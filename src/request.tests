@@ -77,6 +77,7 @@ test "each value may reach both ends of its range, and not pass them" {
     (message(rest: `"tolerance":1,"strong_intensity":#`), amount),
     (message(rest: `"tolerance":1,"previous":{"scale":#,"offset":0}`), number),
     (message(rest: `"tolerance":1,"previous":{"scale":1,"offset":#}`), number),
+    (message(rest: `"tolerance":1,"previous":{"scale":1,"offset":0,"curvature":#}`), number),
     (message(rest: `"tolerance":1,"previous":{"scale":1,"offset":0,"max_shift":#}`), distance),
   )
   expect values.map(value => accepts(template, value)) == [false, true, true, false]
