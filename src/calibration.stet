@@ -1,70 +1,121 @@
-// Straight-line calibrations, and fitting them by least squares.
+// Calibrations, which are straight lines unless the request has `max_bow`, and fitting them by
+// least squares.
 import json { Json }
 import ./alignment { Alignment, Pair }
+import ./fit { Curve, Straight }
 import ./request { Request }
 
-pub data Calibration is Json { scale: F64, offset: F64 }
+// There's a curvature exactly when the request has `max_bow`, even if it's 0.
+pub data Calibration is Json { scale: F64, offset: F64, curvature: F64? = none }
 
-pub fn Calibration.energy_at(self, position: F64) -> F64 { @scale * position + @offset }
-pub fn Calibration.position_of(self, energy: F64) -> F64 { (energy - @offset) / @scale }
-
-// A least-squares line through the points so far. It keeps sums about the mean (Welford's method),
-// since plain sums of squares lose their digits when the points are far from zero.
-pub type Fit { count: F64, mean_x: F64, mean_y: F64, sum_xx: F64, sum_xy: F64, sum_yy: F64 }
-
-pub fn Fit.new() -> Fit {
-  Fit { count: 0.0, mean_x: 0.0, mean_y: 0.0, sum_xx: 0.0, sum_xy: 0.0, sum_yy: 0.0 }
+pub spec fn energy(fitted: Calibration, position: F64) -> F64 {
+  (fitted.curvature else 0.0) * position * position + fitted.scale * position + fitted.offset
 }
 
-pub fn Fit.adding(self, x: F64, y: F64) -> Fit {
-  count = @count + 1.0
-  (dx, dy) = (x - @mean_x, y - @mean_y)
-  weight = @count / count
-  Fit {
-    count,
-    mean_x: @mean_x + dx / count,
-    mean_y: @mean_y + dy / count,
-    sum_xx: @sum_xx + weight * dx * dx,
-    sum_xy: @sum_xy + weight * dx * dy,
-    sum_yy: @sum_yy + weight * dy * dy,
-  }
+pub fn Calibration.energy_at(self, position: F64) -> F64 {
+  (@curvature else 0.0) * position * position + @scale * position + @offset
 }
 
-// The sum of the squared residuals. Adding a point never lowers it.
-pub fn Fit.misfit(self) -> F64 {
-  if @count < 3.0 { 0.0 } else { @sum_yy - @sum_xy * @sum_xy / @sum_xx }
+fn Calibration.slope_at(self, position: F64) -> F64 {
+  2.0 * (@curvature else 0.0) * position + @scale
 }
 
+// Where it rises through that energy, or none if it turns back without reaching it.
+pub fn Calibration.position_of(self, energy: F64) -> F64? {
+  (curvature, rise) = (@curvature else 0.0, energy - @offset)
+  if curvature == 0.0 { return rise / @scale }
+  slope_squared = @scale * @scale + 4.0 * curvature * rise
+  if slope_squared <= 0.0 { return none }
+
+  // These are two forms of the same root. Each would lose its digits where the other is used.
+  slope = slope_squared.sqrt()
+  if @scale > 0.0 { 2.0 * rise / (slope + @scale) } else { (slope - @scale) / (2.0 * curvature) }
+}
+
+// How far it leaves a straight line, halfway between the request's lowest peak and its highest.
+pub fn Calibration.bow(self, request: Request) -> F64? {
+  (try @curvature) * half_span(request) * half_span(request)
+}
+
+fn half_span(request: Request) -> F64 {
+  (request.peaks[request.peaks.size - 1].position - request.peaks[0].position) / 2.0
+}
+
+// The most curvature, either way, that the request allows. It's a few last digits short, so that
+// the bow isn't over the limit however its arithmetic is rounded.
+pub fn max_curvature(request: Request) -> F64? {
+  (try request.max_bow) / (half_span(request) * half_span(request)) * (1.0 - 4.0 * F64.epsilon())
+}
+
+pub fn Calibration.is_held_at_limit(self, request: Request) -> Bool {
+  @curvature is some(curvature) and curvature.abs() == max_curvature(request)
+}
+
+// The closest fit to these matches that doesn't bow more than the request allows.
 pub fn least_squares(request: Request, pairs: [Pair]) -> Calibration {
   require pairs.size >= 2
 
-  var fit = Fit()
+  limit = max_curvature(request) else return closest_line(request, pairs)
+  closest_curve(request, pairs, limit)
+}
+
+fn closest_line(request: Request, pairs: [Pair]) -> Calibration {
+  var line = Straight()
   for pair in pairs {
-    fit = fit.adding(request.peaks[pair.peak].position, request.lines[pair.line].energy)
+    line = line.adding(request.peaks[pair.peak].position, request.lines[pair.line].energy)
   }
 
-  scale = fit.sum_xy / fit.sum_xx
-  Calibration { scale, offset: fit.mean_y - scale * fit.mean_x }
+  scale = line.sum_xy / line.sum_xx
+  Calibration { scale, offset: line.mean_y - scale * line.mean_x }
+}
+
+fn closest_curve(request: Request, pairs: [Pair], limit: F64) -> Calibration {
+  start = request.peaks[pairs[0].peak].position
+  end = request.peaks[pairs[pairs.size - 1].peak].position
+  var curve = Curve(start, end, limit)
+  for pair in pairs {
+    curve = curve.adding(request.peaks[pair.peak].position, request.lines[pair.line].energy)
+  }
+
+  (curvature, scale, offset) = curve.coefficients()
+  Calibration { scale, offset, curvature }
+}
+
+// It's a curve exactly when the request has `max_bow`, bows no more than that, and is rising at the
+// lowest peak and at the highest. Its slope changes steadily, so it rises between them too.
+pub spec fn is_allowed(request: Request, fitted: Calibration) -> Bool {
+  low = request.peaks.first()?.position else return false
+  high = request.peaks.last()?.position else return false
+  curvature = fitted.curvature else 0.0
+  half = (high - low) / 2.0
+  (fitted.curvature is none) == (request.max_bow is none)
+    and (if request.max_bow is some(max_bow) { (curvature * half * half).abs() <= max_bow })
+    and 2.0 * curvature * low + fitted.scale > 0.0
+    and 2.0 * curvature * high + fitted.scale > 0.0
 }
 
 // Returns the alignment's least-squares calibration, unless that leaves a peak too far from its
-// line.
+// line, or turns back among the request's peaks.
 pub fn of(request: Request, alignment: Alignment) -> Calibration? {
   claim if result is some(calibration) {
-    every pair in alignment.pairs {
+    is_allowed(request, calibration) and every pair in alignment.pairs {
       (
-        calibration.scale * request.peaks[pair.peak].position
-          + calibration.offset
-          - request.lines[pair.line].energy
+        energy(calibration, request.peaks[pair.peak].position) - request.lines[pair.line].energy
       ).abs() <= request.tolerance
     }
   }
 
   calibration = least_squares(request, alignment.pairs)
+  if request.max_bow is some(max_bow) and calibration.bow(request) is some(bow) {
+    if not (bow.abs() <= max_bow) { panic("a fit is held within the limit on its bow") }
+  }
+
+  is_rising = calibration.slope_at(request.peaks[0].position) > 0.0
+    and calibration.slope_at(request.peaks[request.peaks.size - 1].position) > 0.0
   is_close = alignment.pairs.all(pair => {
     measured = calibration.energy_at(request.peaks[pair.peak].position)
     (measured - request.lines[pair.line].energy).abs() <= request.tolerance
   })
 
-  if is_close { calibration } else { none }
+  if is_rising and is_close { calibration } else { none }
 }

@@ -1,10 +1,17 @@
+import random
+import ./request { Tolerance }
 import ./samples
 
 // Matches the first peak to the first line, and so on.
-fn calibrate(positions: [F64], energies: [F64], tolerance: F64) -> Calibration? {
+fn calibrate(
+  positions: [F64],
+  energies: [F64],
+  tolerance: F64,
+  max_bow: Tolerance? = none,
+) -> Calibration? {
   var alignment = Alignment()
-  for i in 0..positions.size { expect alignment.extend(Pair { peak: i, line: i }) }
-  of(samples.plain(positions, energies, tolerance), alignment)
+  for i in 0..energies.size { expect alignment.extend(Pair { peak: i, line: i }) }
+  of(Request { ..samples.plain(positions, energies, tolerance), max_bow }, alignment)
 }
 
 test "two points give the line through them" {
@@ -19,11 +26,54 @@ test "a fit is refused if it leaves a peak beyond the tolerance" {
   expect calibrate(positions, energies, 1.999) is none
 }
 
-test "the misfit is the sum of the squared residuals, even far from zero" {
-  start = each(0.0, 999_999_000.0)
-  fit = Fit().adding(start, 0.0).adding(start + 10.0, 13.0)
-  expect fit.misfit() == 0.0
-  expect fit.adding(start + 20.0, 20.0).misfit().is_near(6.0, 1e-9)
+expect Calibration { scale: 0.5, offset: 3.0 }.position_of(53.0) == 100.0
+
+const peaks: List<F64> = [100.0, 250.0, 500.0, 700.0, 1100.0]
+
+test "a curve that would bend further is held at the limit" {
+  (max_bow, curvature, scale, offset) =
+    each((15.0, 0.00004, 1.0, 0.0), (9.5, 0.000038, 1.002407, -0.466602))
+  energies = [100.4, 252.5, 510.0, 719.6, 1148.4]
+  fitted = calibrate(peaks, energies, 1.0, max_bow) else panic("it fits")
+  expect fitted.curvature is some(found) and found.is_near(curvature, 1e-15)
+  expect fitted.scale.is_near(scale, 1e-6) and fitted.offset.is_near(offset, 1e-6)
+  expect fitted.is_held_at_limit(Request { ..samples.plain(peaks, energies), max_bow })
+    == (max_bow < 10.0)
 }
 
-expect Calibration { scale: 0.5, offset: 3.0 }.position_of(53.0) == 100.0
+test "a curve that's held never bows more than the limit, even in its last digit" {
+  var rng = random.new(11)
+  for _ in 0..2000 {
+    (low, high, max_bow) =
+      (-1000.0 * rng.float(), 1.0 + 1000.0 * rng.float(), 0.001 + 0.1 * rng.float())
+    middle = low + (high - low) * if rng.chance(0.5) { 0.3 } else { 0.7 }
+    fitted = calibrate([low, (low + high) / 2.0, high], [low, middle, high], 1000.0, max_bow)
+      else panic("it fits")
+    size = (fitted.curvature else panic("it's a curve")).abs()
+    expect size * ((high - low) / 2.0).powi(2) <= max_bow
+      and size * (high - low) * (high - low) / 4.0 <= max_bow
+    expect (size * ((high - low) / 2.0).powi(2)).is_near(max_bow, 1e-15)
+  }
+}
+
+test "two matches get a straight line, however much bow is allowed" {
+  expect calibrate([100.0, 300.0, 900.0], [53.0, 153.0], 1.0, 1e9)
+    == Calibration { scale: 0.5, offset: 3.0, curvature: 0.0 }
+}
+
+test "a curve has to rise as far as the furthest peak, named or not" {
+  // It turns at 1,250.
+  (stray, fits) = each((1249.0, true), (1251.0, false))
+  energies = [96.0, 225.0, 400.0, 504.0, 616.0]
+  expect (calibrate(peaks + [stray], energies, 1.0, 200.0) is not none) == fits
+}
+
+test "a line's position is where the curve rises through it, if it ever does" {
+  arch = Calibration { scale: 4.0, offset: 1.0, curvature: -1.0 }
+  expect [4.0, 5.0, 6.0].map(energy => arch.position_of(energy)) == [some(1.0), none, none]
+  bowl = Calibration { scale: -4.0, offset: 1.0, curvature: 1.0 }
+  expect [1.0, -2.0, -4.0].map(energy => bowl.position_of(energy)) == [some(4.0), some(3.0), none]
+  for curvature in [0.0, 1e-30, -1e-30] {
+    expect Calibration { scale: 0.5, offset: 3.0, curvature }.position_of(53.0) == 100.0
+  }
+}

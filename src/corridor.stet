@@ -4,7 +4,7 @@
 // tolerance of the chord that joins them. Every other match is then within two tolerances of that
 // chord, however the final fit comes out.
 import ./alignment { Pair }
-import ./calibration { Fit }
+import ./fit { Straight }
 import ./request { Request }
 import ./scoring { Worths }
 
@@ -15,12 +15,15 @@ const half_width = 2.0  // in tolerances
 pub data Candidate { pair: Pair, worth: F64, along: F64, across: F64 }
 
 // A score that's being added up, one match at a time.
-pub type Tally { worth: F64, fit: Fit }
+pub type Tally { worth: F64, fit: Straight }
 
-pub fn Tally.new() -> Tally { Tally { worth: 0.0, fit: Fit() } }
+pub fn Tally.new() -> Tally { Tally { worth: 0.0, fit: Straight() } }
 
 pub fn Tally.of_ends(first: Pair, last: Pair, worths: Worths) -> Tally {
-  Tally { worth: worths.of(first) + worths.of(last), fit: Fit().adding(0.0, 0.0).adding(1.0, 0.0) }
+  Tally {
+    worth: worths.of(first) + worths.of(last),
+    fit: Straight().adding(0.0, 0.0).adding(1.0, 0.0),
+  }
 }
 
 pub fn Tally.adding(self, candidate: Candidate) -> Tally {

@@ -19,7 +19,7 @@ pub spec fn old_energy(previous: Previous, position: F64) -> F64 {
 // The energy that the previous calibration gives a peak, less the one that the current one gives
 // it.
 pub spec fn misreading(previous: Previous, current: Calibration, position: F64) -> F64 {
-  old_energy(previous, position) - (current.scale * position + current.offset)
+  old_energy(previous, position) - calibration.energy(current, position)
 }
 
 // How far the previous calibration misreads the energy at `positions`, where it's furthest out.

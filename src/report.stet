@@ -46,7 +46,7 @@ spec fn is_in_order(matches: [Match]) -> Bool {
 
 spec fn is_close(matches: [Match], fitted: Calibration, tolerance: F64) -> Bool {
   every named in matches {
-    (fitted.scale * named.position + fitted.offset - named.energy).abs() <= tolerance
+    (calibration.energy(fitted, named.position) - named.energy).abs() <= tolerance
   }
 }
 
@@ -100,7 +100,7 @@ spec fn are_lines_of(request: Request, missing: [Missing]) -> Bool {
 // Each residual is the peak's energy under this calibration, less its line's.
 spec fn has_residuals(matches: [Match], fitted: Calibration) -> Bool {
   every named in matches {
-    identical(named.residual, rounded(fitted.scale * named.position + fitted.offset - named.energy))
+    identical(named.residual, rounded(calibration.energy(fitted, named.position) - named.energy))
   }
 }
 
@@ -452,7 +452,7 @@ fn missing_lines(request: Request, matches: [Match], fitted: Calibration?) -> Li
     .map(line => Missing {
       line: line.name,
       energy: line.energy,
-      position: fitted.map(calibration => rounded(calibration.position_of(line.energy))),
+      position: fitted?.position_of(line.energy).map(rounded),
     })
 }
 

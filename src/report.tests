@@ -145,7 +145,7 @@ test "a report accounts for each peak and strong line once, in order and within 
       .filter(line => line.intensity >= 10.0 and not energies.has(line.energy))
       .map(line => F64(line.energy))
   for named in report.matches {
-    Calibration { scale, offset } = report.calibration else panic("matches have a calibration")
+    Calibration { scale, offset, .. } = report.calibration else panic("matches have a calibration")
     expect scale > 0.0
     expect (scale * named.position + offset - named.energy).abs() <= request.tolerance
   }

@@ -44,7 +44,7 @@ proof fn unmoved_is_usable(
   } by {
     errors_add(
       drift.old_energy(previous, named.position),
-      fitted.scale * named.position + fitted.offset,
+      calibration.energy(fitted, named.position),
       named.energy,
       allowed,
       request.tolerance,

@@ -48,6 +48,8 @@ pub data Request {
   peaks: List<Peak>,
   lines: List<Line>,
   tolerance: Tolerance,  // how far a matched peak may be from its line, in units of energy
+  // how far the calibration may leave a straight line, in the same units
+  max_bow: Tolerance? = none,
   strong_intensity: Amount = 10.0,
   previous: Previous? = none,
 }

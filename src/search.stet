@@ -21,19 +21,20 @@ const max_refits = 20
 
 pub data Reading { alignment: Alignment, calibration: Calibration, score: F64 }
 
-// There are at least two matches. Each is a real peak and a real line, and the calibration puts
-// them within the tolerance.
+// There are at least two matches. Each is a real peak and a real line, and the calibration is one
+// that the request allows, and puts them within the tolerance.
 pub spec fn fits(request: Request, found: Reading?) -> Bool {
   reading = found else return true
-  reading.alignment.pairs.size >= 2 and every pair in reading.alignment.pairs {
-    pair.peak < request.peaks.size
-      and pair.line < request.lines.size
-      and (
-        reading.calibration.scale * request.peaks[pair.peak].position
-          + reading.calibration.offset
-          - request.lines[pair.line].energy
-      ).abs() <= request.tolerance
-  }
+  reading.alignment.pairs.size >= 2
+    and calibration.is_allowed(request, reading.calibration)
+    and every pair in reading.alignment.pairs {
+      pair.peak < request.peaks.size
+        and pair.line < request.lines.size
+        and (
+          calibration.energy(reading.calibration, request.peaks[pair.peak].position)
+            - request.lines[pair.line].energy
+        ).abs() <= request.tolerance
+    }
 }
 
 // It has a match that `other` doesn't.
