@@ -8,6 +8,11 @@ import ./request { Request }
 // There's a curvature exactly when the request has `max_bow`, even if it's 0.
 pub data Calibration is Json { scale: F64, offset: F64, curvature: F64? = none }
 
+// How many numbers a fit chooses. That many matches can fit, whether or not they're the true ones.
+pub fn free_numbers(request: Request) -> Size {
+  if request.max_bow is none { 2 } else { 3 }
+}
+
 pub spec fn energy(fitted: Calibration, position: F64) -> F64 {
   (fitted.curvature else 0.0) * position * position + fitted.scale * position + fitted.offset
 }
@@ -72,7 +77,7 @@ fn closest_line(request: Request, pairs: [Pair]) -> Calibration {
 fn closest_curve(request: Request, pairs: [Pair], limit: F64) -> Calibration {
   start = request.peaks[pairs[0].peak].position
   end = request.peaks[pairs[pairs.size - 1].peak].position
-  var curve = Curve(start, end, limit)
+  var curve = Curve(start, end, -limit, limit)
   for pair in pairs {
     curve = curve.adding(request.peaks[pair.peak].position, request.lines[pair.line].energy)
   }

@@ -39,12 +39,13 @@ pub Straight is Fit {
   }
 }
 
-// A line plus a curvature, of at most `limit` in size, times z = (x - start) × (x - end). Any
+// A line plus a curvature, from `low` to `high`, times z = (x - start) × (x - end). Any
 // `start` and `end` give the same curve, but those around the points lose the fewest digits.
 pub type Curve {
   start: F64,
   end: F64,
-  limit: F64,
+  low: F64,
+  high: F64,
   line: Straight = Straight(),
   mean_z: F64 = 0.0,
   sum_xz: F64 = 0.0,
@@ -52,7 +53,9 @@ pub type Curve {
   sum_zz: F64 = 0.0,
 }
 
-pub fn Curve.new(start: F64, end: F64, limit: F64) -> Curve { Curve { start, end, limit } }
+pub fn Curve.new(start: F64, end: F64, low: F64, high: F64) -> Curve {
+  Curve { start, end, low, high }
+}
 
 pub Curve is Fit {
   fn adding(self, x: F64, y: F64) -> Curve {
@@ -69,26 +72,21 @@ pub Curve is Fit {
     }
   }
 
-  fn misfit(self) -> F64 { @line.misfit() - @bend().gain }
+  fn misfit(self) -> F64 { max(@line.misfit() - @bend().gain, 0.0) }
 }
 
 // `gain` is how much less the misfit is than a straight line's.
 data Bend { curvature: F64, gain: F64 }
 
-// The misfit is a parabola in the curvature, so if its lowest point is beyond the limit, the best
-// that's allowed is at the limit. Two points get a straight line.
+// The misfit is a parabola in the curvature, so if its lowest point is beyond a limit, the best
+// that's allowed is at that limit. Two points get a straight line.
 fn Curve.bend(self) -> Bend {
   if @line.count < 3.0 { return Bend { curvature: 0.0, gain: 0.0 } }
 
   // These are the sums for the part of z that no line accounts for.
   z_per_x = @sum_xz / @line.sum_xx
   (yz, zz) = (@sum_yz - z_per_x * @line.sum_xy, @sum_zz - z_per_x * @sum_xz)
-  curvature = if yz.abs() < @limit * zz {
-    (yz / zz).clamp(-@limit, @limit)
-  } else {
-    @limit * yz.sign()
-  }
-
+  curvature = if yz <= @low * zz { @low } else if yz >= @high * zz { @high } else { yz / zz }
   Bend { curvature, gain: curvature * (2.0 * yz - curvature * zz) }
 }
 

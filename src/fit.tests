@@ -9,7 +9,9 @@ test "a curve's misfit is what its limit leaves of the bend, even far from zero"
   // It takes a curvature of 0.03 in size to reach the middle point, which is 3 off the chord.
   (start, side) = (each(0.0, 999_999_000.0), each(1.0, -1.0))
   (limit, misfit) = each((1e-12, 6.0), (0.015, 1.5), (0.03, 0.0), (1e9, 0.0))
-  fit = Curve(start, start + 20.0, limit).adding(start, 0.0).adding(start + 10.0, 10.0 + 3.0 * side)
+  fit = Curve(start, start + 20.0, -limit, limit)
+    .adding(start, 0.0)
+    .adding(start + 10.0, 10.0 + 3.0 * side)
   expect fit.misfit() == 0.0
   expect fit.adding(start + 20.0, 20.0).misfit().is_near(misfit, 1e-9)
 }

@@ -3,9 +3,10 @@
 // `rival_given` look only at those that could matter.
 import ./request { Request }
 
-pub data Scored { pairs: List<(Int, Int)>, scale: F64, offset: F64, score: F64 }
+pub data Scored { pairs: List<(Int, Int)>, curvature: F64, scale: F64, offset: F64, score: F64 }
 
-// Every way to match some peaks to as many lines in order, whose fit is within the tolerance.
+// Every way to match some peaks to as many lines in order, whose fit rises and is within the
+// tolerance.
 pub fn alignments(request: Request) -> List<Scored> {
   var all = List<Scored>()
   line_sets = subsets(request.lines.size)
@@ -60,7 +61,7 @@ pub fn verdicts(request: Request, best: Scored, all: [Scored]) -> Set<Bool> {
   readings = [best] + all.filter(other => is_rival(best, other))
   Set.of(readings.map(reading => reading.pairs.any(((peak, _)) => {
     position = request.peaks[peak].position
-    shift = previous.curvature * position.powi(2)
+    shift = (previous.curvature - reading.curvature) * position.powi(2)
       + (previous.scale - reading.scale) * position
       + (previous.offset - reading.offset)
     shift.abs() > limit
@@ -102,7 +103,8 @@ fn spans(size: Size, floor: F64) -> List<(Int, Int)> {
 
 // For each peak between two matches that could have a line, the matches that it could make. A fit
 // is within one tolerance of both ends and of the match, which is therefore within two of their
-// chord. Returns none if too few peaks have a line to score above `floor`.
+// chord, plus what the fit may sag there. Returns none if too few peaks have a line to score above
+// `floor`.
 fn choices_between(
   request: Request,
   first: (Int, Int),
@@ -111,11 +113,13 @@ fn choices_between(
 ) -> List<List<(Int, Int)>>? {
   (x0, x1) = (request.peaks[first.0].position, request.peaks[last.0].position)
   (y0, y1) = (request.lines[first.1].energy, request.lines[last.1].energy)
-  reach = 2.01 * request.tolerance
+  limit = max_curvature(request)
   var choices = List<(F64, List<(Int, Int)>)>()
   for peak in first.0 + 1..last.0 {
     if F64(2 + choices.size + last.0 - peak) + 0.4 <= floor { return none }
-    y = y0 + (y1 - y0) * (request.peaks[peak].position - x0) / (x1 - x0)
+    x = request.peaks[peak].position
+    y = y0 + (y1 - y0) * (x - x0) / (x1 - x0)
+    reach = 2.01 * request.tolerance + limit * (x - x0) * (x1 - x)
     from = request.lines.partition_point(line => line.energy < y - reach)
     if from == request.lines.size or request.lines[from].energy > y + reach { continue }
     to = request.lines.partition_point(line => line.energy <= y + reach)
@@ -164,26 +168,56 @@ fn subsets(size: Size) -> List<List<Int>> {
 }
 
 // `errors` are in tolerances.
-data Fitted { scale: F64, offset: F64, errors: List<F64> }
+data Fitted { curvature: F64, scale: F64, offset: F64, errors: List<F64> }
 
-fn fit(request: Request, pairs: [(Int, Int)]) -> Fitted {
-  points = pairs.map(((p, l)) => (request.peaks[p].position, request.lines[l].energy))
+fn max_curvature(request: Request) -> F64 {
+  max_bow = request.max_bow else return 0.0
+  width = request.peaks[request.peaks.size - 1].position - request.peaks[0].position
+  4.0 * max_bow / width.powi(2)
+}
+
+fn line_through(points: [(F64, F64)]) -> (F64, F64) {
   count = F64(points.size)
   (mean_x, mean_y) = (points.sum(point => point.0) / count, points.sum(point => point.1) / count)
   scale = points.sum(((x, y)) => (x - mean_x) * (y - mean_y))
     / points.sum(((x, _)) => (x - mean_x).powi(2))
-  offset = mean_y - scale * mean_x
-  errors = points.map(((x, y)) => (scale * x + offset - y) / request.tolerance)
-  Fitted { scale, offset, errors }
+  (scale, mean_y - scale * mean_x)
+}
+
+fn left_by_a_line(points: [(F64, F64)]) -> List<F64> {
+  (scale, offset) = line_through(points)
+  points.map(((x, y)) => y - scale * x - offset)
+}
+
+// The curvature has to explain what a line leaves of the energies, by what a line leaves of x².
+fn best_curvature(points: [(F64, F64)]) -> F64 {
+  energies = left_by_a_line(points)
+  squares = left_by_a_line(points.map(((x, _)) => (x, (x - points[0].0).powi(2))))
+  List.filled_by(points.size, i => energies[i] * squares[i]).sum() / squares.sum(z => z * z)
+}
+
+fn fit(request: Request, pairs: [(Int, Int)]) -> Fitted {
+  points = pairs.map(((p, l)) => (F64(request.peaks[p].position), F64(request.lines[l].energy)))
+  limit = max_curvature(request)
+  curvature = if limit == 0.0 or pairs.size == 2 {
+    0.0
+  } else {
+    best_curvature(points).clamp(-limit, limit)
+  }
+
+  (scale, offset) = line_through(points.map(((x, y)) => (x, y - curvature * x * x)))
+  errors = points.map(((x, y)) => (curvature * x * x + scale * x + offset - y) / request.tolerance)
+  Fitted { curvature, scale, offset, errors }
 }
 
 fn score(request: Request, pairs: [(Int, Int)]) -> Scored? {
-  Fitted { scale, offset, errors } = fit(request, pairs)
+  Fitted { curvature, scale, offset, errors } = fit(request, pairs)
   if errors.any(error => error.abs() > 1.0) { return none }
+  if request.peaks.any(peak => 2.0 * curvature * peak.position + scale <= 0.0) { return none }
 
   height = pairs.sum(((p, _)) => request.peaks[p].height) / request.peaks.sum(peak => peak.height)
   intensity =
     pairs.sum(((_, l)) => request.lines[l].intensity) / request.lines.sum(line => line.intensity)
   total = F64(pairs.size) - errors.sum(error => error * error) + 0.2 * height + 0.2 * intensity
-  Scored { pairs, scale, offset, score: total }
+  Scored { pairs, curvature, scale, offset, score: total }
 }

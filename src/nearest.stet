@@ -4,7 +4,7 @@ import ./calibration { Calibration }
 import ./request { Request }
 
 // Gives each peak its nearest line, if that's within the tolerance. Of two peaks near one line, the
-// closer gets it. The scale has to be positive.
+// closer gets it. It may miss some if the calibration doesn't rise.
 pub fn matches(request: Request, fitted: Calibration) -> Alignment {
   require not request.lines.is_empty()
 

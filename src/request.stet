@@ -38,6 +38,7 @@ data Message is Json {
   peaks: List<Peak>,
   lines: List<Line>,
   tolerance: Tolerance,
+  max_bow: Tolerance?,
   strong_intensity: Amount = 10.0,
   previous: Previous?,
 }
@@ -68,6 +69,7 @@ spec fn is_as_sent(request: Request, sent: Message) -> Bool {
     and is_permutation(request.lines, sent.lines)
     and request.id == sent.id
     and identical(request.tolerance, sent.tolerance)
+    and identical(request.max_bow, sent.max_bow)
     and identical(request.strong_intensity, sent.strong_intensity)
     and identical(request.previous, sent.previous)
 }
@@ -136,6 +138,7 @@ pub fn decode(datagram: [u8]) -> Request fails Invalid {
     peaks,
     lines,
     tolerance: message.tolerance,
+    max_bow: message.max_bow,
     strong_intensity: message.strong_intensity,
     previous: message.previous,
   }

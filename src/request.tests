@@ -73,6 +73,7 @@ test "each value may reach both ends of its range, and not pass them" {
     (message(lines: `{"name":"x","energy":#}`), number),
     (message(lines: `{"name":"x","energy":1,"intensity":#}`), amount),
     (message(rest: `"tolerance":#`), distance),
+    (message(rest: `"tolerance":1,"max_bow":#`), distance),
     (message(rest: `"tolerance":1,"id":"#"`), label),
     (message(rest: `"tolerance":1,"strong_intensity":#`), amount),
     (message(rest: `"tolerance":1,"previous":{"scale":#,"offset":0}`), number),

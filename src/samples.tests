@@ -1,6 +1,6 @@
 // Requests for the other tests to use.
 import random
-import ./request { Line, Peak, Previous, Request }
+import ./request { Line, Peak, Previous, Request, Tolerance }
 
 // Both lists have to be in rising order.
 pub fn plain(positions: [F64], energies: [F64], tolerance: F64 = 1.0) -> Request {
@@ -75,4 +75,36 @@ pub fn real_sized(layout: Layout, peaks: Size, seed: u64) -> Request {
       .map(energy => Line { name: "{energy}", energy, intensity: 30.0 * rng.float() }),
     tolerance: 1.0,
   }
+}
+
+// The same spectrum from a detector whose response bows by this share of the energy that its peaks
+// span. From a quarter on, it would turn back.
+pub fn bent(request: Request, bow: F64, max_bow: Tolerance) -> Request {
+  if request.peaks.size < 2 { return Request { ..request, max_bow } }
+  (low, high) = (request.peaks[0].position, request.peaks[request.peaks.size - 1].position)
+  (middle, half) = ((low + high) / 2.0, (high - low) / 2.0)
+  share = 2.0 * bow
+  peaks = request.peaks.map(peak => {
+    // From -1 at one end to 1 at the other, this solves straight = moved + share × (moved² - 1).
+    sum = (peak.position - middle) / half + share
+    moved = 2.0 * sum / (1.0 + (1.0 + 4.0 * share * sum).sqrt())
+    Peak { position: middle + half * moved, height: peak.height }
+  })
+
+  Request { ..request, peaks, max_bow }
+}
+
+// `max_bow` runs from far less than the tolerance to no limit, and may be less than the true bow.
+pub fn crowded_and_bent(seed: u64) -> Request {
+  var rng = random.new(~seed)
+  max_bow = if rng.chance(0.2) { 1e9 } else { 0.05 * 1000.0.pow(rng.float()) }
+  bent(crowded(seed), 0.24 * (2.0 * rng.float() - 1.0).powi(3), max_bow)
+}
+
+// `max_bow` is from 1 to 10 tolerances, and the true bow is sometimes a little more.
+pub fn real_sized_and_bent(layout: Layout, peaks: Size, seed: u64) -> Request {
+  var rng = random.new(~seed)
+  max_bow = 1.0 + 9.0 * rng.float()
+  top = if layout == :dense { 10.0 * F64(peaks) } else { 2000.0 }
+  bent(real_sized(layout, peaks, seed), max_bow * (2.2 * rng.float() - 1.1) / top, max_bow)
 }

@@ -1,11 +1,12 @@
 // Finds the alignment with the highest score, and its closest rival, by branch and bound. Each
-// choice of a first and a last match suggests a scale and an offset, and the search tries the
+// choice of a first and a last match suggests a calibration, and the search tries the
 // matches in the corridor between them. It skips only what can't beat the score that it already
 // has, so it's exact if it finishes.
 import ./alignment { Alignment, Pair }
 import ./calibration { Calibration }
-import ./corridor { Candidate, Tally }
+import ./corridor { Candidate, Corridor, Tally }
 import ./drift { Drift }
+import ./fit { Fit, Straight }
 import ./nearest
 import ./request { Request }
 import ./scoring { Worths }
@@ -55,9 +56,9 @@ type Search {
   steps_left: Int,
   to_beat: F64 = 0.0,
   found: Reading? = none,
-  excluded: Alignment = Alignment(),   // Neither this nor any part of it may be the answer.
-  ignored: Drift? = none,              // Nor may an alignment that says this about drift.
-  postponed: List<(Pair, Pair)> = [],  // the ends of corridors to come back to, widest first
+  excluded: Alignment = Alignment(),  // Neither this nor any part of it may be the answer.
+  ignored: Drift? = none,             // Nor may an alignment that says this about drift.
+  postponed: List<Corridor> = [],     // corridors to come back to, widest first
 
   // All the possible matches of the corridor that has taken the most steps.
   hardest: List<Pair> = [],
@@ -155,8 +156,8 @@ fn Search.run(edit self) -> Outcome {
     }
   }
 
-  while @steps_left >= 0 and @postponed.pop() is some((first, last)) {
-    @try_ends(first, last, @inner_matches_needed(), may_postpone: false)
+  while @steps_left >= 0 and @postponed.pop() is some(corridor) {
+    @try_corridor(corridor, @inner_matches_needed(), may_postpone: false)
   }
 
   Outcome { reading: @found, is_finished: @steps_left >= 0 }
@@ -169,39 +170,62 @@ fn Search.inner_matches_needed(self) -> Int {
 }
 
 fn Search.try_outer_peaks(edit self, first_peak: Size, last_peak: Size) {
+  limit = calibration.max_curvature(@request)
   for first_line in 0..@request.lines.size {
     needed = @inner_matches_needed()
     if last_peak - first_peak - 1 < needed { return }
     for last_line in reverse first_line + needed + 1..@request.lines.size {
       first = Pair { peak: first_peak, line: first_line }
       last = Pair { peak: last_peak, line: last_line }
-      @try_ends(first, last, needed, may_postpone: true)
+      @try_corridor(corridor.between(@request, first, last, limit), needed, may_postpone: true)
       if @steps_left < 0 { return }
     }
   }
 }
 
-fn Search.try_ends(edit self, first: Pair, last: Pair, needed: Int, may_postpone: Bool) {
-  has_hope =
-    corridor.collect(@request, @worths, first, last, needed, edit @candidates, edit @steps_left)
-  if not has_hope { return }
-
-  steps_before = @steps_left
-  @try_corridor(first, last, may_postpone)
-  if steps_before - @steps_left > @hardest_steps {
-    @hardest_steps = steps_before - @steps_left
-    @hardest = [first] + @candidates.map(candidate => candidate.pair) + [last]
+fn Search.try_corridor(edit self, corridor: Corridor, needed: Int, may_postpone: Bool) {
+  if corridor.collect(@request, @worths, needed, edit @candidates, edit @steps_left) {
+    @try_collected(corridor, may_postpone)
   }
 }
 
-fn Search.try_corridor(edit self, first: Pair, last: Pair, may_postpone: Bool) {
-  ends = Tally.of_ends(first, last, @worths)
+// allow(may-not-terminate): each level halves the width, which starts at under 2^50 tolerances.
+fn Search.try_collected(edit self, corridor: Corridor, may_postpone: Bool) {
+  if corridor.halves(@request, @candidates) is some((low, high)) {
+    for half in [low, high] {
+      if @steps_left >= 0 { @try_corridor(half, @inner_matches_needed(), may_postpone) }
+    }
+
+    return
+  }
+
+  steps_before = @steps_left
+  if corridor.curve(@request) is some(curve) {
+    @try_candidates(corridor, Tally(curve), may_postpone)
+  } else {
+    @try_candidates(corridor, Tally(Straight()), may_postpone)
+  }
+
+  if steps_before - @steps_left > @hardest_steps {
+    @hardest_steps = steps_before - @steps_left
+    @hardest = [corridor.first] + @candidates.map(candidate => candidate.pair) + [corridor.last]
+  }
+}
+
+fn Search.try_candidates<F: Fit + Plain>(
+  edit self,
+  corridor: Corridor,
+  empty: Tally<F>,
+  may_postpone: Bool,
+) {
+  Corridor { first, last, .. } = corridor
+  ends = empty.with_ends(corridor, @worths)
 
   // Two sets of matches never fit better together than apart. So the best score of the later
   // candidates, fitted by themselves, limits what they can add to any earlier ones.
   @ceilings = List.filled(@candidates.size + 1, 0.0)
   for at in reverse 0..@candidates.size {
-    @ceilings[at] = @highest_with(at, Tally(), @ceilings[at + 1])
+    @ceilings[at] = @highest_with(at, empty, @ceilings[at + 1])
     earlier_peaks = min(at, @candidates[at].pair.peak - first.peak)
     most = ends.score() + F64(earlier_peaks) + scoring.max_bonus + @ceilings[at]
     if most <= @to_beat or @steps_left < 0 { return }
@@ -225,7 +249,7 @@ fn Search.try_corridor(edit self, first: Pair, last: Pair, may_postpone: Bool) {
     // too many to try. A narrower corridor scores about as well without that end, so let it go
     // first and raise the floor.
     if may_postpone and @has_near_miss and bar > floor {
-      @postponed.push((first, last))
+      @postponed.push(corridor)
       break
     }
   }
@@ -236,7 +260,7 @@ fn Search.try_corridor(edit self, first: Pair, last: Pair, may_postpone: Bool) {
 // Returns the highest score from adding the candidate at `at`, and perhaps later ones, to `before`.
 // Returns `known` if none is higher.
 // allow(deep-input): each level takes a later peak, and a request has at most 100.
-fn Search.highest_with(edit self, at: Size, before: Tally, known: F64) -> F64 {
+fn Search.highest_with<F: Fit + Plain>(edit self, at: Size, before: Tally<F>, known: F64) -> F64 {
   claim terminates
 
   @steps_left -= steps_per_fit
@@ -257,7 +281,7 @@ fn Search.highest_with(edit self, at: Size, before: Tally, known: F64) -> F64 {
 // Tries each way to carry on the path with the candidates from `from` on, and then to end it at
 // `last`. `tally` counts the path and `last`.
 // allow(deep-input): each level takes a later peak, and a request has at most 100.
-fn Search.explore(edit self, from: Size, tally: Tally, last: Pair) {
+fn Search.explore<F: Fit + Plain>(edit self, from: Size, tally: Tally<F>, last: Pair) {
   claim terminates
 
   @steps_left -= steps_per_fit
@@ -281,21 +305,23 @@ fn Search.explore(edit self, from: Size, tally: Tally, last: Pair) {
 
 // If many peaks are near the edge of the tolerance, the steps can all go on choosing among them,
 // before any alignment is complete. That happens in the right corridor, so this tries some of the
-// lines that join a match in its first half to one in its second.
+// lines that join a match in its first half to one in its second, or the curves through its thirds.
 fn Search.salvage(edit self) -> Reading? {
   claim fits(@request, result)
 
   @to_beat = @found?.score else 0.0
-  half = @hardest.size / 2
-  for at in 0..half by 1 + half / max_salvage_starts {
-    (low, high) = (@hardest[at], @hardest[at + half])
-    if low.is_before(high) { @settle_from([low, high]) }
+  parts = calibration.free_numbers(@request)
+  length = @hardest.size / parts
+  for at in 0..length by 1 + length / max_salvage_starts {
+    var start = Alignment()
+    for part in 0..parts { _ = start.extend(@hardest[at + part * length]) }
+    if start.pairs.size == parts { @settle_from(start.pairs) }
   }
 
   @found
 }
 
-// Fits a line, matches the peaks to it, and repeats until nothing changes.
+// Fits a calibration, matches the peaks to it, and repeats until nothing changes.
 fn Search.settle_from(edit self, start: [Pair]) {
   var pairs = copy start
   for _ in 0..max_refits {

@@ -7,6 +7,18 @@ fn pairs_of(reading: Reading) -> List<(Int, Int)> {
   reading.alignment.pairs.map(pair => (pair.peak, pair.line))
 }
 
+// Each comparison is made for straight lines, and again for curves.
+fn crowded(seed: Int, is_curved: Bool) -> Request {
+  if is_curved { samples.crowded_and_bent(u64(seed)) } else { samples.crowded(u64(seed)) }
+}
+
+fn expect_same(reading: Reading, expected: model.Scored) {
+  expect pairs_of(reading) == expected.pairs
+  expect reading.calibration.scale.is_near(expected.scale, 1e-6)
+  expect reading.calibration.offset.is_near(expected.offset, 1e-6)
+  expect (reading.calibration.curvature else 0.0).is_near(expected.curvature, 1e-9)
+}
+
 fn best_pairs(request: Request) -> List<(Int, Int)> {
   findings = find(request)
   expect findings.is_finished
@@ -38,7 +50,7 @@ test "it takes two peaks and two lines to make an alignment" {
 }
 
 test "a search says that it's finished only if more steps would change nothing" {
-  request = samples.crowded(u64(each(0..20)))
+  request = crowded(each(0..20), each(false, true))
   whole = find(request)
   for steps in 0..3000 by 37 {
     findings = find(request, steps)
@@ -49,8 +61,9 @@ test "a search says that it's finished only if more steps would change nothing" 
 }
 
 test "the best alignment is the one that trying them all finds" {
+  is_curved = each(false, true)
   for seed in 0..1500 {
-    request = samples.crowded(u64(seed))
+    request = crowded(seed, is_curved)
     findings = find(request)
     expect findings.is_finished
     expected = model.alignments(request).max_by(scored => scored.score) else {
@@ -59,21 +72,20 @@ test "the best alignment is the one that trying them all finds" {
     }
 
     reading = findings.best else panic("seed {seed} has an alignment")
-    expect pairs_of(reading) == expected.pairs
+    expect_same(reading, expected)
     expect reading.score.is_near(expected.score, 1e-6)
-    expect reading.calibration.scale.is_near(expected.scale, 1e-6)
-    expect reading.calibration.offset.is_near(expected.offset, 1e-6)
   }
 }
 
 test "a rival is reported exactly when trying them all finds one" {
   var rivals = 0, clear_wins = 0
-  for seed in 0..1500 {
-    request = samples.crowded(u64(seed))
+  is_curved = each(false, true)
+  for seed in 0..2000 {
+    request = crowded(seed, is_curved)
     findings = find(request)
     expect findings.is_finished
     if model.closest_rival(model.alignments(request)) is some(expected) {
-      expect findings.rival.map(reading => pairs_of(reading)) == expected.pairs
+      expect_same(findings.rival else panic("seed {seed} has a rival"), expected)
       rivals += 1
     } else {
       expect findings.rival is none
@@ -146,8 +158,9 @@ test "a search that runs out of steps in a corridor that it had postponed says s
 }
 
 test "the model for large spectra agrees with trying them all, whatever its hint" {
+  is_curved = each(false, true)
   for seed in 0..500 {
-    request = samples.crowded(u64(seed))
+    request = crowded(seed, is_curved)
     all = model.alignments(request)
     best = all.max_by(scored => scored.score) else continue
     hint = all[seed % all.size].pairs
@@ -162,10 +175,8 @@ fn compare_with_plain_search(request: Request) -> Bool {
   expect findings.is_finished
   best = findings.best else panic("it has an alignment")
   expected = model.best_given(request, pairs_of(best)) else panic("it's within the tolerance")
-  expect pairs_of(best) == expected.pairs
+  expect_same(best, expected)
   expect best.score.is_near(expected.score, 1e-6)
-  expect best.calibration.scale.is_near(expected.scale, 1e-6)
-  expect best.calibration.offset.is_near(expected.offset, 1e-6)
 
   rival = findings.rival.map(reading => pairs_of(reading))
   expect rival == model.rival_given(request, expected, rival).map(scored => scored.pairs)
@@ -203,6 +214,59 @@ test "so are those of 10 to 20 peaks that have nothing to do with the lines" {
   }
 }
 
+test "so are those of 10 to 30 peaks on a curve" {
+  set_time_limit(120s)
+  (layout, spectra) = each(
+    (samples.Layout.scattered, 105),
+    (:doublets, 105),
+    (:many_strays, 63),
+    (:echo, 21),
+    (:dense, 3),
+    (:comb, 5),
+  )
+  var rivals = 0
+  for seed in 0..spectra {
+    request = samples.real_sized_and_bent(layout, 10 + 2 * seed % 21, u64(seed))
+    if compare_with_plain_search(request) { rivals += 1 }
+  }
+
+  expect rivals > 0
+}
+
+test "30 peaks and 5 strays on a curve, against 60 lines, are solved with steps to spare" {
+  set_time_limit(120s)
+  var rng = random.new(12)
+  for _ in 0..30 {
+    energies = List.filled_by(60, _ => 3000.0 * rng.float()).sorted()
+    measured = rng.sample(energies, 30).map(energy => energy + 0.167 * rng.normal())
+      + List.filled_by(5, _ => 3000.0 * rng.float())
+    straight = samples.plain(measured.sorted().map(energy => (energy - 3.0) / 0.37), energies, 0.5)
+    findings =
+      find(samples.bent(straight, (10.0 * rng.float() - 5.0) / 3000.0, 5.0), default_steps / 10)
+    expect findings.is_finished
+    expect findings.best is some(best) and best.alignment.pairs.size >= 28
+  }
+}
+
+test "noisy peaks on a curve get a good alignment, even if the search is cut short" {
+  set_time_limit(120s)
+  var rng = random.new(13), cut_short = 0
+  bow = each(40.0, -40.0)
+  for _ in 0..4 {
+    energies = List.filled_by(70, _ => 6000.0 * rng.float()).sorted()
+    errors = energies.map(_ => rng.normal())
+    straight = samples.plain(List.filled_by(70, i => energies[i] + errors[i]).sorted(), energies)
+    findings = find(samples.bent(straight, bow / 6000.0, 50.0), default_steps / 10)
+    if not findings.is_finished { cut_short += 1 }
+
+    // It scores within one match of the curve that the peaks were drawn around.
+    best = findings.best else panic("it has an alignment")
+    expect best.score >= errors.sum(error => max(1.0 - error * error, 0.0)) - 1.0
+  }
+
+  expect cut_short > 0
+}
+
 // Tries previous calibrations around the best one, where its rivals are likeliest to disagree, and
 // counts each outcome. `all` has to include every rival.
 fn compare_verdicts(request: Request, all: [model.Scored], edit counts: Map<Text, Int>) {
@@ -215,6 +279,7 @@ fn compare_verdicts(request: Request, all: [model.Scored], edit counts: Map<Text
     previous = Previous {
       scale: expected.scale * (1.0 + 0.0001 * rng.normal()),
       offset: expected.offset + limit * rng.normal(),
+      curvature: expected.curvature,
       max_shift: limit,
     }
 
@@ -238,8 +303,9 @@ fn compare_verdicts(request: Request, all: [model.Scored], edit counts: Map<Text
 
 test "the readings agree on drift exactly when trying them all says so" {
   var counts = Map<Text, Int>()
+  is_curved = each(false, true)
   for seed in 0..1500 {
-    request = samples.crowded(u64(seed))
+    request = crowded(seed, is_curved)
     compare_verdicts(request, model.alignments(request), edit counts)
   }
 
