@@ -1,7 +1,9 @@
 // With scale and offset both free, any two peaks fit any two lines, and long lists line up a third
-// or a fourth by luck. This estimates how easily luck could have produced an alignment.
+// or a fourth by luck. A curve fits one more. This estimates how easily luck could have produced an
+// alignment.
 import ./alignment { Alignment, Pair }
 import ./calibration
+import ./corridor
 import ./request { Request }
 
 // An alignment isn't confirmed if unrelated peaks would give one as good this often.
@@ -56,25 +58,32 @@ pub fn could_explain(request: Request, alignment: Alignment) -> Bool {
   claim result or has_inner_peak(request, alignment.pairs)
 
   lucky_alignments(request, alignment) > max_lucky_alignments
-    or has_only_end_peaks(request, alignment)
+    or clusters(request, alignment) <= calibration.free_numbers(request)
 }
 
-// Under a wide tolerance, two tight clusters of peaks can take lines that are far enough apart to
-// count. They'd fit any two such groups of lines. Tight is within 1% of an end, so that noise in
-// the peaks can't overrule lines that are just 2% apart.
-fn has_only_end_peaks(request: Request, alignment: Alignment) -> Bool {
+// The most named peaks that are all at least 1% of their span apart. Under a wide tolerance, tight
+// clusters of peaks can take lines that are far enough apart to count, and two such clusters would
+// fit any two groups of lines, or three on a curve. It's 1% so that noise in the peaks can't
+// overrule lines that are just 2% apart.
+fn clusters(request: Request, alignment: Alignment) -> Size {
   positions = alignment.pairs.map(pair => F64(request.peaks[pair.peak].position))
-  (low, high) = (positions[0], positions[positions.size - 1])
-  positions.all(
-    position => 100.0 * (position - low) < high - low or 100.0 * (high - position) < high - low
-  )
+  span = positions[positions.size - 1] - positions[0]
+  var count = 1, start = positions[0]
+  for position in positions {
+    if 100.0 * (position - start) >= span {
+      count += 1
+      start = position
+    }
+  }
+
+  count
 }
 
 // A stray peak far beyond the rest can tilt the fit until it meets some line, while the others
 // barely move. So each end has to be within two tolerances of where the other matches put it.
 pub fn has_loose_end(request: Request, alignment: Alignment) -> Bool {
   pairs = counted(request, alignment)
-  if pairs.size < 3 { return false }
+  if pairs.size <= calibration.free_numbers(request) { return false }
   last = pairs.size - 1
   not predicts(request, pairs[1..], pairs[0]) or not predicts(request, pairs[..last], pairs[last])
 }
@@ -84,7 +93,7 @@ fn predicts(request: Request, others: [Pair], end: Pair) -> Bool {
   (energy - request.lines[end.line].energy).abs() <= 2.0 * request.tolerance
 }
 
-// How many alignments this long and this straight we'd expect, if the peaks were scattered at
+// How many alignments this long and this close we'd expect, if the peaks were scattered at
 // random. There's one trial for each choice of that many peaks and lines. The ends always fit, and
 // the inner peaks, which fall in any order, each have to land near a line.
 fn lucky_alignments(request: Request, alignment: Alignment) -> F64 {
@@ -92,18 +101,47 @@ fn lucky_alignments(request: Request, alignment: Alignment) -> F64 {
   (count, left_out) = (pairs.size, alignment.pairs.size - pairs.size)
   var expected =
     choices(request.peaks.size - left_out, count) * choices(request.lines.size - left_out, count)
-  hit_rate = 2.0 * worst_bend(request, pairs)
-  for inner in 1..count - 1 { expected *= F64(inner) * hit_rate }
+  hit_rate = 2.0 * worst_miss(request, pairs)
+  for inner in 1..count - 1 {
+    expected *= F64(inner) * if inner == 1 { hit_rate + leeway(request, pairs) } else { hit_rate }
+  }
+
   expected
 }
 
-// How far the matches stray from the chord between the two ends, as a share of its rise.
-fn worst_bend(request: Request, pairs: [Pair]) -> F64 {
-  positions = stretched(pairs.map(pair => F64(request.peaks[pair.peak].position)))
+// How far the matches stray from the path that joins the two ends, as a share of its rise. That's
+// the chord, bent as their own fit is.
+fn worst_miss(request: Request, pairs: [Pair]) -> F64 {
+  curvature = calibration.least_squares(request, pairs).curvature else 0.0
+  bend = curvature / curvature_unit(request, pairs)
   energies = stretched(pairs.map(pair => F64(request.lines[pair.line].energy)))
   var worst = 0.0
-  for i, position in positions { worst = max(worst, (position - energies[i]).abs()) }
+  for i, along in stretched_positions(request, pairs) {
+    worst = max(worst, (along - bend * along * (1.0 - along) - energies[i]).abs())
+  }
+
   worst
+}
+
+// How far the inner matches could move between them, as shares of the rise, and still be on a curve
+// that the request allows. A window that's moved that far sweeps as much room as if one match's
+// window were that much wider. Curves have to rise, so it's limited whatever `max_bow` is.
+fn leeway(request: Request, pairs: [Pair]) -> F64 {
+  limit = calibration.max_curvature(request) else return 0.0
+  allowed = corridor.rising(request, pairs[0], pairs[pairs.size - 1], limit)
+  sags = stretched_positions(request, pairs).sum(along => along * (1.0 - along))
+  2.0 * allowed.play / curvature_unit(request, pairs) * sags
+}
+
+// The curvature that's 1 once the positions and the energies are stretched.
+fn curvature_unit(request: Request, pairs: [Pair]) -> F64 {
+  (first, last) = (pairs[0], pairs[pairs.size - 1])
+  length = request.peaks[last.peak].position - request.peaks[first.peak].position
+  (request.lines[last.line].energy - request.lines[first.line].energy) / (length * length)
+}
+
+fn stretched_positions(request: Request, pairs: [Pair]) -> List<F64> {
+  stretched(pairs.map(pair => F64(request.peaks[pair.peak].position)))
 }
 
 // Moves and scales rising numbers so that they run from 0 to 1.

@@ -1,10 +1,11 @@
+import ./request { Tolerance }
 import ./samples
 
 // For the alignment of the first `count` peaks to the first `count` lines.
-fn luck(positions: [F64], energies: [F64], count: Size) -> F64 {
+fn luck(positions: [F64], energies: [F64], count: Size, max_bow: Tolerance? = none) -> F64 {
   var alignment = Alignment()
   for i in 0..count { expect alignment.extend(Pair { peak: i, line: i }) }
-  lucky_alignments(samples.plain(positions, energies), alignment)
+  lucky_alignments(Request { ..samples.plain(positions, energies), max_bow }, alignment)
 }
 
 test "one inner peak lands within 1 of its line, on a rise of 1,000, one time in 500" {
@@ -19,4 +20,16 @@ test "longer lists give luck more trials" {
 
 test "two inner peaks can land either way around" {
   expect luck([0.0, 310.0, 695.0, 1000.0], [0.0, 300.0, 700.0, 1000.0], 4).is_near(0.0008, 1e-9)
+}
+
+test "a curve's freedom adds to luck, up to the most that it can bend and still rise" {
+  // The inner peaks sag by 0.21 of the stretched curvature, which may be 4 × max_bow / 1,000 either
+  // way. Past 1, plus 0.002 for the tolerance at the ends, the curve would turn back.
+  (max_bow, leeway) = each((0.000001, 0.0), (10.0, 0.0336), (1000.0, 0.84168), (1e9, 0.84168))
+  expect luck([0.0, 300.0, 700.0, 1000.0], [0.0, 310.0, 690.0, 1000.0], 4, max_bow)
+    .is_near(2.0 * 0.02 * (0.02 + leeway), 1e-9)
+}
+
+test "matches that are on a curve are measured from it, and not from the chord" {
+  expect luck([0.0, 300.0, 700.0, 1000.0], [0.0, 279.0, 679.0, 1000.0], 4, 30.0).is_near(0.0, 1e-9)
 }

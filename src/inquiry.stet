@@ -19,6 +19,7 @@ pub fn of(request: Request, steps: Int) -> Inquiry {
   findings = search.find(request, steps)
   best = findings.best
   evidence = Evidence {
+    is_curved: request.max_bow is not none,
     counted_matches: best.map(reading => chance.counted(request, reading.alignment).size) else 0,
     could_be_chance: best is some(reading) and chance.could_explain(request, reading.alignment),
     has_loose_end: best is some(reading) and chance.has_loose_end(request, reading.alignment),

@@ -347,11 +347,11 @@ fn write_up(request: Request, found: Inquiry) -> Report {
 
   summary.add("Named {matches.size} of {request.peaks.size.with_noun("peak", "peaks")}")
   summary.add(", with {missing.size.with_noun("strong line", "strong lines")} missing.")
-  if matches.size >= 3 and doubts.has(:too_few_matches) {
+  if matches.size >= found.evidence.needed_matches() and doubts.has(:too_few_matches) {
     summary.add(" Close peaks count as one.")
   }
 
-  for doubt in doubts { summary.add(" {doubt.explanation}") }
+  for doubt in doubts { summary.add(" {verdict.explain(doubt, found.evidence)}") }
   if rival is not none and judged != :unknown { summary.add(" The readings agree on drift.") }
 
   Report {

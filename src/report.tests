@@ -619,3 +619,89 @@ test "it's the whole previous curve that measures how far a line may have moved"
   previous = Previous { scale: 1.0, offset: 0.0, curvature, max_shift: 21.0 }
   expect of(Request { ..europium_and([1020.0], [1000.0]), previous }).drift == expected
 }
+
+const bowed_lines: List<F64> = [100.4, 252.5, 510.0, 719.6, 1148.4]
+
+fn curved(positions: [F64], energies: [F64], max_bow: Tolerance = 15.0) -> Request {
+  Request { ..samples.plain(positions.sorted(), energies.sorted()), max_bow, previous: old_curve }
+}
+
+test "with max_bow it takes four matches that count, even if the fit is straight" {
+  (positions, energies): (List<F64>, List<F64>) = each(
+    ([100.0, 500.0, 1100.0], [100.4, 510.0, 1148.4]),
+    ([100.0, 500.0, 505.0, 1100.0], [100.4, 510.0, 515.201, 1148.4]),
+    ([100.0, 500.0, 1100.0], [100.0, 500.0, 1100.0]),
+  )
+  report = of(curved(positions, energies))
+  expect report.matches.size == positions.size
+  expect report.doubts == [:too_few_matches] and report.drift == :unknown
+  expect report.summary.contains("at least four")
+  expect report.summary.contains("Close peaks count as one.") == (positions.size == 4)
+  expect of(curved(bowed_peaks[1..], bowed_lines[1..])).status == :confirmed
+}
+
+test "a curve's end is loose from two tolerances off the curve through the others" {
+  (miss, is_loose) = each((1.99, false), (2.01, true), (-1.99, false), (-2.01, true))
+  var energies = copy bowed_lines
+  energies[4] += miss
+  report = of(curved(bowed_peaks, energies))
+  expect report.matches.size == 5 and report.doubts == if is_loose { [:loose_end] } else { [] }
+}
+
+test "the curve through the others has the same limit on curvature as the whole" {
+  // Alone, the first three would curve by 0.0001, and miss the last by 80. Held, they bow by 0.5
+  // across all four, and miss it by 1.3.
+  positions = [0.0, 100.0, 200.0, 1000.0]
+  energies = [0.0, 99.0, 200.0, 1000.0]
+  expect of(curved(positions, energies, 0.5)).doubts == []
+  expect of(curved(positions, energies, 1.0)).doubts == [:loose_end]
+}
+
+test "a curve could be chance unless four of its peaks are 1% of their span apart" {
+  (width, is_tight) = each((0.1, true), (9.9, true), (10.1, false))
+  positions = [0.0, width, 500.0, 500.0 + width, 1000.0 - width, 1000.0]
+  energies = [0.0, 21.0, 500.0, 521.0, 979.0, 1000.0]
+  report = of(Request { ..curved(positions, energies), tolerance: 30.0 })
+  expect report.matches.size == 6
+  expect report.doubts == if is_tight { [:could_be_chance] } else { [] }
+}
+
+test "with max_bow, three tight clusters are never confirmed, and never give a verdict on drift" {
+  var rng = random.new(14), bridged = 0
+  (tolerance, jitter) = each((1.0, 0.3), (30.0, 60.0))
+  max_bow = each(0.000001, 40.0, 1e9)
+  for _ in 0..100 {
+    var positions = List<F64>()
+    for start in [100.0, 300.0 + 600.0 * rng.float(), 1100.0] {
+      positions.append(
+        scattered(edit rng, rng.between(1, 3), 9.0).map(position => start + position)
+      )
+    }
+
+    bow = min(max_bow, 100.0) * (2.0 * rng.float() - 1.0)
+    energies = positions.map(x => x + bow * ((x - 600.0) / 510.0).powi(2) + jitter * rng.float())
+    report = of(Request { ..curved(positions, energies, max_bow), tolerance })
+
+    // Without both of the outer clusters, the peaks may be well spread out on their own scale.
+    named = report.matches.map(found => found.position)
+    if named[0] > 200.0 or named[named.size - 1] < 1000.0 { continue }
+    bridged += 1
+    expect report.status != :confirmed and report.drift == :unknown
+  }
+
+  expect bridged >= 90
+}
+
+test "unrelated peaks are as seldom confirmed on a curve, however much bow is allowed" {
+  set_time_limit(120s)
+  var rng = random.new(15), confirmed = 0
+  (peaks, lines) = each((4, 4), (4, 8), (6, 6), (7, 9))
+  (tolerance, max_bow) = (each(2.0, 10.0), each(5.0, 100.0, 1e9))
+  for _ in 0..300 {
+    request =
+      curved(scattered(edit rng, peaks, 4096.0), scattered(edit rng, lines, 2000.0), max_bow)
+    if of(Request { ..request, tolerance }).status == :confirmed { confirmed += 1 }
+  }
+
+  expect confirmed <= 9
+}
