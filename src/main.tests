@@ -72,6 +72,36 @@ test "every field of a request reaches the reply, under the names that README.md
   })
 }
 
+// The curve is 0.00004 × position² + position.
+fn curved(optional_fields: Str) -> Text {
+  peaks = [100, 250, 500, 700, 1100].map(position => `{"height":100,"position":` + "{position}}")
+  lines = [100.4, 252.5, 510.0, 719.6, 1148.4].map(energy => `{"name":"x","energy":` + "{energy}}")
+  `{"tolerance":1,"peaks":[`
+    + peaks.join(",")
+    + `],"lines":[`
+    + lines.join(",")
+    + "]"
+    + optional_fields
+    + "}"
+}
+
+test "a curved calibration can be sent back as the previous one" {
+  with_server(() => {
+    first = json.parse(send("monitor", curved(`,"max_bow":15`)))
+    expect first.at("bow").float() == 10.0
+    expect first.at("calibration").at("curvature").float().is_near(0.00004, 1e-15)
+
+    previous = `,"previous":` + first.at("calibration").json()
+    second = send("monitor", curved(`,"max_bow":15` + previous))
+    expect second.starts_with(`{"status":"confirmed"`)
+      and second.contains(`"drift":"steady","shift":0,`)
+
+    straight = send("monitor", curved(previous))
+    expect not straight.contains("curvature") and not straight.contains("bow")
+    expect send("monitor", curved(`,"max_bow":0`)).starts_with(`{"status":"invalid"`)
+  })
+}
+
 test "the limit on drift is the tolerance, unless the request gives another" {
   (rest, drift) = each(
     (`"offset":2.999`, "steady"),

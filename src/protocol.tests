@@ -25,6 +25,7 @@ data Sent is Json {
   peaks: List<Peak>,
   lines: List<Line>,
   tolerance: Tolerance,
+  max_bow: Tolerance? = none,
   previous: Previous?,
 }
 
@@ -42,13 +43,14 @@ test "the quick try isn't the reply if it had no time to judge every reading" {
   expect answer.doubts == [:rival] and answer.drift == :steady
 }
 
+const extremes: List<List<Number>> = [
+  [0.0, 0.000001, 0.000003],
+  [-1e9, 0.0, 0.000001, 1e9],
+  [999_999_999.0, 999_999_999.000002, 999_999_999.5, 1e9],
+  [-1e9, 1e-300, 1e9],
+]
+
 test "numbers at the ends of their ranges give a finite reply" {
-  extremes: List<List<Number>> = [
-    [0.0, 0.000001, 0.000003],
-    [-1e9, 0.0, 0.000001, 1e9],
-    [999_999_999.0, 999_999_999.000002, 999_999_999.5, 1e9],
-    [-1e9, 1e-300, 1e9],
-  ]
   (positions, energies) = (extremes[each(0..4)], extremes[each(0..4)])
   (height, tolerance) = (each(0.0, 1e-320, 1e15), each(0.000001, 1.0, 1e9))
   answer = report_for(Sent {
@@ -63,6 +65,26 @@ test "numbers at the ends of their ranges give a finite reply" {
   expect answer.matches.all(named => named.residual.abs() <= tolerance)
 }
 
+test "so do they on a curve, which keeps within its bow and rises" {
+  (positions, energies) = (extremes[each(0..4)], extremes[each(0..4)])
+  (tolerance, max_bow) = (each(0.000001, 1.0, 1e9), each(0.000001, 1.0, 1e9))
+  answer = report_for(Sent {
+    peaks: positions.map(position => Peak { position, height: 1.0 }),
+    lines: energies.map(energy => Line { name: "x", energy }),
+    tolerance,
+    max_bow,
+    previous: Previous { scale: -1e9, offset: 1e9, curvature: 1e9 },
+  })
+
+  expect answer.matches.size + answer.unexplained.size == positions.size
+  expect answer.matches.all(named => named.residual.abs() <= tolerance)
+  expect not answer.doubts.has(:search_unfinished)
+  expect answer.bow is some(bow) and bow.abs() <= max_bow
+  fitted = answer.calibration else panic("any two peaks fit")
+  curvature = fitted.curvature else panic("it's a curve")
+  expect positions.all(position => 2.0 * curvature * position + fitted.scale > 0.0)
+}
+
 test "the longest reply fits in a datagram" {
   number = -0.0000012345678901234567  // No number is written with more than these 25 characters.
   expect json.encode(number).size == 25
@@ -74,15 +96,16 @@ test "the longest reply fits in a datagram" {
     residual: number,
   })
 
-  calibration = Calibration { scale: number, offset: number }
+  calibration = Calibration { scale: number, offset: number, curvature: number }
   longest = report.Report {
     status: :unconfirmed,
     id: line,
-    summary: "x".repeat(500),
+    summary: "x".repeat(700),
     doubts: Doubt.all,
     drift: :unknown,
     shift: number,
     calibration,
+    bow: number,
     matches,
     unexplained: [],
     missing: List.filled(request.max_lines - request.max_peaks, report.Missing {

@@ -14,6 +14,7 @@ part report_lemmas
 pub data Match is Json { position: F64, line: Text, energy: F64, residual: F64 }
 
 // Where there's a calibration, these two say what energy the peak has, and where the line would be.
+// A curve that turns back may never reach the line.
 pub data Unexplained is Json { position: F64, height: F64, energy: F64? }
 pub data Missing is Json { line: Text, energy: F64, position: F64? }
 
@@ -28,6 +29,7 @@ pub data Report is Json {
   drift: Drift?,
   shift: F64?,
   calibration: Calibration?,
+  bow: F64?,
   matches: List<Match>,
   unexplained: List<Unexplained>,
   missing: List<Missing>,
@@ -353,6 +355,9 @@ fn write_up(request: Request, found: Inquiry) -> Report {
 
   for doubt in doubts { summary.add(" {verdict.explain(doubt, found.evidence)}") }
   if rival is not none and judged != :unknown { summary.add(" The readings agree on drift.") }
+  if fitted is some(current) and current.is_held_at_limit(request) {
+    summary.add(" The curve was held at its limit, so max_bow may be too small.")
+  }
 
   Report {
     status,
@@ -362,6 +367,7 @@ fn write_up(request: Request, found: Inquiry) -> Report {
     drift: movement,
     shift: shift.map(rounded),
     calibration: fitted,
+    bow: fitted?.bow(request).map(rounded),
     matches,
     unexplained,
     missing,
