@@ -28,6 +28,28 @@ pub spec fn has_inner_peak(request: Request, pairs: [Pair]) -> Bool {
   }
 }
 
+// Each of these is at least 1% of the way from the first to the last above the one before it.
+pub spec fn are_four_apart(low: F64, second: F64, third: F64, high: F64) -> Bool {
+  100.0 * (second - low) >= high - low
+    and 100.0 * (third - second) >= high - low
+    and 100.0 * (high - third) >= high - low
+}
+
+pub spec fn has_two_inner_peaks(request: Request, pairs: [Pair]) -> Bool {
+  low = request.peaks[pairs[0].peak].position
+  high = request.peaks[pairs[pairs.size - 1].peak].position
+  any second in pairs {
+    any third in pairs {
+      are_four_apart(
+        low,
+        request.peaks[second.peak].position,
+        request.peaks[third.peak].position,
+        high,
+      )
+    }
+  }
+}
+
 // Close matches are one piece of evidence. The lowest counts, and so does each whose line is at
 // least 2% of the named lines' span above the last that counted. Doubts are judged as if the other
 // matches, with their peaks and lines, weren't in the request.
@@ -56,6 +78,7 @@ pub fn counted(request: Request, alignment: Alignment) -> List<Pair> {
 
 pub fn could_explain(request: Request, alignment: Alignment) -> Bool {
   claim result or has_inner_peak(request, alignment.pairs)
+  claim result or request.max_bow is none or has_two_inner_peaks(request, alignment.pairs)
 
   lucky_alignments(request, alignment) > max_lucky_alignments
     or clusters(request, alignment) <= calibration.free_numbers(request)
@@ -66,17 +89,31 @@ pub fn could_explain(request: Request, alignment: Alignment) -> Bool {
 // fit any two groups of lines, or three on a curve. It's 1% so that noise in the peaks can't
 // overrule lines that are just 2% apart.
 fn clusters(request: Request, alignment: Alignment) -> Size {
+  claim alignment.pairs.size >= 1
+    and every pair in alignment.pairs { pair.peak < request.peaks.size }
+  claim if result >= 3 { has_inner_peak(request, alignment.pairs) }
+  claim if result >= 4 { has_two_inner_peaks(request, alignment.pairs) }
+
   positions = alignment.pairs.map(pair => F64(request.peaks[pair.peak].position))
-  span = positions[positions.size - 1] - positions[0]
-  var count = 1, start = positions[0]
-  for position in positions {
-    if 100.0 * (position - start) >= span {
-      count += 1
-      start = position
+  (low, high) = (positions[0], positions[positions.size - 1])
+  var starts: List<Size> = [0]
+  for at in 1..positions.size {
+    invariant starts.size >= 1 and starts[0] == 0 and every start in starts { start < at }
+    invariant every i in 1..starts.size {
+      100.0 * (positions[starts[i]] - positions[starts[i - 1]]) >= high - low
+    }
+
+    if 100.0 * (positions[at] - positions[starts[starts.size - 1]]) >= high - low {
+      starts.push(at)
     }
   }
 
-  count
+  prove if starts.size >= 3 { is_inside(low, positions[starts[1]], high, 100.0) }
+  prove if starts.size >= 4 {
+    are_four_apart(low, positions[starts[1]], positions[starts[2]], high)
+  }
+
+  starts.size
 }
 
 // A stray peak far beyond the rest can tilt the fit until it meets some line, while the others

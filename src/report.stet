@@ -147,6 +147,17 @@ spec fn is_spread_out(matches: [Match]) -> Bool {
     })
 }
 
+// Nor are they just three. Four of the named peaks are all at least 1% of their span apart.
+spec fn has_four_apart(matches: [Match]) -> Bool {
+  low = matches.first() else return false
+  high = matches.last() else return false
+  any second in matches {
+    any third in matches {
+      chance.are_four_apart(low.position, second.position, third.position, high.position)
+    }
+  }
+}
+
 // The previous calibration misreads some named peak by more than the request allows.
 spec fn has_moved(
   request: Request,
@@ -213,6 +224,20 @@ pub fn of(request: Request, steps: Int = search.default_steps) -> Report {
   claim if result.status == :confirmed { result.matches.size >= 3 }
   claim if result.status == :confirmed or result.drift is some(:drifted | :steady) {
     is_spread_out(result.matches)
+  }
+
+  claim if request.max_bow is not none
+      and (result.status == :confirmed or result.drift is some(:drifted | :steady)) {
+    result.matches.size >= 4 and has_four_apart(result.matches)
+  }
+
+  claim if result.calibration is some(fitted) { calibration.is_allowed(request, fitted) }
+  claim if result.rival is some(rival) { calibration.is_allowed(request, rival.calibration) }
+  claim if result.calibration?.curvature is some(curvature) {
+    half = (request.peaks[request.peaks.size - 1].position - request.peaks[0].position) / 2.0
+    result.bow is some(bow) and identical(bow, rounded(curvature * half * half))
+  } else {
+    result.bow is none
   }
 
   claim (result.status == :ambiguous) == (result.rival is not none)

@@ -21,6 +21,7 @@ proof fn same_by_matches(request: Request, reading: Reading, matches: [Match]) {
     is_spread_out(matches)
   }
 
+  claim if chance.has_two_inner_peaks(request, reading.alignment.pairs) { has_four_apart(matches) }
   claim if request.previous is some(previous) {
     has_moved(request, previous, matches, reading.calibration)
       == drift.misreads_a_peak(request, previous, reading.alignment, reading.calibration)
