@@ -85,7 +85,8 @@ fn Curve.bend(self) -> Bend {
 
   // These are the sums for the part of z that no line accounts for.
   z_per_x = @sum_xz / @line.sum_xx
-  (yz, zz) = (@sum_yz - z_per_x * @line.sum_xy, @sum_zz - z_per_x * @sum_xz)
+  yz = @sum_yz - z_per_x * @line.sum_xy
+  zz = max(@sum_zz - z_per_x * @sum_xz, 0.0)  // Rounding can take a sum of squares below zero.
   curvature = if yz <= @low * zz { @low } else if yz >= @high * zz { @high } else { yz / zz }
   Bend { curvature, gain: curvature * (2.0 * yz - curvature * zz) }
 }
