@@ -94,7 +94,6 @@ pub fn Tally.score(self) -> F64 { @worth - @fit.misfit() }
 
 // Replaces `candidates` with those between the two ends, by peak and then by line. Gives up, and
 // returns false, once fewer than `needed` peaks could have one.
-// It's inline since most corridors are given up after a few peaks.
 pub inline fn Corridor.collect(
   self,
   request: Request,

@@ -183,7 +183,8 @@ fn Search.try_outer_peaks(edit self, first_peak: Size, last_peak: Size) {
   }
 }
 
-fn Search.try_corridor(edit self, corridor: Corridor, needed: Int, may_postpone: Bool) {
+// Most corridors are given up after a few peaks, so this and `collect` are inline.
+inline fn Search.try_corridor(edit self, corridor: Corridor, needed: Int, may_postpone: Bool) {
   if corridor.collect(@request, @worths, needed, edit @candidates, edit @steps_left) {
     @try_collected(corridor, may_postpone)
   }
