@@ -52,6 +52,28 @@ def largest_request_is_solved():
     assert len(reply["matches"]) == len(reply["missing"]) == len(reply["rival"]["matches"]) == 100
 
 
+def largest_curved_request_is_solved():
+    request = spectrum(199, 100, 0, name='"' * 48)
+    request["lines"].append({"name": "twin", "energy": request["peaks"][0]["position"] * 0.37 + 3})
+
+    # Moving the lines bows the response by 4 across 3,000.
+    bend = 4 / 1500**2
+    for line in request["lines"]:
+        line["energy"] += bend * (line["energy"] - 3) ** 2
+    request["max_bow"] = 5
+    request["previous"] = {"scale": 0.37, "offset": 3, "curvature": bend * 0.37**2}
+    reply = ask(request, padded_to=65507)
+    assert reply["doubts"] == ["rival"] and reply["drift"] == "steady", reply["summary"]
+    assert 3.5 < reply["bow"] < 4.1 and "curvature" in reply["rival"]["calibration"]
+    assert len(reply["matches"]) == len(reply["missing"]) == len(reply["rival"]["matches"]) == 100
+
+
+def hopeless_curved_request_gives_up():
+    for tolerance, max_bow in [(0.5, 5), (0.000001, 1e9), (1e4, 1e9)]:
+        reply = ask({**spectrum(200, 0, 100, tolerance), "max_bow": max_bow})
+        assert reply["status"] == "unconfirmed" and "search_unfinished" in reply["doubts"], reply
+
+
 def too_many_readings_only_cost_the_verdict():
     # Each of 25 peaks has a second line, so there are 2^25 readings to judge.
     energies = [30 * i + random.uniform(0, 20) for i in range(100)]
@@ -99,6 +121,8 @@ with subprocess.Popen(command, stdout=subprocess.PIPE, text=True) as server:
         hopeless_request_gives_up()
         flood_does_not_hold_up_a_small_request()
         too_many_readings_only_cost_the_verdict()
+        largest_curved_request_is_solved()
+        hopeless_curved_request_gives_up()
     finally:
         server.terminate()
 
