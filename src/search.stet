@@ -15,6 +15,7 @@ import ./scoring { Worths }
 // is about what it costs to look at one peak or line.
 pub const default_steps = 400_000_000
 const steps_per_fit = 10
+const steps_before_postponing = 1_000_000
 
 // These keep the work after the steps have run out to about a millisecond.
 const max_salvage_starts = 16
@@ -184,13 +185,13 @@ fn Search.try_outer_peaks(edit self, first_peak: Size, last_peak: Size) {
 }
 
 // Most corridors are given up after a few peaks, so this and `collect` are inline.
+// allow(may-not-terminate): each level halves the width, which starts at under 2^50 tolerances.
 inline fn Search.try_corridor(edit self, corridor: Corridor, needed: Int, may_postpone: Bool) {
   if corridor.collect(@request, @worths, needed, edit @candidates, edit @steps_left) {
     @try_collected(corridor, may_postpone)
   }
 }
 
-// allow(may-not-terminate): each level halves the width, which starts at under 2^50 tolerances.
 fn Search.try_collected(edit self, corridor: Corridor, may_postpone: Bool) {
   if corridor.halves(@request, @candidates) is some((low, high)) {
     for half in [low, high] {
@@ -237,7 +238,7 @@ fn Search.try_candidates<F: Fit + Plain>(
 
   // The bar starts near the ceiling here too. Under a low one, each poor early choice would be
   // explored to the end before a better one was tried.
-  floor = @to_beat
+  (floor, steps_before) = (@to_beat, @steps_left)
   @has_near_miss = false
   var bar = ends.score() + @ceilings[0]
   while bar > floor and @steps_left >= 0 {
@@ -248,8 +249,12 @@ fn Search.try_candidates<F: Fit + Plain>(
 
     // If it's an end that's beyond the tolerance, every alignment here may fail, and there are far
     // too many to try. A narrower corridor scores about as well without that end, so let it go
-    // first and raise the floor.
-    if may_postpone and @has_near_miss and bar > floor {
+    // first and raise the floor. A curve can also bend to reach a wrong end and keep most of the
+    // true matches, which the ceilings don't show. Then the corridor with the right end should go
+    // first.
+    is_slow_curve =
+      corridor.curvatures is not none and steps_before - @steps_left > steps_before_postponing
+    if may_postpone and (@has_near_miss or is_slow_curve) and bar > floor {
       @postponed.push(corridor)
       break
     }

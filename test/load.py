@@ -64,7 +64,10 @@ def largest_curved_request_is_solved():
     request["previous"] = {"scale": 0.37, "offset": 3, "curvature": bend * 0.37**2}
     reply = ask(request, padded_to=65507)
     assert reply["doubts"] == ["rival"] and reply["drift"] == "steady", reply["summary"]
-    assert 3.5 < reply["bow"] < 4.1 and "curvature" in reply["rival"]["calibration"]
+    positions = [peak["position"] for peak in request["peaks"]]
+    bow = bend * (0.37 * (max(positions) - min(positions)) / 2) ** 2
+    assert abs(reply["bow"] - bow) < 0.1, (reply["bow"], bow)
+    assert "curvature" in reply["rival"]["calibration"]
     assert len(reply["matches"]) == len(reply["missing"]) == len(reply["rival"]["matches"]) == 100
 
 
