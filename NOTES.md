@@ -1,7 +1,7 @@
 # Notes
 
 ## Open questions about the spec
-None.
+- **Should a calibration that's out of `previous`'s range be accepted back?** A curve's offset grows with the square of the peaks' distance from zero. It passes 1e9, and is refused, if a spectrum that bows by 10 is some 10,000 half-spans from zero. I left the range as it is. Channel numbers come nowhere near it.
 
 ## Rules that must always hold
 1. No reference line is given to two peaks, and no peak gets two lines.
@@ -34,7 +34,10 @@ The owner has decided these:
 And these follow from the design:
 - An alignment that only leaves out some of the best's matches isn't a rival, so it has no say on drift. A rival has a say even if it has only two matches, or could be chance.
 - A calibration rises across all of the peaks, and its scale and offset aren't otherwise limited. So a curve's scale can be negative, and a far stray peak can rule a curve out. The previous calibration plays no part in the search, so it can't hide a drift.
-- With `max_bow`, `could_be_chance` and `loose_end` are only judged once four matches count.
+- With `max_bow`, `could_be_chance` and `loose_end` are only judged once four matches count. The limits on their curves come from all of the request's peaks, even those of matches that don't count.
+- A curve has to be rising at the lowest and highest peaks themselves, so one that's level there isn't a calibration. A line that it only touches at its turn has no position.
+- A curve that's held is short of `max_bow` in its last digit or two, so that rounding can't take it over. The reply's `bow` can still be rounded up past a `max_bow` of more than six places.
+- It's a curve's three numbers, as they're sent, that have to put each peak within the tolerance. If the peaks are millions of times their span from zero, those may not have enough digits, and fewer peaks are named.
 - A strong line is listed as missing even if it falls outside the spectrum, whose range the server doesn't know. Its absence doesn't count against a calibration.
 - Two peaks, or two lines, that are less than 0.000001 apart are refused. That's in floating point, where 1 and 1.000001 are a little closer.
 - Positions, energies and the previous scale, offset and curvature run from -1e9 to 1e9, heights and intensities from 0 to 1e15, and the tolerance, `max_bow` and `max_shift` from 0.000001 to 1e9.

@@ -1,6 +1,6 @@
 # Name These Peaks
 
-A UDP server that matches a detector's unlabeled peaks to reference energies. It returns the calibration (`energy = scale × position + offset`), each peak's identity, the unexplained peaks and the missing strong lines. It says when more than one reading is plausible, and whether the detector has drifted.
+A UDP server that matches a detector's unlabeled peaks to reference energies. It returns the calibration (`energy = scale × position + offset`, or a curve if you allow one), each peak's identity, the unexplained peaks and the missing strong lines. It says when more than one reading is plausible, and whether the detector has drifted.
 
 ## Running it
 
@@ -35,16 +35,17 @@ The reply begins:
 The server keeps no state, so if a reply is lost, send the request again. Anyone who can reach its port can use it.
 
 ## A request
-One JSON object, in one datagram. The lists can be in any order. Use any units that keep the peaks, and the lines, over 0.000001 apart and within ±1e9. `tolerance` and `max_shift` are in the same unit as the energies.
+One JSON object, in one datagram. The lists can be in any order. Use any units that keep the peaks, and the lines, over 0.000001 apart and within ±1e9. `tolerance`, `max_bow` and `max_shift` are in the same unit as the energies.
 
 | Field | Meaning |
 |-|-|
 | `peaks` | Up to 100 of `{position, height}`. |
 | `lines` | Up to 200 of `{name, energy, intensity}`. The intensity is 100 if it's left out. |
-| `tolerance` | How far a calibrated peak may be from its line. About three times the uncertainty of a peak's center works well. Add to it if the detector isn't quite linear. |
+| `tolerance` | How far a calibrated peak may be from its line. About three times the uncertainty of a peak's center works well. |
+| `max_bow` | Optional. Allows a curved calibration that bows by up to this much, from 0.000001 to 1e9 (see Curves). |
 | `id` | Optional text, which the reply repeats. |
 | `strong_intensity` | Optional. A line is strong from this intensity up. The default is 10. |
-| `previous` | Optional. `{scale, offset, max_shift}` is the last known calibration, and the shift that still isn't drift. `max_shift` is the tolerance if it's left out. |
+| `previous` | Optional. `{scale, offset, curvature, max_shift}` is the last known calibration, and the shift that still isn't drift. If they're left out, `curvature` is 0 and `max_shift` is the tolerance. A curvature here doesn't need `max_bow`, and doesn't make the new fit curved. |
 
 ## A reply
 | Field | Meaning |
@@ -52,29 +53,51 @@ One JSON object, in one datagram. The lists can be in any order. Use any units t
 | `status` | `confirmed` if there are no doubts, `ambiguous` if there's a rival, and otherwise `unconfirmed`. |
 | `summary` | The result in plain words. |
 | `doubts` | Every reason that it isn't confirmed (see below). |
-| `calibration` | `{scale, offset}`, the least-squares line through the matches. It's left out if there are none. |
+| `calibration` | `{scale, offset}`, the least-squares line through the matches. With `max_bow` it's a curve, and has `curvature` too. It's left out if there are no matches. |
+| `bow` | Only with `max_bow` and a calibration. It's the calibration's bow, and has the curvature's sign. |
 | `matches` | `{position, line, energy, residual}` for each named peak. The residual is its calibrated energy less the line's. |
 | `unexplained` | `{position, height, energy}` for each other peak. |
-| `missing` | `{line, energy, position}` for each strong line with no peak, and where that would be. |
+| `missing` | `{line, energy, position}` for each strong line with no peak, and where that would be. On a curve, that's where it rises through the line's energy, and it's left out if the curve never does. |
 | `rival` | `{calibration, matches}` for the closest different alignment, if one fits nearly as well. |
 | `drift`, `shift` | Only with `previous`. `drift` is `drifted`, `steady` or `unknown` (see Drift). `shift` is the previous calibration's largest error at a peak that the best alignment names, and is positive if the peaks have moved up. |
 
 | Doubt | Meaning |
 |-|-|
-| `too_few_matches` | Fewer than three matches count (see below). |
-| `could_be_chance` | Unrelated peaks would line up this well about 1 time in 50, or more, or the named peaks are just two clusters, each under 1% of their span. List only the lines that you could expect to see. |
+| `too_few_matches` | Fewer than three matches count, or four with `max_bow` (see below). |
+| `could_be_chance` | Unrelated peaks would line up this well about 1 time in 50, or more, or no three named peaks (four with `max_bow`) are all at least 1% of their span apart. List only the lines that you could expect to see. |
 | `loose_end` | The first or last named peak is over two tolerances from where the others put it, so it may be a stray that has tilted the fit. |
 | `rival` | A different alignment fits nearly as well. If it differs in just one of two close lines, merge those or drop one. |
-| `search_unfinished` | The search reached its limit on work, which takes a few seconds at most. The reply has the best that it could find quickly, but there may be a better alignment, or a rival. Most requests take milliseconds. It can happen with 30 strays against 200 lines, or with 40 peaks if many are near the edge of the tolerance, as from a detector that isn't quite linear. |
+| `search_unfinished` | The search reached its limit on work, which takes a few seconds at most. The reply has the best that it could find quickly, but there may be a better alignment, or a rival. Most requests take milliseconds. It can happen with 30 strays against 200 lines, or with 40 peaks if many are near the edge of the tolerance, as from a detector that isn't quite linear and has no `max_bow`, or one that's too small. |
 
 Close matches count as one. The span is the highest named line's energy less the lowest's. The lowest match counts, and going up, so does each whose line is at least 2% of the span above the last that counted. The first three doubts are judged as if the other matches, with their peaks and lines, weren't in the request. They're still named, scored and fitted.
 
 A refusal has just `status`, `id` and `summary`. Its status is `invalid`, `busy` (try again later) or `needs_padding`. The last is only for a sender on another machine, whose address could be forged, and which therefore never gets more than three times the bytes that it sent. Add spaces to the end of the request, up to the size that the summary gives.
 
 ## How it chooses
-An alignment is two or more matches in order, whose least-squares line puts each peak within the tolerance of its line. Each match scores 1 − (residual / tolerance)². The alignment also gains 0.2 times its share of the peaks' total height, and 0.2 times its share of the lines' total intensity. The highest score wins.
+An alignment is two or more matches in order, whose least-squares calibration puts each peak within the tolerance of its line. Each match scores 1 − (residual / tolerance)². The alignment also gains 0.2 times its share of the peaks' total height, and 0.2 times its share of the lines' total intensity. The highest score wins.
 
 A rival has a match that the best doesn't. It fits nearly as well if it trails by less than 0.4, plus 0.1 for each of the best's matches that it gives up.
+
+## Curves
+With `max_bow`, the calibration is `energy = curvature × position² + scale × position + offset`. Its bow is the curvature times the square of half the distance from your lowest peak to your highest, named or not. That's how far it leaves a straight line across the spectrum.
+
+Each alignment gets the least-squares curve among those that bow no more than `max_bow`, and two matches get a straight line. It's only an alignment if that curve rises all the way from your lowest peak to your highest. `loose_end` fits the other matches in the same way, with the same limit on curvature, and `could_be_chance` allows for every curve that you've permitted.
+
+**Choosing `max_bow`.** Send a rich spectrum of known sources with a generous value, such as 3% of its span of energy, and read `bow`. Then use about one and a half times its size. Bow grows with the square of the peaks' span, strays included, so measure it across the widest spectrum that you'll send.
+- If it's too small, the fit is held at the limit, and the summary says that `max_bow` may be too small. That isn't a doubt, but take it seriously, since a curve that's held can lose peaks and be called `drifted` when nothing has moved.
+- If it's far too large, luck fits more easily and the search is slower. Thirty peaks and five strays against 60 lines, with a tolerance of 0.5, take about 20 ms with a `max_bow` of 5, and half a second with 1e9. With many more strays, the search may then be cut short.
+- If the bow is well under the tolerance, leave `max_bow` out.
+
+**What it costs with few peaks.** A curve uses up one more match, even if it comes out straight, so three peaks are never confirmed. With four, each end has to be where a curve through the other three puts it, and noise often spoils that. These are for a straight detector, with a tolerance of 4 keV, which was three times the peaks' error:
+
+| Lines, in keV | Confirmed without `max_bow` | With a `max_bow` of 30 |
+|-|-|-|
+| 662, 1173, 1332 | 74% | never |
+| and 60 | 98% | 37% |
+| and 356 | 99% | 94% |
+| 81, 303, 356, 662, 1173, 1332 | 99% | 99% |
+
+When the detector bowed by 20 keV, that last spectrum got a verdict on drift 298 times in 300 with `max_bow`, and 7 times without.
 
 ## Drift
 A calibration says `drifted` if `previous` misreads one of its named peaks by more than your limit, which is `max_shift` or else the tolerance. Otherwise it says `steady`. A `confirmed` reply has that verdict.
@@ -93,10 +116,13 @@ That rule can't tell a peak that has moved from a stray, so a stray near an unse
 **Proved** of every report, before it's written as JSON:
 - Matches rise in both position and energy, so no line or peak is used twice. That goes for a rival too.
 - The calibration puts each named peak within the tolerance of its line, and so does a rival's. The search checks this of each alignment that it considers, and passes over those that fail.
+- No calibration, a rival's included, bows more than `max_bow`, and each is rising at both the lowest peak and the highest, so it can't turn back between them. Both are checked of each alignment. The search passes over one that doesn't rise, and panics if a fit ever passes the limit.
+- A calibration has a curvature exactly when the request has `max_bow`, and `bow` is the best one's, rounded.
 - Each peak is either named or unexplained. A line is listed as missing exactly when it's strong and has no peak.
 - Every peak and line in the report is one of the request's, is listed once, and has its own name or height. The id is the request's.
 - Each residual is the peak's calibrated energy less its line's, and a rival's use its own calibration.
 - `confirmed`, `drifted` and `steady` never rest on two peaks or two tight clusters. Some named line is at least 2% of the span in from both ends, and some named peak is at least 1% in from both ends of the named peaks.
+- With `max_bow`, they never rest on three peaks or three tight clusters. Some four named peaks are all at least 1% of the named peaks' span apart.
 - A report is `confirmed` exactly when it has no doubts, and `ambiguous` exactly when it has a rival.
 - If the search says that it found a rival, or that it was cut short, the report says so too and isn't `confirmed`. A rival has a match that the best alignment doesn't.
 - `drifted` and `steady` are only said if there's no doubt but a rival, and both the best alignment and the rival that's shown say so. That the other rivals do is only tested.
@@ -107,7 +133,7 @@ That rule can't tell a peak that has moved from a stray, so a stray near an unse
 These stop at the search: they hold of whatever alignment it finds. They don't say that it finds one, or that a `confirmed` one is the true one. Differences and distances are worked out in floating point.
 
 **Proved** of a datagram that the JSON reader accepts:
-- The request that's solved has the same peaks, lines, id, tolerance, `strong_intensity` and `previous` that were read. It isn't called invalid if it has at most 100 peaks and 200 lines, each at least 0.000001 from the others.
+- The request that's solved has the same peaks, lines, id, tolerance, `max_bow`, `strong_intensity` and `previous` that were read. It isn't called invalid if it has at most 100 peaks and 200 lines, each at least 0.000001 from the others.
 - The text that's written for it is that request's report, in JSON. The quick first try is never written if it says that it was cut short, even if only in judging the rivals' drift.
 
 **Proved** of the server: it sends nothing on the network but replies. In handling a datagram, it sends at most one, and only to that datagram's sender. Unless the sender has a loopback address, the reply is at most three times the datagram's size. A datagram that begins with `{"status":` is never answered, and any other local one that begins with `{` always is.
@@ -117,13 +143,14 @@ No proof rules out a panic, which would cost that request its reply.
 **Checked at run time:** that a request's lists are in rising order, that each value is in its range, and that every index is in bounds.
 
 **Only tested:**
-- That the search finds the best alignment, and a rival whenever there is one. It's compared with trying every alignment, on 1,500 spectra of up to seven peaks. On about 1,150 with 10 to 40 peaks, it's compared with a plain search that skips only what can't score enough. Those have strays, doublets, combs and repeated patterns. Above 40 peaks, there are only a few examples.
-- That an ambiguous report gives a verdict exactly when every near rival agrees. That's compared with judging every alignment of the small spectra, and with the plain search on 230 of 10 to 30 peaks.
+- That the search finds the best alignment, and a rival whenever there is one. It's compared with trying every alignment, on 1,500 spectra of up to seven peaks. On about 1,150 with 10 to 40 peaks, it's compared with a plain search that skips only what can't score enough. Those have strays, doublets, combs and repeated patterns. Above 40 peaks, there are only a few examples. Curves are compared in the same ways, on 1,500 small spectra and on 300 with 10 to 30 peaks.
+- That 30 peaks and five strays on a curve, against 60 lines over 3,000 keV, finish with a tolerance of 0.5 and a `max_bow` of 5. In simulations, all of 1,800 did, with errors from a fifth of the tolerance to all of it.
+- That an ambiguous report gives a verdict exactly when every near rival agrees. That's compared with judging every alignment of the small spectra, straight and curved, and with the plain search on 230 straight ones of 10 to 30 peaks.
 - That `previous` changes nothing but `drift`, `shift` and the summary.
 - That the search says when it was cut short, and still gives a good alignment for bent or noisy spectra of 50 to 90 lines.
 - That a search which finishes on the quick try would give the same answer with more time.
-- The rounding, the energies of unexplained peaks, the positions of missing lines, the summary, and that the calibration is the least-squares line, with a positive scale.
-- Exactly which matches count, `could_be_chance` and `loose_end`. Chance is an estimate: in simulations, unrelated peaks got a verdict on drift in up to about 3% of trials if they were scattered at random. If both the peaks and the lines came in close pairs, it was usually under 2%, and 8% at worst, with two pairs about as wide as the tolerance. No real detector's data has been tried.
+- The rounding, the energies of unexplained peaks, the positions of missing lines, the summary, and that the calibration is the least-squares line or curve.
+- Exactly which matches count, `could_be_chance` and `loose_end`. Chance is an estimate. In simulations with 4 to 12 unrelated peaks that were scattered at random, up to 2% of trials were confirmed, and up to about 4% got a verdict on drift. With a `max_bow` from 0.000001 to 1e9, those were 1.4% and 3.5%. If both the peaks and the lines came in close pairs, a verdict was usually under 2%, and 8% at worst, with two pairs about as wide as the tolerance. It does worst when the pairs are just far enough apart to count, about 2.5% of the span. Then, straight or curved, up to 10% got a verdict with a tolerance of 0.5% of the span, and up to 30% with one of 2%. No real detector's data has been tried.
 - The JSON fields' names, the defaults for `intensity` and `strong_intensity`, and which requests are refused.
 - That the server pairs each datagram with its sender, and sends the text that was written for it. Remote senders are tested on a simulated network, but no test sends from another machine.
 - That the longest reply fits in a datagram, and behavior under load.
