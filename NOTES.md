@@ -1,7 +1,9 @@
 # Notes
 
 ## Open questions about the spec
-- **Should a calibration that's out of `previous`'s range be accepted back?** A curve's offset grows with the square of the peaks' distance from zero. It passes 1e9, and is refused, if a spectrum that bows by 10 is some 10,000 half-spans from zero. I left the range as it is. Channel numbers come nowhere near it.
+A reply is meant to be the one that the tall peaks would get alone. That clashes with two rules below, which the ticket for `min_height` didn't name. Each rule is kept, on just the requests where they clash.
+- **Should a faint peak be able to cost a `steady`?** It's an unexplained peak, so under rule 11 it can. Peaks at 100, 250 and 500, with a faint one at 910, an unseen strong line at 900 and an unchanged `previous`, get `unknown`. Without the faint peak they get `steady`.
+- **Should a curve keep to `max_bow`, and rise, out to the faint peaks?** They're among "my peaks", and the curve gives their energies, so under rule 13 it has to. If the tall peaks' own curve doesn't, or the rival's that would be shown, they're searched again among the curves that do. That can change the whole reply, and takes a second search. Tall peaks from 100 to 1100 that bow by 10 need a `max_bow` of 20.5 if there's a faint one at 1530.
 
 ## Rules that must always hold
 1. No reference line is given to two peaks, and no peak gets two lines.
@@ -17,6 +19,8 @@
 11. I'm never told `steady` if an unexplained peak and a missing strong line lie beyond the same end of the matches, and my previous calibration puts them further apart than my limit, but within 3% of the size of the line's energy.
 12. `previous` changes nothing in a report but `drift`, `shift` and the summary.
 13. No calibration that I'm given, a rival's included, bows more than I allowed, or turns back between my lowest peak and my highest.
+14. A faint peak is never named, in the best alignment or in a rival.
+15. Faint peaks never make up the number of matches that a confirmed calibration or a drift verdict needs.
 
 ## Other rules that a user would notice
 The owner has decided these:
@@ -29,22 +33,25 @@ The owner has decided these:
 - Heights choose between alignments that fit about equally. They can't rule one out, since a detector's efficiency varies with energy.
 - Drift is more than the tolerance at any named peak, unless the request gives another limit. It's judged before rounding, so a shift that's shown as equal to the limit can go either way.
 - A line is strong from an intensity of 10, unless the request gives another threshold.
+- A peak is faint if its height is less than `min_height`. The reply is the one that the other peaks would get alone, except that each faint peak is listed as unexplained, even on a line, and the summary counts them.
+- The range of `previous` stays as it is, though a calibration for peaks very far from zero may be outside it.
 - Entries that coincide are refused, even two nuclides' lines at 511 keV, and peaks in units as small as coulombs.
 
 And these follow from the design:
 - An alignment that only leaves out some of the best's matches isn't a rival, so it has no say on drift. A rival has a say even if it has only two matches, or could be chance.
 - A calibration rises across all of the peaks, and its scale and offset aren't otherwise limited. So a curve's scale can be negative, and a far stray peak can rule a curve out. The previous calibration plays no part in the search, so it can't hide a drift.
-- With `max_bow`, `could_be_chance` and `loose_end` are only judged once four matches count. The limits on their curves come from all of the request's peaks, even those of matches that don't count.
+- With `max_bow`, `could_be_chance` and `loose_end` are only judged once four matches count. The limits on their curves are the search's, so they come from all of the tall peaks, even those of matches that don't count, and in a second search from the faint ones too.
 - A curve has to be rising at the lowest and highest peaks themselves, so one that's level there isn't a calibration. A line that it only touches at its turn has no position.
+- The reply's `bow` is always measured across the tall peaks. So it's less than `max_bow` if the curve was held for the sake of a faint peak beyond them.
 - A curve that's held is short of `max_bow` in its last digit or two, so that rounding can't take it over. The reply's `bow` can still be rounded up past a `max_bow` of more than six places.
 - It's a curve's three numbers, as they're sent, that have to put each peak within the tolerance. If the peaks are millions of times their span from zero, those may not have enough digits, and fewer peaks are named.
 - A strong line is listed as missing even if it falls outside the spectrum, whose range the server doesn't know. Its absence doesn't count against a calibration.
 - Two peaks, or two lines, that are less than 0.000001 apart are refused. That's in floating point, where 1 and 1.000001 are a little closer.
-- Positions, energies and the previous scale, offset and curvature run from -1e9 to 1e9, heights and intensities from 0 to 1e15, and the tolerance, `max_bow` and `max_shift` from 0.000001 to 1e9.
+- Positions, energies and the previous scale, offset and curvature run from -1e9 to 1e9, heights, intensities and `min_height` from 0 to 1e15, and the tolerance, `max_bow` and `max_shift` from 0.000001 to 1e9.
 - A name or an id has 1 to 48 bytes, and none below a space. Names needn't differ.
 - An unknown field is refused, so that a misspelling isn't missed.
 - Worked-out energies, positions, residuals, shifts and bows are rounded to six places. The scale, offset and curvature aren't rounded.
 - A datagram gets no reply if it doesn't begin with `{` (after any whitespace), or if it begins with `{"status":`, as replies do. Nor does a remote one that's too short even for `needs_padding`.
 - A search that's cut short can still name nothing, if it never came near an alignment. What it does name may be wrong.
-- If several lines may have moved, the summary names the lowest. It names one only where that has cost a `steady`.
+- If several lines may have moved, the summary names the lowest with a tall peak near it, or else the lowest with a faint one. It names one only where that has cost a `steady`.
 - A request gets the same report every time. A long search that hasn't ended 10 seconds after it began to wait gets `busy` instead. Judging many rivals for drift can make a search a long one.
