@@ -47,6 +47,8 @@ One JSON object, in one datagram. The lists can be in any order. Use any units t
 | `strong_intensity` | Optional. A line is strong from this intensity up. The default is 10. |
 | `previous` | Optional. `{scale, offset, curvature, max_shift}` is the last known calibration, and the shift that still isn't drift. If they're left out, `curvature` is 0 and `max_shift` is the tolerance. A curvature here doesn't need `max_bow`, and doesn't make the new fit curved. |
 
+The numbers in `previous` have to be within ±1e9 too. So a calibration for peaks that are very far from zero may be refused when you send it back, as a curve is if it bows by 10 and its peaks are some 10,000 half-spans out. Subtracting a constant from the positions avoids that.
+
 ## A reply
 | Field | Meaning |
 |-|-|
