@@ -43,7 +43,8 @@ pub fn Calibration.bow(self, request: Request) -> F64? {
 }
 
 fn half_span(request: Request) -> F64 {
-  (request.peaks[request.peaks.size - 1].position - request.peaks[0].position) / 2.0
+  (low, high) = request.extent()
+  (high - low) / 2.0
 }
 
 // The most curvature, either way, that the request allows. It's a few last digits short, so that
@@ -115,8 +116,8 @@ pub fn of(request: Request, alignment: Alignment) -> Calibration? {
     if not (bow.abs() <= max_bow) { panic("a fit is held within the limit on its bow") }
   }
 
-  is_rising = calibration.slope_at(request.peaks[0].position) > 0.0
-    and calibration.slope_at(request.peaks[request.peaks.size - 1].position) > 0.0
+  (low, high) = request.extent()
+  is_rising = calibration.slope_at(low) > 0.0 and calibration.slope_at(high) > 0.0
   is_close = alignment.pairs.all(pair => {
     measured = calibration.energy_at(request.peaks[pair.peak].position)
     (measured - request.lines[pair.line].energy).abs() <= request.tolerance

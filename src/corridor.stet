@@ -33,8 +33,9 @@ pub fn rising(request: Request, first: Pair, last: Pair, limit: F64) -> Curvatur
   length = peaks[last.peak].position - peaks[first.peak].position
   rise = request.lines[last.line].energy - request.lines[first.line].energy
   steepest = (rise + 2.0 * request.tolerance) / length
-  below = peaks[first.peak].position - peaks[0].position
-  above = peaks[peaks.size - 1].position - peaks[last.peak].position
+  (lowest, highest) = request.extent()
+  below = peaks[first.peak].position - lowest
+  above = highest - peaks[last.peak].position
   low = max(-limit, -steepest / (length + 2.0 * above))
   high = min(limit, steepest / (length + 2.0 * below))
   Curvatures { middle: (low + high) / 2.0, play: (high - low) / 2.0 }

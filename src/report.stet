@@ -372,8 +372,13 @@ fn write_up(request: Request, found: Inquiry) -> Report {
     summary.add("The line {absent.line} at {absent.energy} may have moved. ")
   }
 
-  summary.add("Named {matches.size} of {request.peaks.size.with_noun("peak", "peaks")}")
+  peak_count = request.peaks.size + request.faint.size
+  summary.add("Named {matches.size} of {peak_count.with_noun("peak", "peaks")}")
   summary.add(", with {missing.size.with_noun("strong line", "strong lines")} missing.")
+  if not request.faint.is_empty() {
+    summary.add(" Of the peaks, {request.faint.size.with_noun("was", "were")} below min_height.")
+  }
+
   if matches.size >= found.evidence.needed_matches() and doubts.has(:too_few_matches) {
     summary.add(" Close peaks count as one.")
   }
@@ -462,7 +467,8 @@ fn unexplained_peaks(
   claim covers_peaks(request, matches, result)
   claim are_peaks_of(request, result)
 
-  request.peaks
+  (request.peaks + request.faint)
+    .sorted_by(peak => peak.position)
     .filter(peak => not matches.any(named => named.position == peak.position))
     .map(peak => Unexplained {
       position: peak.position,

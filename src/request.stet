@@ -39,14 +39,16 @@ data Message is Json {
   lines: List<Line>,
   tolerance: Tolerance,
   max_bow: Tolerance?,
+  min_height: Amount = 0.0,
   strong_intensity: Amount = 10.0,
   previous: Previous?,
 }
 
-// Both lists are in rising order, so comparing two indexes compares their positions or energies.
+// Each list is in rising order, so comparing two indexes compares their positions or energies.
 pub data Request {
   id: Label? = none,
-  peaks: List<Peak>,
+  peaks: List<Peak>,       // the tall peaks, which are the only ones that can be matched
+  faint: List<Peak> = [],  // the peaks that are below `min_height`
   lines: List<Line>,
   tolerance: Tolerance,  // how far a matched peak may be from its line, in units of energy
   // how far the calibration may leave a straight line, in the same units
@@ -57,9 +59,24 @@ pub data Request {
   where (every j in 0..peaks.size {
     every i in 0..j { peaks[i].position < peaks[j].position }
   })
+    and (every j in 0..faint.size {
+      every i in 0..j { faint[i].position < faint[j].position }
+    })
+    and (every bump in faint {
+      every peak in peaks { bump.position != peak.position }
+    })
     and (every j in 0..lines.size {
       every i in 0..j { lines[i].energy < lines[j].energy }
     })
+
+// The positions of the lowest peak and the highest, whether they're tall or faint.
+pub fn Request.extent(self) -> (F64, F64) {
+  require not @peaks.is_empty()
+
+  (low, high) = (@peaks[0].position, @peaks[@peaks.size - 1].position)
+  if @faint.is_empty() { return (low, high) }
+  (min(low, @faint[0].position), max(high, @faint[@faint.size - 1].position))
+}
 
 pub data Invalid { reason: Text }
 
@@ -135,7 +152,8 @@ pub fn decode(datagram: [u8]) -> Request fails Invalid {
   check_apart(lines.map(line => line.energy), "lines")
   Request {
     id: message.id,
-    peaks,
+    peaks: peaks.filter(peak => peak.height >= message.min_height),
+    faint: peaks.filter(peak => peak.height < message.min_height),
     lines,
     tolerance: message.tolerance,
     max_bow: message.max_bow,

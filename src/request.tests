@@ -37,7 +37,31 @@ test "a list may reach its limit, and not pass it" {
   expect refusal(message(lines: lines_at(numbers))) == "more than 200 lines"
 }
 
+fn faint_at(positions: [Int]) -> Text { peaks_at(positions).replace(`"height":1`, `"height":0`) }
+
+fn with_faint(tall: [Int], faint: [Int], rest: Str = `"tolerance":1,"min_height":1`) -> Text {
+  message(peaks_at(tall) + "," + faint_at(faint), rest: rest)
+}
+
+test "a peak is faint if it's below min_height, which is 0 if it's left out" {
+  request = decode(with_faint([30, 10], [40, 20]))
+  expect request.peaks.map(peak => peak.position) == [10.0, 30.0]
+  expect request.faint.map(peak => peak.position) == [20.0, 40.0]
+  rest = each(`"tolerance":1`, `"tolerance":1,"min_height":0`)
+  expect decode(with_faint([30, 10], [40, 20], rest)).peaks.size == 4
+}
+
+test "faint peaks are checked like any others, and count toward the limit" {
+  expect refusal(with_faint([5, 9], [5])) == "two peaks are at 5, so merge them into one"
+  expect refusal(with_faint([9], [5, 5])) == "two peaks are at 5, so merge them into one"
+  numbers = List.filled_by(101, i => i)
+  expect refusal(with_faint(numbers[..3], numbers[3..100])) == "accepted"
+  expect refusal(with_faint(numbers[..3], numbers[3..])) == "more than 100 peaks"
+}
+
 test "a value that's out of range is refused by name" {
+  expect refusal(message(rest: `"tolerance":1,"min_height":-1`))
+    == `"min_height": must be from 0 to 1e15`
   expect refusal(message(rest: `"tolerance":0`)) == `"tolerance": must be from 1e-6 to 1e9`
   expect refusal(message(peaks_at([1, 2_000_000_000])))
     == `"peaks[1].position": must be from -1e9 to 1e9`
@@ -74,6 +98,7 @@ test "each value may reach both ends of its range, and not pass them" {
     (message(lines: `{"name":"x","energy":1,"intensity":#}`), amount),
     (message(rest: `"tolerance":#`), distance),
     (message(rest: `"tolerance":1,"max_bow":#`), distance),
+    (message(rest: `"tolerance":1,"min_height":#`), amount),
     (message(rest: `"tolerance":1,"id":"#"`), label),
     (message(rest: `"tolerance":1,"strong_intensity":#`), amount),
     (message(rest: `"tolerance":1,"previous":{"scale":#,"offset":0}`), number),
