@@ -100,6 +100,22 @@ pub spec fn is_allowed(request: Request, fitted: Calibration) -> Bool {
     and 2.0 * curvature * high + fitted.scale > 0.0
 }
 
+// It bows no more than the request allows, and rises, across all of the peaks, faint ones included.
+pub fn Calibration.suits(self, request: Request) -> Bool {
+  @is_within_bow(request) and @is_rising(request)
+}
+
+fn Calibration.is_within_bow(self, request: Request) -> Bool {
+  max_bow = request.max_bow else return true
+  bow = @bow(request) else return true
+  bow.abs() <= max_bow
+}
+
+fn Calibration.is_rising(self, request: Request) -> Bool {
+  (low, high) = request.extent()
+  @slope_at(low) > 0.0 and @slope_at(high) > 0.0
+}
+
 // Returns the alignment's least-squares calibration, unless that leaves a peak too far from its
 // line, or turns back among the request's peaks.
 pub fn of(request: Request, alignment: Alignment) -> Calibration? {
@@ -112,16 +128,12 @@ pub fn of(request: Request, alignment: Alignment) -> Calibration? {
   }
 
   calibration = least_squares(request, alignment.pairs)
-  if request.max_bow is some(max_bow) and calibration.bow(request) is some(bow) {
-    if not (bow.abs() <= max_bow) { panic("a fit is held within the limit on its bow") }
-  }
+  if not calibration.is_within_bow(request) { panic("a fit is held within the limit on its bow") }
 
-  (low, high) = request.extent()
-  is_rising = calibration.slope_at(low) > 0.0 and calibration.slope_at(high) > 0.0
   is_close = alignment.pairs.all(pair => {
     measured = calibration.energy_at(request.peaks[pair.peak].position)
     (measured - request.lines[pair.line].energy).abs() <= request.tolerance
   })
 
-  if is_rising and is_close { calibration } else { none }
+  if calibration.is_rising(request) and is_close { calibration } else { none }
 }

@@ -2,7 +2,7 @@
 import ./chance
 import ./drift { Drift }
 import ./request { Request }
-import ./search { Findings }
+import ./search { Findings, Reading }
 import ./verdict { Evidence }
 
 pub data Inquiry {
@@ -15,8 +15,27 @@ pub data Inquiry {
 // Unless it has finished, more steps might change the report, if only its verdict on drift.
 pub fn Inquiry.is_finished(self) -> Bool { @findings.is_finished and @drift is not none }
 
+// Faint peaks play no part, unless a curve that would be shown bows too far, or turns back, on its
+// way out to them. Then the tall peaks are searched again, among the curves that don't.
 pub fn of(request: Request, steps: Int) -> Inquiry {
-  findings = search.find(request, steps)
+  tall = request.without_faint_peaks()
+  first = search.find(tall, steps)
+  if can_be_shown(request, first.best) and can_be_shown(request, first.rival) {
+    return weigh(tall, first, steps)
+  }
+
+  if first.is_finished { return weigh(request, search.find(request, steps), steps) }
+
+  // The steps have run out once, so this only looks for something to show.
+  weigh(request, Findings { ..search.find(request, steps / 10), is_finished: false }, steps)
+}
+
+fn can_be_shown(request: Request, found: Reading?) -> Bool {
+  reading = found else return true
+  reading.calibration.suits(request)
+}
+
+fn weigh(request: Request, findings: Findings, steps: Int) -> Inquiry {
   best = findings.best
   evidence = Evidence {
     is_curved: request.max_bow is not none,

@@ -385,7 +385,9 @@ fn write_up(request: Request, found: Inquiry) -> Report {
 
   for doubt in doubts { summary.add(" {verdict.explain(doubt, found.evidence)}") }
   if rival is not none and judged != :unknown { summary.add(" The readings agree on drift.") }
-  if fitted is some(current) and current.is_held_at_limit(request) {
+  tall = request.without_faint_peaks()
+  if fitted is some(current)
+      and (current.is_held_at_limit(tall) or current.is_held_at_limit(request)) {
     summary.add(" The curve was held at its limit, so max_bow may be too small.")
   }
 
@@ -397,7 +399,7 @@ fn write_up(request: Request, found: Inquiry) -> Report {
     drift: movement,
     shift: shift.map(rounded),
     calibration: fitted,
-    bow: fitted?.bow(request).map(rounded),
+    bow: fitted?.bow(tall).map(rounded),
     matches,
     unexplained,
     missing,

@@ -1,5 +1,5 @@
 import random
-import ./request { Line, Previous, Tolerance }
+import ./request { Line, Peak, Previous, Tolerance }
 import ./samples
 
 // Barium-133, cesium-137 and cobalt-60, with one faint line.
@@ -804,7 +804,7 @@ test "a sodium iodide spectrum needs its curve" {
 
 test "no calibration bows more than is allowed, or turns back among the peaks" (seed: u64) {
   request = samples.crowded_and_bent(seed)
-  report = of(request)
+  report = of(each(request, samples.dimmed(request, seed)))
   for fitted in [report.calibration, report.rival?.calibration].filter_map(found => found) {
     (low, high) = (request.peaks[0].position, request.peaks[request.peaks.size - 1].position)
     energies = List.filled_by(101, i => fitted.energy_at(low + (high - low) * F64(i) / 100.0))
@@ -812,4 +812,96 @@ test "no calibration bows more than is allowed, or turns back among the peaks" (
     sag = (energies[0] + energies[100]) / 2.0 - energies[50]
     expect request.max_bow is some(max_bow) and sag.abs() <= max_bow + 1e-9
   }
+}
+
+fn with_faint(request: Request, positions: [F64]) -> Request {
+  Request { ..request, faint: positions.map(position => Peak { position, height: 5.0 }) }
+}
+
+// Whether the report's curves keep to `max_bow`, and rise, across these peaks.
+fn reaches(report: Report, peaks: [Peak], max_bow: F64) -> Bool {
+  [report.calibration, report.rival?.calibration].filter_map(found => found).all(fitted => {
+    curvature = fitted.curvature else 0.0
+    half = (peaks[peaks.size - 1].position - peaks[0].position) / 2.0
+    curvature.abs() * half * half <= max_bow
+      and peaks.all(peak => 2.0 * curvature * peak.position + fitted.scale > 0.0)
+  })
+}
+
+test "the report is the tall peaks' own, with the faint ones listed, if its curves reach them" {
+  var compared = 0
+  is_curved = each(false, true)
+  for number in 0..1000 {
+    seed = u64(number)
+    whole = if is_curved { samples.crowded_and_bent(seed) } else { samples.crowded(seed) }
+    var request = samples.dimmed(whole, seed)
+    if of(whole).calibration is some(fitted) {
+      curvature = fitted.curvature else 0.0
+      request.previous = Previous { scale: fitted.scale, offset: fitted.offset, curvature }
+    }
+
+    (report, alone) = (of(request), of(Request { ..request, faint: [] }))
+    if request.max_bow is some(max_bow) and not reaches(alone, whole.peaks, max_bow) { continue }
+    if not request.faint.is_empty() and alone.calibration is not none { compared += 1 }
+
+    faint = request.faint.map(peak => Unexplained {
+      position: peak.position,
+      height: peak.height,
+      energy: alone.calibration.map(fitted => rounded(fitted.energy_at(peak.position))),
+    })
+
+    unexplained = (alone.unexplained + faint).sorted_by(stray => stray.position)
+    expect report == Report { ..alone, unexplained, summary: report.summary }
+    expect report.summary.contains("too small") == alone.summary.contains("too small")
+  }
+
+  expect compared > 100
+}
+
+test "a faint peak beyond the others doesn't widen the bow that's reported" {
+  report = of(with_faint(curved(bowed_peaks, bowed_lines, 20.5), [1530.0]))
+  expect report.status == :confirmed and report.drift == :steady and report.bow == 10.0
+  expect report.unexplained == [Unexplained { position: 1530.0, height: 5.0, energy: 1623.636 }]
+  expect not report.summary.contains("too small")
+}
+
+test "but a curve is held to max_bow all the way out to it, and the summary says so" {
+  // Either way, half of the span is 715.
+  report = of(with_faint(curved(bowed_peaks, bowed_lines, 20.0), [each(1530.0, -330.0)]))
+  expect report.status == :confirmed and report.matches.size == 5
+  expect report.calibration?.curvature is some(curvature)
+    and (curvature * 715.0 * 715.0).is_near(20.0, 1e-9)
+  expect report.bow == 9.780429 and report.summary.contains("max_bow may be too small")
+}
+
+test "a curve that turns back before a faint peak isn't the calibration" {
+  request = curved(bowed_peaks, [96.0, 225.0, 400.0, 504.0, 616.0], 1000.0)
+  report = of(with_faint(request, [1200.0]))
+  expect report.status == :confirmed and is_curve(report.calibration, -0.0004, 1.0, 0.0)
+
+  beyond = of(with_faint(request, [1400.0]))
+  expect beyond.status != :confirmed and not is_curve(beyond.calibration, -0.0004, 1.0, 0.0)
+}
+
+test "with faint peaks too, a report is finished only if more steps would change nothing" {
+  seed = u64(each(0..60))
+  request = samples.dimmed(samples.crowded_and_bent(seed), seed)
+  whole = of(request)
+  for steps in 0..6000 by 97 {
+    if if_finished(request, steps) is some(report) { expect report == whole }
+  }
+}
+
+test "a search that was cut short still shows a curve that reaches the faint peaks" {
+  set_time_limit(120s)
+
+  // It bows by 4, so the tall peaks' own curve is held at the limit, and is too bent for the rest.
+  positions = List.filled_by(60, i => 50.0 * F64(i) + 30.0 + 15.0 * F64(i * i).sin())
+  energies = positions.map(position => position + 4.0 * (position / 1500.0 - 1.0).powi(2))
+  request = Request { ..curved(positions, energies, 2.5), tolerance: 0.5 }
+  (alone, report) = (of(request, 20_000_000), of(with_faint(request, [3050.0]), 20_000_000))
+  peaks = request.peaks + [Peak { position: 3050.0, height: 5.0 }]
+  expect alone.doubts.has(:search_unfinished) and not reaches(alone, peaks, 2.5)
+  expect report.doubts.has(:search_unfinished) and reaches(report, peaks, 2.5)
+  expect report.matches.size >= 30
 }

@@ -78,6 +78,8 @@ pub fn Request.extent(self) -> (F64, F64) {
   (min(low, @faint[0].position), max(high, @faint[@faint.size - 1].position))
 }
 
+pub fn Request.without_faint_peaks(self) -> Request { Request { ..self, faint: [] } }
+
 pub data Invalid { reason: Text }
 
 // The request has all that the message has, and only the order of the lists may differ.

@@ -108,3 +108,14 @@ pub fn real_sized_and_bent(layout: Layout, peaks: Size, seed: u64) -> Request {
   top = if layout == :dense { 10.0 * F64(peaks) } else { 2000.0 }
   bent(real_sized(layout, peaks, seed), max_bow * (2.2 * rng.float() - 1.1) / top, max_bow)
 }
+
+// The same request, with some of its peaks faint.
+pub fn dimmed(request: Request, seed: u64) -> Request {
+  var rng = random.new(seed ^ 0xfa17)
+  min_height = 500.0 * rng.float()
+  Request {
+    ..request,
+    peaks: request.peaks.filter(peak => peak.height >= min_height),
+    faint: request.peaks.filter(peak => peak.height < min_height),
+  }
+}

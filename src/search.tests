@@ -96,6 +96,16 @@ test "a rival is reported exactly when trying them all finds one" {
   expect rivals > 200 and clear_wins > 200
 }
 
+test "a search whose curves have to reach faint peaks finds what trying them all does" {
+  for seed in 0..1500 {
+    request = samples.dimmed(crowded(seed, true), u64(seed))
+    (findings, all) = (find(request), model.alignments(request))
+    expect findings.is_finished
+    expect findings.best.map(pairs_of) == all.max_by(scored => scored.score)?.pairs
+    expect findings.rival.map(pairs_of) == model.closest_rival(all)?.pairs
+  }
+}
+
 test "a first or last peak that's just beyond the tolerance doesn't use up the steps" {
   var rng = random.new(4)
   energies = List.filled_by(40, i => 50.0 * F64(i) + 30.0 * rng.float())
