@@ -360,7 +360,7 @@ fn write_up(request: Request, found: Inquiry) -> Report {
   }
 
   suspect = if request.previous is some(previous) and found.drift == :steady {
-    moved_line(request, previous, matches, unexplained, missing)
+    line_to_name(request, previous, matches, unexplained, missing)
   } else {
     none
   }
@@ -405,6 +405,20 @@ fn write_up(request: Request, found: Inquiry) -> Report {
     missing,
     rival: contender,
   }
+}
+
+// Any unexplained peak can cost a `steady`, even a faint one. But if a tall one does too, the line
+// that's named is the one that would be without the faint peaks.
+fn line_to_name(
+  request: Request,
+  previous: Previous,
+  matches: [Match],
+  unexplained: [Unexplained],
+  missing: [Missing],
+) -> Missing? {
+  lowest = try moved_line(request, previous, matches, unexplained, missing)
+  tall = unexplained.filter(stray => request.peaks.any(peak => peak.position == stray.position))
+  moved_line(request, previous, matches, tall, missing) else lowest
 }
 
 // Named peaks say nothing about the spectrum beyond them. This finds a missing line out there with

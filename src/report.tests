@@ -851,8 +851,18 @@ test "the report is the tall peaks' own, with the faint ones listed, if its curv
     })
 
     unexplained = (alone.unexplained + faint).sorted_by(stray => stray.position)
-    expect report == Report { ..alone, unexplained, summary: report.summary }
-    expect report.summary.contains("too small") == alone.summary.contains("too small")
+    summary = alone.summary
+      .replace(
+        " of {request.peaks.size.with_noun("peak", "peaks")},",
+        " of {whole.peaks.size.with_noun("peak", "peaks")},",
+      )
+      .replace("missing.", match faint.size {
+        0 => "missing."
+        1 => "missing. Of the peaks, 1 was below min_height."
+        else => "missing. Of the peaks, {faint.size} were below min_height."
+      })
+
+    expect report == Report { ..alone, unexplained, summary }
   }
 
   expect compared > 100
@@ -904,4 +914,24 @@ test "a search that was cut short still shows a curve that reaches the faint pea
   expect alone.doubts.has(:search_unfinished) and not reaches(alone, peaks, 2.5)
   expect report.doubts.has(:search_unfinished) and reaches(report, peaks, 2.5)
   expect report.matches.size >= 30
+}
+
+test "a faint peak costs a steady just where any other unexplained peak would" {
+  (position, expected) = each(
+    (910.0, Drift.unknown),
+    (890.0, :unknown),
+    (900.5, :steady),  // It's within the limit.
+    (930.0, :steady),  // It's over 3% away.
+  )
+  request = monitored([100.0, 250.0, 500.0], [100.0, 250.0, 500.0, 900.0])
+  report = of(with_faint(request, [position]))
+  expect of(request).drift == :steady
+  expect report.status == :confirmed and report.drift == expected
+  expect report.summary.contains("900 may have moved") == (expected == :unknown)
+}
+
+test "a faint peak doesn't change which line is said to have moved" {
+  request = europium_and([1422.01], [1112.08, 1408.01])
+  expect of(request).summary.contains("1408.01 may have moved")
+  expect of(with_faint(request, [1122.08])).summary.contains("1408.01 may have moved")
 }
