@@ -90,7 +90,8 @@ test "the longest reply fits in a datagram" {
   number = -0.0000012345678901234567  // No number is written with more than these 25 characters.
   expect json.encode(number).size == 25
   line = "\"".repeat(request.max_label_size)
-  matches = List.filled(request.max_peaks, report.Match {
+  faint = each(0, 1, 50, request.max_peaks)
+  matches = List.filled(request.max_peaks - faint, report.Match {
     position: number,
     line,
     energy: number,
@@ -108,8 +109,12 @@ test "the longest reply fits in a datagram" {
     calibration,
     bow: number,
     matches,
-    unexplained: [],
-    missing: List.filled(request.max_lines - request.max_peaks, report.Missing {
+    unexplained: List.filled(faint, report.Unexplained {
+      position: number,
+      height: number,
+      energy: number,
+    }),
+    missing: List.filled(request.max_lines - matches.size, report.Missing {
       line,
       energy: number,
       position: number,

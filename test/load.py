@@ -71,6 +71,23 @@ def largest_curved_request_is_solved():
     assert len(reply["matches"]) == len(reply["missing"]) == len(reply["rival"]["matches"]) == 100
 
 
+def faint_peaks_do_not_slow_the_search():
+    # If they were searched, 70 strays or more would use up the steps.
+    for tall, curve in [(8, {}), (30, {}), (30, {"max_bow": 5})]:
+        request = {**spectrum(200, tall, 0, name='"' * 48), **curve, "min_height": 1}
+        request["previous"] = {"scale": 0.37, "offset": 3}
+        positions = [peak["position"] for peak in request["peaks"]]
+        faint = [
+            {"position": random.uniform(min(positions), max(positions)), "height": random.random()}
+            for _ in range(100 - tall)
+        ]
+        alone = ask(request)
+        reply = ask({**request, "peaks": faint + request["peaks"]}, padded_to=65507)
+        assert len(reply["matches"]) == tall and "search_unfinished" not in reply["doubts"], reply
+        assert len(reply["unexplained"]) == 100 - tall
+        assert {**alone, **{key: reply[key] for key in ["unexplained", "summary"]}} == reply
+
+
 def hopeless_curved_request_gives_up():
     for tolerance, max_bow in [(0.5, 5), (0.000001, 1e9), (1e4, 1e9)]:
         reply = ask({**spectrum(200, 0, 100, tolerance), "max_bow": max_bow})
@@ -126,6 +143,7 @@ with subprocess.Popen(command, stdout=subprocess.PIPE, text=True) as server:
         too_many_readings_only_cost_the_verdict()
         largest_curved_request_is_solved()
         hopeless_curved_request_gives_up()
+        faint_peaks_do_not_slow_the_search()
     finally:
         server.terminate()
 
