@@ -88,10 +88,13 @@ fn closest_curve(request: Request, pairs: [Pair], limit: F64) -> Calibration {
 }
 
 // It's a curve exactly when the request has `max_bow`, bows no more than that, and is rising at the
-// lowest peak and at the highest. Its slope changes steadily, so it rises between them too.
+// lowest peak and at the highest, tall or faint. Its slope changes steadily, so it rises between
+// them too.
 pub spec fn is_allowed(request: Request, fitted: Calibration) -> Bool {
-  low = request.peaks.first()?.position else return false
-  high = request.peaks.last()?.position else return false
+  lowest_tall = request.peaks.first()?.position else return false
+  highest_tall = request.peaks.last()?.position else return false
+  low = min(lowest_tall, request.faint.first()?.position else lowest_tall)
+  high = max(highest_tall, request.faint.last()?.position else highest_tall)
   curvature = fitted.curvature else 0.0
   half = (high - low) / 2.0
   (fitted.curvature is none) == (request.max_bow is none)
@@ -102,6 +105,8 @@ pub spec fn is_allowed(request: Request, fitted: Calibration) -> Bool {
 
 // It bows no more than the request allows, and rises, across all of the peaks, faint ones included.
 pub fn Calibration.suits(self, request: Request) -> Bool {
+  claim if (@curvature is none) == (request.max_bow is none) { result == is_allowed(request, self) }
+
   @is_within_bow(request) and @is_rising(request)
 }
 

@@ -1,4 +1,5 @@
 // All of the work on a request that's limited by steps. A report is written from what it finds.
+import ./calibration
 import ./chance
 import ./drift { Drift }
 import ./request { Request }
@@ -15,9 +16,63 @@ pub data Inquiry {
 // Unless it has finished, more steps might change the report, if only its verdict on drift.
 pub fn Inquiry.is_finished(self) -> Bool { @findings.is_finished and @drift is not none }
 
+// The evidence is that of the findings, and so is any verdict on drift.
+pub spec fn is_fair(request: Request, found: Inquiry) -> Bool {
+  Inquiry { findings, evidence, .. } = found
+  evidence.is_curved == (request.max_bow is not none)
+    and evidence.has_rival == (findings.rival is not none)
+    and evidence.is_search_finished == findings.is_finished
+    and evidence.counted_matches <= (findings.best?.alignment.pairs.size else 0)
+    and (if findings.best is some(best) and evidence.counted_matches >= 3 {
+      pairs = best.alignment.pairs
+      chance.has_inner_line(request, pairs)
+        and if not evidence.could_be_chance {
+          chance.has_inner_peak(request, pairs)
+            and (request.max_bow is none or chance.has_two_inner_peaks(request, pairs))
+        }
+    })
+    and (if found.drift is some(:drifted | :steady) {
+      (every doubt in verdict.doubts(evidence) { doubt == :rival })
+        and says(request, findings.best, found.drift == :drifted)
+        and (findings.rival is none or says(request, findings.rival, found.drift == :drifted))
+    })
+    and (if request.previous is not none and verdict.doubts(evidence).is_empty() {
+      found.drift is some(:drifted | :steady)
+    })
+}
+
+spec fn says(request: Request, found: Reading?, has_drifted: Bool) -> Bool {
+  request.previous is some(previous)
+    and found is some(reading)
+    and drift.misreads_a_peak(request, previous, reading.alignment, reading.calibration)
+      == has_drifted
+}
+
+// The request allows both of the calibrations that were found, all the way out to its faint peaks.
+pub spec fn are_allowed(request: Request, findings: Findings) -> Bool {
+  (if findings.best is some(best) { calibration.is_allowed(request, best.calibration) })
+    and (if findings.rival is some(rival) { calibration.is_allowed(request, rival.calibration) })
+}
+
 // Faint peaks play no part, unless a curve that would be shown bows too far, or turns back, on its
 // way out to them. Then the tall peaks are searched again, among the curves that don't.
 pub fn of(request: Request, steps: Int) -> Inquiry {
+  claim search.fits(request, result.findings.best) and search.fits(request, result.findings.rival)
+  claim if result.findings.rival is not none {
+    result.findings.best is some(best) and search.disagrees(result.findings.rival, best.alignment)
+  }
+
+  claim is_fair(request, result)
+  claim if search.find(request.without_faint_peaks(), steps) returns first {
+    if are_allowed(request, first) {
+      identical(result.findings, first)
+    } else if first.is_finished {
+      if search.find(request, steps) returns second { identical(result.findings, second) }
+    } else {
+      not result.findings.is_finished
+    }
+  }
+
   tall = request.without_faint_peaks()
   first = search.find(tall, steps)
   if can_be_shown(request, first.best) and can_be_shown(request, first.rival) {
@@ -30,12 +85,26 @@ pub fn of(request: Request, steps: Int) -> Inquiry {
   weigh(request, Findings { ..search.find(request, steps / 10), is_finished: false }, steps)
 }
 
+pub proof fn faint_peaks_play_no_part(request: Request, steps: Int) {
+  claim if search.find(request.without_faint_peaks(), steps) returns first
+      and are_allowed(request, first)
+      and of(request, steps) returns found
+      and of(request.without_faint_peaks(), steps) returns alone {
+    identical(found, alone)
+  }
+}
+
 fn can_be_shown(request: Request, found: Reading?) -> Bool {
   reading = found else return true
   reading.calibration.suits(request)
 }
 
 fn weigh(request: Request, findings: Findings, steps: Int) -> Inquiry {
+  claim identical(result.findings, findings)
+  claim if search.fits(request, findings.best) and search.fits(request, findings.rival) {
+    is_fair(request, result)
+  }
+
   best = findings.best
   evidence = Evidence {
     is_curved: request.max_bow is not none,

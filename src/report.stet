@@ -54,7 +54,7 @@ spec fn is_close(matches: [Match], fitted: Calibration, tolerance: F64) -> Bool 
 
 // Each peak is either named or unexplained, and never both.
 spec fn covers_peaks(request: Request, matches: [Match], unexplained: [Unexplained]) -> Bool {
-  every peak in request.peaks {
+  every peak in request.peaks + request.faint {
     (any named in matches { named.position == peak.position })
       != (any stray in unexplained { stray.position == peak.position })
   }
@@ -69,7 +69,7 @@ spec fn covers_strong_lines(request: Request, matches: [Match], missing: [Missin
   }
 }
 
-// Each match joins one of the request's peaks to one of its lines, under that line's own name.
+// Each match joins one of the request's tall peaks to one of its lines, under that line's own name.
 spec fn are_genuine(request: Request, matches: [Match]) -> Bool {
   every named in matches {
     (any peak in request.peaks { peak.position == named.position })
@@ -77,10 +77,16 @@ spec fn are_genuine(request: Request, matches: [Match]) -> Bool {
   }
 }
 
+spec fn names_no_faint_peak(request: Request, matches: [Match]) -> Bool {
+  every bump in request.faint {
+    every named in matches { named.position != bump.position }
+  }
+}
+
 // Each is one of the request's peaks, with its own height. They rise, so none is listed twice.
 spec fn are_peaks_of(request: Request, unexplained: [Unexplained]) -> Bool {
   (every stray in unexplained {
-    any peak in request.peaks {
+    any peak in request.peaks + request.faint {
       peak.position == stray.position and peak.height == stray.height
     }
   })
@@ -219,6 +225,18 @@ spec fn is_largest_shift(
   }
 }
 
+spec fn is_same_reading(report: Report, alone: Report) -> Bool {
+  report.status == alone.status
+    and report.doubts == alone.doubts
+    and identical(report.calibration, alone.calibration)
+    and identical(report.bow, alone.bow)
+    and identical(report.matches, alone.matches)
+    and identical(report.rival, alone.rival)
+    and identical(report.missing, alone.missing)
+    and identical(report.shift, alone.shift)
+    and (report.drift == alone.drift or (report.drift == :unknown and alone.drift == :steady))
+}
+
 pub fn of(request: Request, steps: Int = search.default_steps) -> Report {
   claim identical(result, write_up(request, inquiry.of(request, steps)))
   claim if result.status == :confirmed { result.matches.size >= 3 }
@@ -242,7 +260,26 @@ pub fn of(request: Request, steps: Int = search.default_steps) -> Report {
 
   claim (result.status == :ambiguous) == (result.rival is not none)
   claim (result.status == :confirmed) == result.doubts.is_empty()
-  claim if search.find(request, steps) returns findings { tells_of(result, findings) }
+  claim if search.find(request.without_faint_peaks(), steps) returns first {
+    if inquiry.are_allowed(request, first) {
+      tells_of(result, first)
+    } else if first.is_finished {
+      if search.find(request, steps) returns second { tells_of(result, second) }
+    } else {
+      result.doubts.has(:search_unfinished)
+    }
+  }
+
+  claim if request.faint.is_empty() and search.find(request, steps) returns findings {
+    tells_of(result, findings)
+  }
+
+  claim names_no_faint_peak(request, result.matches)
+  claim if result.rival is some(rival) { names_no_faint_peak(request, rival.matches) }
+  claim if result.status == :confirmed or result.drift is some(:drifted | :steady) {
+    request.peaks.size >= if request.max_bow is none { 3 } else { 4 }
+  }
+
   claim if result.rival is some(other) { differs(other.matches, result.matches) }
   claim if result.drift is some(:drifted | :steady) {
     every doubt in result.doubts { doubt == :rival }
@@ -331,6 +368,20 @@ pub fn of(request: Request, steps: Int = search.default_steps) -> Report {
   report
 }
 
+// If the tall peaks' own calibrations are allowed out to the faint ones, then those change nothing
+// but `unexplained` and the summary, except that they may turn `steady` into `unknown`.
+pub proof fn faint_peaks_are_only_listed(request: Request, steps: Int) {
+  claim if search.find(request.without_faint_peaks(), steps) returns first
+      and inquiry.are_allowed(request, first)
+      and of(request, steps) returns report
+      and of(request.without_faint_peaks(), steps) returns alone {
+    is_same_reading(report, alone)
+  }
+
+  inquiry.faint_peaks_play_no_part(request, steps)
+  if inquiry.of(request, steps) returns found { written_alike(request, found) }
+}
+
 // Returns the same as `of`, or none if more steps might change that.
 pub fn if_finished(request: Request, steps: Int) -> Report? {
   claim if result is some(report) {
@@ -416,6 +467,10 @@ fn line_to_name(
   unexplained: [Unexplained],
   missing: [Missing],
 ) -> Missing? {
+  claim (result is not none) == any absent in missing {
+    may_have_moved(request, previous, matches, unexplained, absent)
+  }
+
   lowest = try moved_line(request, previous, matches, unexplained, missing)
   tall = unexplained.filter(stray => request.peaks.any(peak => peak.position == stray.position))
   moved_line(request, previous, matches, tall, missing) else lowest

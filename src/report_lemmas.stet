@@ -22,6 +22,14 @@ proof fn same_by_matches(request: Request, reading: Reading, matches: [Match]) {
   }
 
   claim if chance.has_two_inner_peaks(request, reading.alignment.pairs) { has_four_apart(matches) }
+  claim if matches.size >= 3 {
+    reading.alignment.pairs[2].peak >= 2 and request.peaks.size >= 3
+  }
+
+  claim if matches.size >= 4 {
+    reading.alignment.pairs[3].peak >= 3 and request.peaks.size >= 4
+  }
+
   claim if request.previous is some(previous) {
     has_moved(request, previous, matches, reading.calibration)
       == drift.misreads_a_peak(request, previous, reading.alignment, reading.calibration)
@@ -63,4 +71,77 @@ proof fn errors_add(
   require before.abs() <= 1e28
   require not ((before - now).abs() > allowed), (now - energy).abs() <= tolerance
   claim (before - energy).abs() <= (allowed + tolerance) * 1.000001
+}
+
+proof fn written_alike(request: Request, found: Inquiry) {
+  claim if write_up(request, found) returns report
+      and write_up(request.without_faint_peaks(), found) returns alone {
+    is_same_reading(report, alone)
+  }
+
+  if write_up(request, found) returns report
+      and write_up(request.without_faint_peaks(), found) returns alone {
+    prove identical(report.matches, alone.matches) and identical(report.missing, alone.missing)
+    lists_no_fewer(request, report.matches, alone.unexplained, report.unexplained)
+    if request.previous is some(previous) {
+      prove every absent in report.missing {
+        if may_have_moved(
+          request.without_faint_peaks(),
+          previous,
+          report.matches,
+          alone.unexplained,
+          absent,
+        ) {
+          may_have_moved(request, previous, report.matches, report.unexplained, absent)
+        }
+      } by {
+        still_may_have_moved(
+          request, previous, report.matches, alone.unexplained, report.unexplained, absent,
+        )
+      }
+    }
+  }
+}
+
+// Faint peaks only add to what's unexplained, so they can't clear an end that may have moved.
+proof fn lists_no_fewer(
+  request: Request,
+  matches: [Match],
+  few: [Unexplained],
+  all: [Unexplained],
+) {
+  require covers_peaks(request, matches, all)
+  require covers_peaks(request.without_faint_peaks(), matches, few)
+  require are_peaks_of(request.without_faint_peaks(), few)
+  claim every stray in few {
+    any other in all { other.position == stray.position }
+  }
+
+  prove every stray in few {
+    any peak in request.peaks { peak.position == stray.position }
+  }
+
+  prove every i, peak in request.peaks {
+    (any stray in few { stray.position == peak.position })
+      == (any other in all { other.position == peak.position })
+  } by {
+    prove identical((request.peaks + request.faint)[i], peak)
+  }
+}
+
+proof fn still_may_have_moved(
+  request: Request,
+  previous: Previous,
+  matches: [Match],
+  few: [Unexplained],
+  all: [Unexplained],
+  absent: Missing,
+) {
+  require every stray in few {
+    any other in all { other.position == stray.position }
+  }
+
+  claim if may_have_moved(request.without_faint_peaks(), previous, matches, few, absent) {
+    may_have_moved(request, previous, matches, all, absent)
+  }
 }

@@ -82,9 +82,12 @@ pub fn Request.without_faint_peaks(self) -> Request { Request { ..self, faint: [
 
 pub data Invalid { reason: Text }
 
-// The request has all that the message has, and only the order of the lists may differ.
+// The request has all that the message has, with its peaks divided at `min_height`, and only the
+// order of the lists may differ.
 spec fn is_as_sent(request: Request, sent: Message) -> Bool {
-  is_permutation(request.peaks, sent.peaks)
+  is_permutation(request.peaks + request.faint, sent.peaks)
+    and (every peak in request.peaks { peak.height >= sent.min_height })
+    and (every peak in request.faint { peak.height < sent.min_height })
     and is_permutation(request.lines, sent.lines)
     and request.id == sent.id
     and identical(request.tolerance, sent.tolerance)
