@@ -60,6 +60,7 @@ pub fn Calibration.is_held_at_limit(self, request: Request) -> Bool {
 // The closest fit to these matches that doesn't bow more than the request allows.
 pub fn least_squares(request: Request, pairs: [Pair]) -> Calibration {
   require pairs.size >= 2
+  claim (result.curvature is none) == (request.max_bow is none)
 
   limit = max_curvature(request) else return closest_line(request, pairs)
   closest_curve(request, pairs, limit)

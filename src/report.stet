@@ -378,6 +378,7 @@ pub proof fn faint_peaks_are_only_listed(request: Request, steps: Int) {
     is_same_reading(report, alone)
   }
 
+  // Both reports are written from the same inquiry.
   inquiry.faint_peaks_play_no_part(request, steps)
   if inquiry.of(request, steps) returns found { written_alike(request, found) }
 }

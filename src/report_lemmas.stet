@@ -116,17 +116,6 @@ proof fn lists_no_fewer(
   claim every stray in few {
     any other in all { other.position == stray.position }
   }
-
-  prove every stray in few {
-    any peak in request.peaks { peak.position == stray.position }
-  }
-
-  prove every i, peak in request.peaks {
-    (any stray in few { stray.position == peak.position })
-      == (any other in all { other.position == peak.position })
-  } by {
-    prove identical((request.peaks + request.faint)[i], peak)
-  }
 }
 
 proof fn still_may_have_moved(
