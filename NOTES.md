@@ -52,6 +52,7 @@ And these follow from the design:
 - An unknown field is refused, so that a misspelling isn't missed.
 - Worked-out energies, positions, residuals, shifts and bows are rounded to six places. The scale, offset and curvature aren't rounded.
 - A datagram gets no reply if it doesn't begin with `{` (after any whitespace), or if it begins with `{"status":`, as replies do. Nor does a remote one that's too short even for `needs_padding`.
+- If the tall peaks' search is cut short, and faint peaks call for a second one, that gets a tenth of the work, and the reply has the doubt `search_unfinished` however it ends.
 - A search that's cut short can still name nothing, if it never came near an alignment. What it does name may be wrong.
 - If several lines may have moved, the summary names the lowest with a tall peak near it, or else the lowest with a faint one. It names one only where that has cost a `steady`.
 - A request gets the same report every time. A long search that hasn't ended 10 seconds after it began to wait gets `busy` instead. Judging many rivals for drift can make a search a long one.

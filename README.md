@@ -43,6 +43,7 @@ One JSON object, in one datagram. The lists can be in any order. Use any units t
 | `lines` | Up to 200 of `{name, energy, intensity}`. The intensity is 100 if it's left out. |
 | `tolerance` | How far a calibrated peak may be from its line. About three times the uncertainty of a peak's center works well. |
 | `max_bow` | Optional. Allows a curved calibration that bows by up to this much, from 0.000001 to 1e9 (see Curves). |
+| `min_height` | Optional. A peak whose height is less than this is faint, and is listed but not calibrated on (see Faint peaks). It's from 0 to 1e15, and the default is 0. |
 | `id` | Optional text, which the reply repeats. |
 | `strong_intensity` | Optional. A line is strong from this intensity up. The default is 10. |
 | `previous` | Optional. `{scale, offset, curvature, max_shift}` is the last known calibration, and the shift that still isn't drift. If they're left out, `curvature` is 0 and `max_shift` is the tolerance. A curvature here doesn't need `max_bow`, and doesn't make the new fit curved. |
@@ -56,9 +57,9 @@ The numbers in `previous` have to be within ±1e9 too. So a calibration for peak
 | `summary` | The result in plain words. |
 | `doubts` | Every reason that it isn't confirmed (see below). |
 | `calibration` | `{scale, offset}`, the least-squares line through the matches. With `max_bow` it's a curve, and has `curvature` too. It's left out if there are no matches. |
-| `bow` | Only with `max_bow` and a calibration. It's the calibration's bow, and has the curvature's sign. |
+| `bow` | Only with `max_bow` and a calibration. It's the calibration's bow across the peaks that aren't faint, and has the curvature's sign. |
 | `matches` | `{position, line, energy, residual}` for each named peak. The residual is its calibrated energy less the line's. |
-| `unexplained` | `{position, height, energy}` for each other peak. |
+| `unexplained` | `{position, height, energy}` for each other peak, faint ones included, in order of position. |
 | `missing` | `{line, energy, position}` for each strong line with no peak, and where that would be. On a curve, that's where it rises through the line's energy, and it's left out if the curve never does. |
 | `rival` | `{calibration, matches}` for the closest different alignment, if one fits nearly as well. |
 | `drift`, `shift` | Only with `previous`. `drift` is `drifted`, `steady` or `unknown` (see Drift). `shift` is the previous calibration's largest error at a peak that the best alignment names, and is positive if the peaks have moved up. |
@@ -85,7 +86,7 @@ With `max_bow`, the calibration is `energy = curvature × position² + scale × 
 
 Each alignment gets the least-squares curve among those that bow no more than `max_bow`, and two matches get a straight line. It's only an alignment if that curve rises all the way from your lowest peak to your highest. `loose_end` fits the other matches in the same way, with the same limit on curvature, and `could_be_chance` allows for every curve that you've permitted.
 
-**Choosing `max_bow`.** Send a rich spectrum of known sources with a generous value, such as 3% of its span of energy, and read `bow`. Then use about one and a half times its size. Bow grows with the square of the peaks' span, strays included, so measure it across the widest spectrum that you'll send.
+**Choosing `max_bow`.** Send a rich spectrum of known sources with a generous value, such as 3% of its span of energy, and read `bow`. Then use about one and a half times its size. Bow grows with the square of the peaks' span, strays and faint peaks included, so measure it across the widest spectrum that you'll send.
 - If it's too small, the fit is held at the limit, and the summary says that `max_bow` may be too small. That isn't a doubt, but take it seriously, since a curve that's held can lose peaks and be called `drifted` when nothing has moved.
 - If it's far too large, luck fits more easily and the search is slower. Thirty peaks and five strays against 60 lines, with a tolerance of 0.5, take about 20 ms with a `max_bow` of 5, and half a second with 1e9. With many more strays, the search may then be cut short.
 - If the bow is well under the tolerance, leave `max_bow` out.
@@ -100,6 +101,17 @@ Each alignment gets the least-squares curve among those that bow no more than `m
 | 81, 303, 356, 662, 1173, 1332 | 99% | 99% |
 
 When the detector bowed by 20 keV, that last spectrum got a verdict on drift 298 times in 300 with `max_bow`, and 7 times without.
+
+## Faint peaks
+A peak finder also reports faint bumps, which spoil the verdict. Set `min_height`, and you get the reply that the tall peaks would get alone, except that:
+- each faint peak is listed in `unexplained`, with its energy if there's a calibration. It's never named, even if it sits right on a line, and a strong line there is listed as missing.
+- the summary's count of peaks includes them, and it says how many were below `min_height`.
+
+So they don't raise the estimate of chance, take a share of the height, make a rival or slow the search. They're checked like any other peaks, and count toward the limit of 100. A simulated germanium spectrum of Cs-137 and Co-60 with ten bumps got a verdict on drift 300 times in 300 with `min_height`, and 18 times without.
+
+Two safeguards still look at every peak that you send, so there a faint one can change more:
+- **An end that may have moved** (see Drift). A faint peak near a missing strong line, beyond the matches, turns `steady` into `unknown`, as any unexplained peak does.
+- **A curve has to keep to `max_bow`, and rise, all the way out to the faint peaks.** If the tall peaks' own curve doesn't, or the rival's that would be shown, they're searched again among the curves that do. That takes a second search, and can cost matches and the verdict, as a `max_bow` that's too small does. Tall peaks from 100 to 1100 that bow by 10 need a `max_bow` of 20.5 if there's a faint one at 1530. The reply's `bow` is only measured across the tall peaks, so when you choose `max_bow`, multiply it by the square of the whole span over theirs.
 
 ## Drift
 A calibration says `drifted` if `previous` misreads one of its named peaks by more than your limit, which is `max_shift` or else the tolerance. Otherwise it says `steady`. A `confirmed` reply has that verdict.
@@ -118,15 +130,17 @@ That rule can't tell a peak that has moved from a stray, so a stray near an unse
 **Proved** of every report, before it's written as JSON:
 - Matches rise in both position and energy, so no line or peak is used twice. That goes for a rival too.
 - The calibration puts each named peak within the tolerance of its line, and so does a rival's. The search checks this of each alignment that it considers, and passes over those that fail.
-- No calibration, a rival's included, bows more than `max_bow`, and each is rising at both the lowest peak and the highest, so it can't turn back between them. Both are checked of each alignment. The search passes over one that doesn't rise, and panics if a fit ever passes the limit.
-- A calibration has a curvature exactly when the request has `max_bow`, and `bow` is the best one's, rounded.
-- Each peak is either named or unexplained. A line is listed as missing exactly when it's strong and has no peak.
+- No calibration, a rival's included, bows more than `max_bow`, and each is rising at both the lowest peak and the highest, so it can't turn back between them. That's across all of the peaks, faint ones included. Both are checked of each alignment. The search passes over one that doesn't rise, and panics if a fit ever passes the limit.
+- A calibration has a curvature exactly when the request has `max_bow`, and `bow` is the best one's across the tall peaks, rounded.
+- A faint peak is never named, in the best alignment or in a rival. `confirmed`, `drifted` and `steady` need three matches of tall peaks, or four with `max_bow`.
+- If the calibrations that the tall peaks would get alone keep to `max_bow` and rise out to the faint peaks, then those change nothing in the status, doubts, calibration, `bow`, matches, rival, missing lines or `shift`. All that they can do to `drift` is turn `steady` into `unknown`.
+- Each peak, tall or faint, is either named or unexplained. A line is listed as missing exactly when it's strong and has no peak.
 - Every peak and line in the report is one of the request's, is listed once, and has its own name or height. The id is the request's.
 - Each residual is the peak's calibrated energy less its line's, and a rival's use its own calibration.
 - `confirmed`, `drifted` and `steady` never rest on two peaks or two tight clusters. Some named line is at least 2% of the span in from both ends, and some named peak is at least 1% in from both ends of the named peaks.
 - With `max_bow`, they never rest on three peaks or three tight clusters. Some four named peaks are all at least 1% of the named peaks' span apart.
 - A report is `confirmed` exactly when it has no doubts, and `ambiguous` exactly when it has a rival.
-- If the search says that it found a rival, or that it was cut short, the report says so too and isn't `confirmed`. A rival has a match that the best alignment doesn't.
+- If the search says that it found a rival, or that it was cut short, the report says so too and isn't `confirmed`. Where faint peaks call for a second search, it's that one's rival. A rival has a match that the best alignment doesn't.
 - `drifted` and `steady` are only said if there's no doubt but a rival, and both the best alignment and the rival that's shown say so. That the other rivals do is only tested.
 - Given `previous`, a confirmed report says `drifted` exactly when the two calibrations differ at some named peak by more than your limit. Otherwise it says `unknown` if an end may have moved, by the rule above, and `steady` if not. No report says `steady` if an end may have moved.
 - `shift` is the largest difference between the two calibrations at a named peak.
@@ -135,24 +149,25 @@ That rule can't tell a peak that has moved from a stray, so a stray near an unse
 These stop at the search: they hold of whatever alignment it finds. They don't say that it finds one, or that a `confirmed` one is the true one. Differences and distances are worked out in floating point.
 
 **Proved** of a datagram that the JSON reader accepts:
-- The request that's solved has the same peaks, lines, id, tolerance, `max_bow`, `strong_intensity` and `previous` that were read. It isn't called invalid if it has at most 100 peaks and 200 lines, each at least 0.000001 from the others.
+- The request that's solved has the same peaks, lines, id, tolerance, `max_bow`, `strong_intensity` and `previous` that were read. A peak is faint exactly when its height is less than `min_height`. A request isn't called invalid if it has at most 100 peaks and 200 lines, each at least 0.000001 from the others.
 - The text that's written for it is that request's report, in JSON. The quick first try is never written if it says that it was cut short, even if only in judging the rivals' drift.
 
 **Proved** of the server: it sends nothing on the network but replies. In handling a datagram, it sends at most one, and only to that datagram's sender. Unless the sender has a loopback address, the reply is at most three times the datagram's size. A datagram that begins with `{"status":` is never answered, and any other local one that begins with `{` always is.
 
 No proof rules out a panic, which would cost that request its reply.
 
-**Checked at run time:** that a request's lists are in rising order, that each value is in its range, and that every index is in bounds.
+**Checked at run time:** that a request's lists are in rising order, that no faint peak is at a tall one's position, that each value is in its range, and that every index is in bounds.
 
 **Only tested:**
 - That the search finds the best alignment, and a rival whenever there is one. It's compared with trying every alignment, on 1,500 spectra of up to seven peaks. On about 1,150 with 10 to 40 peaks, it's compared with a plain search that skips only what can't score enough. Those have strays, doublets, combs and repeated patterns. Above 40 peaks, there are only a few examples. Curves are compared in the same ways, on 1,500 small spectra and on 300 with 10 to 30 peaks.
 - That 30 peaks and five strays on a curve, against 60 lines over 3,000 keV, finish with a tolerance of 0.5 and a `max_bow` of 5. In simulations, all of 1,800 did, with errors from a fifth of the tolerance to all of it.
 - That an ambiguous report gives a verdict exactly when every near rival agrees. That's compared with judging every alignment of the small spectra, straight and curved, and with the plain search on 230 straight ones of 10 to 30 peaks.
+- That faint peaks don't slow the search, and that a second search is right. It's compared with trying every alignment, on 1,500 small spectra. With ten faint peaks added to unrelated ones on a curve, up to 1.7% of trials were confirmed, against 1.5% without them.
 - That `previous` changes nothing but `drift`, `shift` and the summary.
 - That the search says when it was cut short, and still gives a good alignment for bent or noisy spectra of 50 to 90 lines.
 - That a search which finishes on the quick try would give the same answer with more time.
 - The rounding, the energies of unexplained peaks, the positions of missing lines, the summary, and that the calibration is the least-squares line or curve.
 - Exactly which matches count, `could_be_chance` and `loose_end`. Chance is an estimate. In simulations with 4 to 12 unrelated peaks that were scattered at random, up to 2% of trials were confirmed, and up to about 4% got a verdict on drift. With a `max_bow` from 0.000001 to 1e9, those were 1.4% and 3.5%. If both the peaks and the lines came in close pairs, a verdict was usually under 2%, and 8% at worst, with two pairs about as wide as the tolerance. It does worst when the pairs are just far enough apart to count, about 2.5% of the span. Then, straight or curved, up to 10% got a verdict with a tolerance of 0.5% of the span, and up to 30% with one of 2%. No real detector's data has been tried.
-- The JSON fields' names, the defaults for `intensity` and `strong_intensity`, and which requests are refused.
+- The JSON fields' names, the defaults for `intensity`, `strong_intensity` and `min_height`, and which requests are refused.
 - That the server pairs each datagram with its sender, and sends the text that was written for it. Remote senders are tested on a simulated network, but no test sends from another machine.
 - That the longest reply fits in a datagram, and behavior under load.
