@@ -140,7 +140,7 @@ That rule can't tell a peak that has moved from a stray, so a stray near an unse
 - `confirmed`, `drifted` and `steady` never rest on two peaks or two tight clusters. Some named line is at least 2% of the span in from both ends, and some named peak is at least 1% in from both ends of the named peaks.
 - With `max_bow`, they never rest on three peaks or three tight clusters. Some four named peaks are all at least 1% of the named peaks' span apart.
 - A report is `confirmed` exactly when it has no doubts, and `ambiguous` exactly when it has a rival.
-- If the search says that it found a rival, or that it was cut short, the report says so too and isn't `confirmed`. Where faint peaks call for a second search, it's that one's rival. A rival has a match that the best alignment doesn't.
+- If the search says that it found a rival, or that it was cut short, the report says so too and isn't `confirmed`. If faint peaks call for a second search, that's the one that's meant, unless the first was cut short. Then it's only proved that the report says it was. A rival has a match that the best alignment doesn't.
 - `drifted` and `steady` are only said if there's no doubt but a rival, and both the best alignment and the rival that's shown say so. That the other rivals do is only tested.
 - Given `previous`, a confirmed report says `drifted` exactly when the two calibrations differ at some named peak by more than your limit. Otherwise it says `unknown` if an end may have moved, by the rule above, and `steady` if not. No report says `steady` if an end may have moved.
 - `shift` is the largest difference between the two calibrations at a named peak.

@@ -212,3 +212,19 @@ test "if every peak is faint, there's no calibration" {
     == four.map(position => report.Unexplained { position, height: 100.0, energy: none })
   expect answer.missing == four.map(energy => report.Missing { line: "x", energy, position: none })
 }
+
+test "a faint peak at the end of the range gets a finite energy, from a curve that reaches it" {
+  (positions, energies) = (extremes[each(0..4)], extremes[each(0..4)])
+  (tolerance, max_bow) = (each(0.000001, 1.0, 1e9), each(0.000001, 1.0, 1e9))
+  faint = each(-999_999_999.9, 999_999_999.9)
+  answer = report_for(Sent {
+    ..with_faint(positions.map(x => F64(x)), [faint], energies.map(y => F64(y))),
+    tolerance,
+    max_bow,
+  })
+
+  expect answer.matches.size + answer.unexplained.size == positions.size + 1
+  expect answer.unexplained.any(stray => stray.position == faint and stray.energy is not none)
+  fitted = answer.calibration else panic("any two peaks fit")
+  expect fitted.curvature is some(curvature) and 2.0 * curvature * faint + fitted.scale > 0.0
+}
