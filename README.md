@@ -133,26 +133,27 @@ That rule can't tell a peak that has moved from a stray, so a stray near an unse
 - No calibration, a rival's included, bows more than `max_bow`, and each is rising at both the lowest peak and the highest, so it can't turn back between them. That's across all of the peaks, faint ones included. Both are checked of each alignment. The search passes over one that doesn't rise, and panics if a fit ever passes the limit.
 - A calibration has a curvature exactly when the request has `max_bow`, and `bow` is the best one's across the tall peaks, rounded.
 - A faint peak is never named, in the best alignment or in a rival. `confirmed`, `drifted` and `steady` need three matches of tall peaks, or four with `max_bow`.
-- If the calibrations that the tall peaks would get alone keep to `max_bow` and rise out to the faint peaks, then those change nothing in the status, doubts, calibration, `bow`, matches, rival, missing lines or `shift`. All that they can do to `drift` is turn `steady` into `unknown`.
+- Faint peaks change nothing in the status, doubts, calibration, `bow`, matches, rival, missing lines or `shift`, and all that they can do to `drift` is turn `steady` into `unknown`. That's only so if the tall peaks' own calibration, and their rival's, keep to `max_bow` and rise out to the faint peaks. Otherwise there's a second search, which can change any of these. It can lose a rival, confirm wrong names, or turn `steady` into `drifted`.
 - Each peak, tall or faint, is either named or unexplained. A line is listed as missing exactly when it's strong and has no peak.
 - Every peak and line in the report is one of the request's, is listed once, and has its own name or height. The id is the request's.
 - Each residual is the peak's calibrated energy less its line's, and a rival's use its own calibration.
 - `confirmed`, `drifted` and `steady` never rest on two peaks or two tight clusters. Some named line is at least 2% of the span in from both ends, and some named peak is at least 1% in from both ends of the named peaks.
 - With `max_bow`, they never rest on three peaks or three tight clusters. Some four named peaks are all at least 1% of the named peaks' span apart.
 - A report is `confirmed` exactly when it has no doubts, and `ambiguous` exactly when it has a rival.
-- If the search says that it found a rival, or that it was cut short, the report says so too and isn't `confirmed`. If faint peaks call for a second search, that's the one that's meant, unless the first was cut short. Then it's only proved that the report says it was. A rival has a match that the best alignment doesn't.
+- If a search says that it was cut short, the report says so too and isn't `confirmed`.
+- If the search finishes and finds a rival, the report shows it and isn't `confirmed`. Where faint peaks call for a second search, only that one's rival counts. A rival has a match that the best alignment doesn't.
 - `drifted` and `steady` are only said if there's no doubt but a rival, and both the best alignment and the rival that's shown say so. That the other rivals do is only tested.
 - Given `previous`, a confirmed report says `drifted` exactly when the two calibrations differ at some named peak by more than your limit. Otherwise it says `unknown` if an end may have moved, by the rule above, and `steady` if not. No report says `steady` if an end may have moved.
 - `shift` is the largest difference between the two calibrations at a named peak.
-- After `steady`, the previous calibration is still usable. It puts each named peak within your limit plus the tolerance of its line, give or take a millionth of that sum.
+- After `steady`, the previous calibration puts each named peak within your limit plus the tolerance of its line, give or take a millionth of that sum. It may be further out at peaks that aren't named (see Drift).
 
 These stop at the search: they hold of whatever alignment it finds. They don't say that it finds one, or that a `confirmed` one is the true one. Differences and distances are worked out in floating point.
 
-**Proved** of a datagram that the JSON reader accepts:
+**Proved** of a request whose fields are all known, well formed and in range:
 - The request that's solved has the same peaks, lines, id, tolerance, `max_bow`, `strong_intensity` and `previous` that were read. A peak is faint exactly when its height is less than `min_height`. A request isn't called invalid if it has at most 100 peaks and 200 lines, each at least 0.000001 from the others.
-- The text that's written for it is that request's report, in JSON. The quick first try is never written if it says that it was cut short, even if only in judging the rivals' drift.
+- Unless the server is `busy` or asks for padding, the text that's written for it is its report, in JSON. The server makes a quick try before a full search, and never uses one that says it was cut short, even if only in judging the rivals' drift.
 
-**Proved** of the server: it sends nothing on the network but replies. In handling a datagram, it sends at most one, and only to that datagram's sender. Unless the sender has a loopback address, the reply is at most three times the datagram's size. A datagram that begins with `{"status":` is never answered, and any other local one that begins with `{` always is.
+**Proved** of the server: it sends nothing on the network but replies. In handling a datagram, it sends at most one, and only to that datagram's sender. Unless the sender has a loopback address, the reply is at most three times the datagram's size. It never answers a datagram that begins with `{"status":`. If it handles any other local one that begins with `{`, it always tries to send a reply, though a request or a reply can still be lost.
 
 No proof rules out a panic, which would cost that request its reply.
 
@@ -162,12 +163,12 @@ No proof rules out a panic, which would cost that request its reply.
 - That the search finds the best alignment, and a rival whenever there is one. It's compared with trying every alignment, on 1,500 spectra of up to seven peaks. On about 1,150 with 10 to 40 peaks, it's compared with a plain search that skips only what can't score enough. Those have strays, doublets, combs and repeated patterns. Above 40 peaks, there are only a few examples. Curves are compared in the same ways, on 1,500 small spectra and on 300 with 10 to 30 peaks.
 - That 30 peaks and five strays on a curve, against 60 lines over 3,000 keV, finish with a tolerance of 0.5 and a `max_bow` of 5. In simulations, all of 1,800 did, with errors from a fifth of the tolerance to all of it.
 - That an ambiguous report gives a verdict exactly when every near rival agrees. That's compared with judging every alignment of the small spectra, straight and curved, and with the plain search on 230 straight ones of 10 to 30 peaks.
-- That faint peaks don't slow the search, and that a second search is right. It's compared with trying every alignment, on 1,500 small spectra. With ten faint peaks added to unrelated ones on a curve, up to 1.7% of trials were confirmed, against 1.5% without them.
+- That faint peaks don't slow the first search, and that a second search finds the best alignment that `max_bow` then allows. A second search can take far longer than the first. It's compared with trying every alignment, on 1,500 small spectra. With ten faint peaks added to unrelated ones on a curve, up to 1.7% of trials were confirmed, against 1.5% without them.
 - That `previous` changes nothing but `drift`, `shift` and the summary.
 - That the search says when it was cut short, and still gives a good alignment for bent or noisy spectra of 50 to 90 lines.
 - That a search which finishes on the quick try would give the same answer with more time.
 - The rounding, the energies of unexplained peaks, the positions of missing lines, the summary, and that the calibration is the least-squares line or curve.
-- Exactly which matches count, `could_be_chance` and `loose_end`. Chance is an estimate. In simulations with 4 to 12 unrelated peaks that were scattered at random, up to 2% of trials were confirmed, and up to about 4% got a verdict on drift. With a `max_bow` from 0.000001 to 1e9, those were 1.4% and 3.5%. If both the peaks and the lines came in close pairs, a verdict was usually under 2%, and 8% at worst, with two pairs about as wide as the tolerance. It does worst when the pairs are just far enough apart to count, about 2.5% of the span. Then, straight or curved, up to 10% got a verdict with a tolerance of 0.5% of the span, and up to 30% with one of 2%. No real detector's data has been tried.
+- Exactly which matches count, `could_be_chance` and `loose_end`. Chance is an estimate. In simulations with 4 to 12 unrelated peaks that were scattered at random, up to 2% of trials were confirmed, and up to about 4% got a verdict on drift. With a `max_bow` from 0.000001 to 1e9, those were 1.4% and 3.5%. If both the peaks and the lines came in close pairs, a verdict was usually under 2%, and 8% at worst, with two pairs about as wide as the tolerance. It does worst when the pairs are just far enough apart to count, about 2.5% of the span. Then, straight or curved, up to 10% got a verdict with a tolerance of 0.5% of the span, and up to 30% with one of 2%. Whole numbers fool it too: with eight unrelated peaks in whole channels out of 1,024, and lines in whole keV, up to 11% got a verdict. No real detector's data has been tried.
 - The JSON fields' names, the defaults for `intensity`, `strong_intensity` and `min_height`, and which requests are refused.
 - That the server pairs each datagram with its sender, and sends the text that was written for it. Remote senders are tested on a simulated network, but no test sends from another machine.
 - That the longest reply fits in a datagram, and behavior under load.
