@@ -935,3 +935,34 @@ test "a faint peak doesn't change which line is said to have moved" {
   expect of(request).summary.contains("1408.01 may have moved")
   expect of(with_faint(request, [1122.08])).summary.contains("1408.01 may have moved")
 }
+
+const five_lines: List<F64> = [122.06, 136.47, 898.04, 1460.82, 1836.06]
+
+// It's within 2 of all five lines.
+fn steady_curve(max_bow: Tolerance) -> Request {
+  Request {
+    ..samples.plain([240.4, 273.8, 1753.1, 2812.3, 3502.0], five_lines, 4.0),
+    max_bow,
+    previous: Previous { scale: 0.5, offset: 0.0, curvature: 6.8e-6 },
+  }
+}
+
+test "a far faint peak doesn't spoil a curve" {
+  report = of(with_faint(steady_curve(30.0), [5500.0]))
+  expect report.status == :confirmed and report.drift == :steady and report.matches.size == 5
+  expect report.bow == 18.543576 and report.shift == -1.609835
+  expect report.unexplained == [Unexplained { position: 5500.0, height: 5.0, energy: 2959.927943 }]
+}
+
+test "nor does it remove a rival" {
+  energies = [122.06, 136.47, 511.0, 1274.54, 1460.82]
+  request = Request {
+    ..samples.plain([267.07, 1014.52, 2477.17, 2831.77], energies, 4.0),
+    max_bow: 15.0,
+    previous: Previous { scale: 0.5, offset: 0.0, curvature: 5.58e-6 },
+  }
+
+  report = of(with_faint(request, [5061.5]))
+  expect report.status == :ambiguous and report.drift == :unknown
+  expect report.rival.map(rival => rival.matches[0].energy) == 136.47
+}
