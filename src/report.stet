@@ -368,12 +368,10 @@ pub fn of(request: Request, steps: Int = search.default_steps) -> Report {
   report
 }
 
-// If the tall peaks' own calibrations are allowed out to the faint ones, then those change nothing
-// but `unexplained` and the summary, except that they may turn `steady` into `unknown`.
+// Faint peaks change nothing but `unexplained` and the summary, except that they may turn `steady`
+// into `unknown`.
 pub proof fn faint_peaks_are_only_listed(request: Request, steps: Int) {
-  claim if search.find(request.without_faint_peaks(), steps) returns first
-      and inquiry.are_allowed(request, first)
-      and of(request, steps) returns report
+  claim if of(request, steps) returns report
       and of(request.without_faint_peaks(), steps) returns alone {
     is_same_reading(report, alone)
   }

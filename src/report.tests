@@ -828,7 +828,7 @@ fn reaches(report: Report, peaks: [Peak], max_bow: F64) -> Bool {
   })
 }
 
-test "the report is the tall peaks' own, with the faint ones listed, if its curves reach them" {
+test "the report is the tall peaks' own, with the faint ones listed" {
   var compared = 0
   is_curved = each(false, true)
   for number in 0..1000 {
@@ -841,13 +841,17 @@ test "the report is the tall peaks' own, with the faint ones listed, if its curv
     }
 
     (report, alone) = (of(request), of(Request { ..request, faint: [] }))
-    if request.max_bow is some(max_bow) and not reaches(alone, whole.peaks, max_bow) { continue }
     if not request.faint.is_empty() and alone.calibration is not none { compared += 1 }
 
     faint = request.faint.map(peak => Unexplained {
       position: peak.position,
       height: peak.height,
-      energy: alone.calibration.map(fitted => rounded(fitted.energy_at(peak.position))),
+      energy: if alone.calibration is some(fitted)
+          and fitted.energy_at(peak.position - 1e-4) < fitted.energy_at(peak.position + 1e-4) {
+        rounded(fitted.energy_at(peak.position))
+      } else {
+        none
+      },
     })
 
     unexplained = (alone.unexplained + faint).sorted_by(stray => stray.position)
