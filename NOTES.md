@@ -1,9 +1,7 @@
 # Notes
 
 ## Open questions about the spec
-A reply is meant to be the one that the tall peaks would get alone. That clashes with two rules below, which the ticket for `min_height` didn't name. Each rule is kept, on just the requests where they clash.
-- **Should a faint peak be able to cost a `steady`?** It's an unexplained peak, so under rule 11 it can. Peaks at 100, 250 and 500, with a faint one at 910, an unseen strong line at 900 and an unchanged `previous`, get `unknown`. Without the faint peak they get `steady`.
-- **Should a curve keep to `max_bow`, and rise, out to the faint peaks?** They're among "my peaks", and the curve gives their energies, so under rule 13 it has to. If the tall peaks' own curve doesn't, or the rival's that would be shown, they're searched again among the curves that do. That can change the whole reply, and takes a second search. Tall peaks from 100 to 1100 that bow by 10 need a `max_bow` of 20.5 if there's a faint one at 1530.
+None.
 
 ## Rules that must always hold
 1. No reference line is given to two peaks, and no peak gets two lines.
@@ -18,9 +16,10 @@ A reply is meant to be the one that the tall peaks would get alone. That clashes
 10. A sender whose address isn't in 127.0.0.0/8, or ::1, never gets more than three times the bytes that it sent.
 11. I'm never told `steady` if an unexplained peak and a missing strong line lie beyond the same end of the matches, and my previous calibration puts them further apart than my limit, but within 3% of the size of the line's energy.
 12. `previous` changes nothing in a report but `drift`, `shift` and the summary.
-13. No calibration that I'm given, a rival's included, bows more than I allowed, or turns back between my lowest peak and my highest.
+13. No calibration that I'm given, a rival's included, bows more than I allowed across my tall peaks, or turns back between them.
 14. A faint peak is never named, in the best alignment or in a rival.
 15. Faint peaks never make up the number of matches that a confirmed calibration or a drift verdict needs.
+16. Faint peaks never change the status, doubts, calibration, `bow`, matches, rival, missing lines or `shift`. All that they can do to `drift` is turn `steady` into `unknown`, under rule 11.
 
 ## Other rules that a user would notice
 The owner has decided these:
@@ -39,10 +38,9 @@ The owner has decided these:
 
 And these follow from the design:
 - An alignment that only leaves out some of the best's matches isn't a rival, so it has no say on drift. A rival has a say even if it has only two matches, or could be chance.
-- A calibration rises across all of the peaks, and its scale and offset aren't otherwise limited. So a curve's scale can be negative, and a far stray peak can rule a curve out. The previous calibration plays no part in the search, so it can't hide a drift.
-- With `max_bow`, `could_be_chance` and `loose_end` are only judged once four matches count. The limits on their curves are the search's, so they come from all of the tall peaks, even those of matches that don't count, and in a second search from the faint ones too.
-- A curve has to be rising at the lowest and highest peaks themselves, so one that's level there isn't a calibration. A line that it only touches at its turn has no position.
-- The reply's `bow` is always measured across the tall peaks. So it's less than `max_bow` if the curve was held for the sake of a faint peak beyond them.
+- A calibration rises across all of the tall peaks, and its scale and offset aren't otherwise limited. So a curve's scale can be negative, and a far stray that's tall can rule a curve out. The previous calibration plays no part in the search, so it can't hide a drift.
+- With `max_bow`, `could_be_chance` and `loose_end` are only judged once four matches count. The limits on their curves are the search's, so they come from all of the tall peaks, even those of matches that don't count.
+- A curve has to be rising at the lowest and highest tall peaks themselves, so one that's level there isn't a calibration. A line that it only touches at its turn has no position.
 - A curve that's held is short of `max_bow` in its last digit or two, so that rounding can't take it over. The reply's `bow` can still be rounded up past a `max_bow` of more than six places.
 - It's a curve's three numbers, as they're sent, that have to put each peak within the tolerance. If the peaks are millions of times their span from zero, those may not have enough digits, and fewer peaks are named.
 - A strong line is listed as missing even if it falls outside the spectrum, whose range the server doesn't know. Its absence doesn't count against a calibration.
@@ -52,7 +50,6 @@ And these follow from the design:
 - An unknown field is refused, so that a misspelling isn't missed.
 - Worked-out energies, positions, residuals, shifts and bows are rounded to six places. The scale, offset and curvature aren't rounded.
 - A datagram gets no reply if it doesn't begin with `{` (after any whitespace), or if it begins with `{"status":`, as replies do. Nor does a remote one that's too short even for `needs_padding`.
-- If the tall peaks' search is cut short, and faint peaks call for a second one, that gets a tenth of the work, and the reply has the doubt `search_unfinished` however it ends.
 - A search that's cut short can still name nothing, if it never came near an alignment. What it does name may be wrong.
 - If several lines may have moved, the summary names the lowest with a tall peak near it, or else the lowest with a faint one. It names one only where that has cost a `steady`.
 - A request gets the same report every time. A long search that hasn't ended 10 seconds after it began to wait gets `busy` instead. Judging many rivals for drift can make a search a long one.

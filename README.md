@@ -59,7 +59,7 @@ The numbers in `previous` have to be within ±1e9 too. So a calibration for peak
 | `calibration` | `{scale, offset}`, the least-squares line through the matches. With `max_bow` it's a curve, and has `curvature` too. It's left out if there are no matches. |
 | `bow` | Only with `max_bow` and a calibration. It's the calibration's bow across the peaks that aren't faint, and has the curvature's sign. |
 | `matches` | `{position, line, energy, residual}` for each named peak. The residual is its calibrated energy less the line's. |
-| `unexplained` | `{position, height, energy}` for each other peak, faint ones included, in order of position. |
+| `unexplained` | `{position, height, energy}` for each other peak, faint ones included, in order of position. A faint peak has no `energy` if the curve isn't rising at its position. |
 | `missing` | `{line, energy, position}` for each strong line with no peak, and where that would be. On a curve, that's where it rises through the line's energy, and it's left out if the curve never does. |
 | `rival` | `{calibration, matches}` for the closest different alignment, if one fits nearly as well. |
 | `drift`, `shift` | Only with `previous`. `drift` is `drifted`, `steady` or `unknown` (see Drift). `shift` is the previous calibration's largest error at a peak that the best alignment names, and is positive if the peaks have moved up. |
@@ -82,11 +82,11 @@ An alignment is two or more matches in order, whose least-squares calibration pu
 A rival has a match that the best doesn't. It fits nearly as well if it trails by less than 0.4, plus 0.1 for each of the best's matches that it gives up.
 
 ## Curves
-With `max_bow`, the calibration is `energy = curvature × position² + scale × position + offset`. Its bow is the curvature times the square of half the distance from your lowest peak to your highest, named or not. That's how far it leaves a straight line across the spectrum.
+With `max_bow`, the calibration is `energy = curvature × position² + scale × position + offset`. Its bow is the curvature times the square of half the distance from your lowest tall peak to your highest, named or not. Every peak is tall unless it's below `min_height`. That's how far it leaves a straight line across the spectrum.
 
-Each alignment gets the least-squares curve among those that bow no more than `max_bow`, and two matches get a straight line. It's only an alignment if that curve rises all the way from your lowest peak to your highest. `loose_end` fits the other matches in the same way, with the same limit on curvature, and `could_be_chance` allows for every curve that you've permitted.
+Each alignment gets the least-squares curve among those that bow no more than `max_bow`, and two matches get a straight line. It's only an alignment if that curve rises all the way from your lowest tall peak to your highest. `loose_end` fits the other matches in the same way, with the same limit on curvature, and `could_be_chance` allows for every curve that you've permitted.
 
-**Choosing `max_bow`.** Send a rich spectrum of known sources with a generous value, such as 3% of its span of energy, and read `bow`. Then use about one and a half times its size. Bow grows with the square of the peaks' span, strays and faint peaks included, so measure it across the widest spectrum that you'll send.
+**Choosing `max_bow`.** Send a rich spectrum of known sources with a generous value, such as 3% of its span of energy, and read `bow`. Then use about one and a half times its size. Bow grows with the square of the tall peaks' span, strays included, so measure it across the widest spectrum that you'll send.
 - If it's too small, the fit is held at the limit, and the summary says that `max_bow` may be too small. That isn't a doubt, but take it seriously, since a curve that's held can lose peaks and be called `drifted` when nothing has moved.
 - If it's far too large, luck fits more easily and the search is slower. Thirty peaks and five strays against 60 lines, with a tolerance of 0.5, take about 20 ms with a `max_bow` of 5, and half a second with 1e9. With many more strays, the search may then be cut short.
 - If the bow is well under the tolerance, leave `max_bow` out.
@@ -104,14 +104,14 @@ When the detector bowed by 20 keV, that last spectrum got a verdict on drift 298
 
 ## Faint peaks
 A peak finder also reports faint bumps, which spoil the verdict. Set `min_height`, and you get the reply that the tall peaks would get alone, except that:
-- each faint peak is listed in `unexplained`, with its energy if there's a calibration. It's never named, even if it sits right on a line, and a strong line there is listed as missing.
+- each faint peak is listed in `unexplained`, with its energy if there's a calibration that's rising there. It's never named, even if it sits right on a line, and a strong line there is listed as missing.
 - the summary's count of peaks includes them, and it says how many were below `min_height`.
 
-So they don't raise the estimate of chance, take a share of the height, make a rival or slow the search. They're checked like any other peaks, and count toward the limit of 100. A simulated germanium spectrum of Cs-137 and Co-60 with ten bumps got a verdict on drift 300 times in 300 with `min_height`, and 18 times without.
+So they don't raise the estimate of chance, take a share of the height, make or remove a rival, limit a curve or slow the search. They're checked like any other peaks, and count toward the limit of 100. A simulated germanium spectrum of Cs-137 and Co-60 with ten bumps got a verdict on drift 300 times in 300 with `min_height`, and 18 times without.
 
-Two safeguards still look at every peak that you send, so there a faint one can change more:
-- **An end that may have moved** (see Drift). A faint peak near a missing strong line, beyond the matches, turns `steady` into `unknown`, as any unexplained peak does.
-- **A curve has to keep to `max_bow`, and rise, all the way out to the faint peaks.** If the tall peaks' own curve doesn't, or the rival's that would be shown, they're searched again among the curves that do. That takes a second search, and can cost matches and the verdict, as a `max_bow` that's too small does. Tall peaks from 100 to 1100 that bow by 10 need a `max_bow` of 20.5 if there's a faint one at 1530. The reply's `bow` is only measured across the tall peaks, so when you choose `max_bow`, multiply it by the square of the whole span over theirs.
+One safeguard still looks at every peak that you send. A faint peak near a missing strong line, beyond the matches, turns `steady` into `unknown`, as any unexplained peak does (see Drift).
+
+**Energies beyond the tall peaks are extrapolated,** and can be much further out than the tolerance, most of all on a curve. `max_bow` doesn't apply out there, and the curve may even turn back. A faint peak at or past the turn has no `energy`.
 
 ## Drift
 A calibration says `drifted` if `previous` misreads one of its named peaks by more than your limit, which is `max_shift` or else the tolerance. Otherwise it says `steady`. A `confirmed` reply has that verdict.
@@ -130,10 +130,10 @@ That rule can't tell a peak that has moved from a stray, so a stray near an unse
 **Proved** of every report, before it's written as JSON:
 - Matches rise in both position and energy, so no line or peak is used twice. That goes for a rival too.
 - The calibration puts each named peak within the tolerance of its line, and so does a rival's. The search checks this of each alignment that it considers, and passes over those that fail.
-- No calibration, a rival's included, bows more than `max_bow`, and each is rising at both the lowest peak and the highest, so it can't turn back between them. That's across all of the peaks, faint ones included. Both are checked of each alignment. The search passes over one that doesn't rise, and panics if a fit ever passes the limit.
+- No calibration, a rival's included, bows more than `max_bow` across the tall peaks, and each is rising at both the lowest of them and the highest, so it can't turn back between them. Both are checked of each alignment. The search passes over one that doesn't rise, and panics if a fit ever passes the limit.
 - A calibration has a curvature exactly when the request has `max_bow`, and `bow` is the best one's across the tall peaks, rounded.
 - A faint peak is never named, in the best alignment or in a rival. `confirmed`, `drifted` and `steady` need three matches of tall peaks, or four with `max_bow`.
-- Faint peaks change nothing in the status, doubts, calibration, `bow`, matches, rival, missing lines or `shift`, and all that they can do to `drift` is turn `steady` into `unknown`. That's only so if the tall peaks' own calibration, and their rival's, keep to `max_bow` and rise out to the faint peaks. Otherwise there's a second search, which can change any of these. It can lose a rival, confirm wrong names, or turn `steady` into `drifted`.
+- Faint peaks change nothing in the status, doubts, calibration, `bow`, matches, rival, missing lines or `shift`, and all that they can do to `drift` is turn `steady` into `unknown`.
 - Each peak, tall or faint, is either named or unexplained. A line is listed as missing exactly when it's strong and has no peak.
 - Every peak and line in the report is one of the request's, is listed once, and has its own name or height. The id is the request's.
 - Each residual is the peak's calibrated energy less its line's, and a rival's use its own calibration.
@@ -141,7 +141,7 @@ That rule can't tell a peak that has moved from a stray, so a stray near an unse
 - With `max_bow`, they never rest on three peaks or three tight clusters. Some four named peaks are all at least 1% of the named peaks' span apart.
 - A report is `confirmed` exactly when it has no doubts, and `ambiguous` exactly when it has a rival.
 - If a search says that it was cut short, the report says so too and isn't `confirmed`.
-- If the search finishes and finds a rival, the report shows it and isn't `confirmed`. Where faint peaks call for a second search, only that one's rival counts. A rival has a match that the best alignment doesn't.
+- If the search finishes and finds a rival, the report shows it and isn't `confirmed`. A rival has a match that the best alignment doesn't.
 - `drifted` and `steady` are only said if there's no doubt but a rival, and both the best alignment and the rival that's shown say so. That the other rivals do is only tested.
 - Given `previous`, a confirmed report says `drifted` exactly when the two calibrations differ at some named peak by more than your limit. Otherwise it says `unknown` if an end may have moved, by the rule above, and `steady` if not. No report says `steady` if an end may have moved.
 - `shift` is the largest difference between the two calibrations at a named peak.
@@ -163,7 +163,7 @@ No proof rules out a panic, which would cost that request its reply.
 - That the search finds the best alignment, and a rival whenever there is one. It's compared with trying every alignment, on 1,500 spectra of up to seven peaks. On about 1,150 with 10 to 40 peaks, it's compared with a plain search that skips only what can't score enough. Those have strays, doublets, combs and repeated patterns. Above 40 peaks, there are only a few examples. Curves are compared in the same ways, on 1,500 small spectra and on 300 with 10 to 30 peaks.
 - That 30 peaks and five strays on a curve, against 60 lines over 3,000 keV, finish with a tolerance of 0.5 and a `max_bow` of 5. In simulations, all of 1,800 did, with errors from a fifth of the tolerance to all of it.
 - That an ambiguous report gives a verdict exactly when every near rival agrees. That's compared with judging every alignment of the small spectra, straight and curved, and with the plain search on 230 straight ones of 10 to 30 peaks.
-- That faint peaks don't slow the first search, and that a second search finds the best alignment that `max_bow` then allows. A second search can take far longer than the first. It's compared with trying every alignment, on 1,500 small spectra. With ten faint peaks added to unrelated ones on a curve, up to 1.7% of trials were confirmed, against 1.5% without them.
+- That faint peaks don't slow the search, and which of them have an energy.
 - That `previous` changes nothing but `drift`, `shift` and the summary.
 - That the search says when it was cut short, and still gives a good alignment for bent or noisy spectra of 50 to 90 lines.
 - That a search which finishes on the quick try would give the same answer with more time.

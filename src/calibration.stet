@@ -21,8 +21,8 @@ pub fn Calibration.energy_at(self, position: F64) -> F64 {
   (@curvature else 0.0) * position * position + @scale * position + @offset
 }
 
-fn Calibration.slope_at(self, position: F64) -> F64 {
-  2.0 * (@curvature else 0.0) * position + @scale
+pub fn Calibration.is_rising_at(self, position: F64) -> Bool {
+  2.0 * (@curvature else 0.0) * position + @scale > 0.0
 }
 
 // Where it rises through that energy, or none if it turns back without reaching it.
@@ -37,7 +37,7 @@ pub fn Calibration.position_of(self, energy: F64) -> F64? {
   if @scale > 0.0 { 2.0 * rise / (slope + @scale) } else { (slope - @scale) / (2.0 * curvature) }
 }
 
-// How far it leaves a straight line, halfway between the request's lowest peak and its highest.
+// How far it leaves a straight line, halfway between the lowest tall peak and the highest.
 pub fn Calibration.bow(self, request: Request) -> F64? {
   (try @curvature) * half_span(request) * half_span(request)
 }
@@ -89,26 +89,16 @@ fn closest_curve(request: Request, pairs: [Pair], limit: F64) -> Calibration {
 }
 
 // It's a curve exactly when the request has `max_bow`, bows no more than that, and is rising at the
-// lowest peak and at the highest, tall or faint. Its slope changes steadily, so it rises between
-// them too.
+// lowest tall peak and at the highest. Its slope changes steadily, so it rises between them too.
 pub spec fn is_allowed(request: Request, fitted: Calibration) -> Bool {
-  lowest_tall = request.peaks.first()?.position else return false
-  highest_tall = request.peaks.last()?.position else return false
-  low = min(lowest_tall, request.faint.first()?.position else lowest_tall)
-  high = max(highest_tall, request.faint.last()?.position else highest_tall)
+  low = request.peaks.first()?.position else return false
+  high = request.peaks.last()?.position else return false
   curvature = fitted.curvature else 0.0
   half = (high - low) / 2.0
   (fitted.curvature is none) == (request.max_bow is none)
     and (if request.max_bow is some(max_bow) { (curvature * half * half).abs() <= max_bow })
     and 2.0 * curvature * low + fitted.scale > 0.0
     and 2.0 * curvature * high + fitted.scale > 0.0
-}
-
-// It bows no more than the request allows, and rises, across all of the peaks, faint ones included.
-pub fn Calibration.suits(self, request: Request) -> Bool {
-  claim if (@curvature is none) == (request.max_bow is none) { result == is_allowed(request, self) }
-
-  @is_within_bow(request) and @is_rising(request)
 }
 
 fn Calibration.is_within_bow(self, request: Request) -> Bool {
@@ -119,11 +109,11 @@ fn Calibration.is_within_bow(self, request: Request) -> Bool {
 
 fn Calibration.is_rising(self, request: Request) -> Bool {
   (low, high) = request.extent()
-  @slope_at(low) > 0.0 and @slope_at(high) > 0.0
+  @is_rising_at(low) and @is_rising_at(high)
 }
 
 // Returns the alignment's least-squares calibration, unless that leaves a peak too far from its
-// line, or turns back among the request's peaks.
+// line, or turns back among the tall peaks.
 pub fn of(request: Request, alignment: Alignment) -> Calibration? {
   claim if result is some(calibration) {
     is_allowed(request, calibration) and every pair in alignment.pairs {

@@ -1,5 +1,4 @@
 // All of the work on a request that's limited by steps. A report is written from what it finds.
-import ./calibration
 import ./chance
 import ./drift { Drift }
 import ./request { Request }
@@ -48,14 +47,7 @@ spec fn says(request: Request, found: Reading?, has_drifted: Bool) -> Bool {
       == has_drifted
 }
 
-// The request allows both of the calibrations that were found, all the way out to its faint peaks.
-pub spec fn are_allowed(request: Request, findings: Findings) -> Bool {
-  (if findings.best is some(best) { calibration.is_allowed(request, best.calibration) })
-    and (if findings.rival is some(rival) { calibration.is_allowed(request, rival.calibration) })
-}
-
-// Faint peaks play no part, unless a curve that would be shown bows too far, or turns back, on its
-// way out to them. Then the tall peaks are searched again, among the curves that don't.
+// Faint peaks play no part.
 pub fn of(request: Request, steps: Int) -> Inquiry {
   claim search.fits(request, result.findings.best) and search.fits(request, result.findings.rival)
   claim if result.findings.rival is not none {
@@ -63,40 +55,19 @@ pub fn of(request: Request, steps: Int) -> Inquiry {
   }
 
   claim is_fair(request, result)
-  claim if search.find(request.without_faint_peaks(), steps) returns first {
-    if are_allowed(request, first) {
-      identical(result.findings, first)
-    } else if first.is_finished {
-      if search.find(request, steps) returns second { identical(result.findings, second) }
-    } else {
-      not result.findings.is_finished
-    }
+  claim if search.find(request.without_faint_peaks(), steps) returns findings {
+    identical(result.findings, findings)
   }
 
   tall = request.without_faint_peaks()
-  first = search.find(tall, steps)
-  if can_be_shown(request, first.best) and can_be_shown(request, first.rival) {
-    return weigh(tall, first, steps)
-  }
-
-  if first.is_finished { return weigh(request, search.find(request, steps), steps) }
-
-  // The steps have run out once, so this only looks for something to show.
-  weigh(request, Findings { ..search.find(request, steps / 10), is_finished: false }, steps)
+  weigh(tall, search.find(tall, steps), steps)
 }
 
 pub proof fn faint_peaks_play_no_part(request: Request, steps: Int) {
-  claim if search.find(request.without_faint_peaks(), steps) returns first
-      and are_allowed(request, first)
-      and of(request, steps) returns found
+  claim if of(request, steps) returns found
       and of(request.without_faint_peaks(), steps) returns alone {
     identical(found, alone)
   }
-}
-
-fn can_be_shown(request: Request, found: Reading?) -> Bool {
-  reading = found else return true
-  reading.calibration.suits(request)
 }
 
 fn weigh(request: Request, findings: Findings, steps: Int) -> Inquiry {

@@ -172,8 +172,7 @@ data Fitted { curvature: F64, scale: F64, offset: F64, errors: List<F64> }
 
 fn max_curvature(request: Request) -> F64 {
   max_bow = request.max_bow else return 0.0
-  positions = (request.peaks + request.faint).map(peak => F64(peak.position)).sorted()
-  width = positions[positions.size - 1] - positions[0]
+  width = request.peaks[request.peaks.size - 1].position - request.peaks[0].position
   4.0 * max_bow / width.powi(2)
 }
 
@@ -214,8 +213,7 @@ fn fit(request: Request, pairs: [(Int, Int)]) -> Fitted {
 fn score(request: Request, pairs: [(Int, Int)]) -> Scored? {
   Fitted { curvature, scale, offset, errors } = fit(request, pairs)
   if errors.any(error => error.abs() > 1.0) { return none }
-  all_peaks = request.peaks + request.faint
-  if all_peaks.any(peak => 2.0 * curvature * peak.position + scale <= 0.0) { return none }
+  if request.peaks.any(peak => 2.0 * curvature * peak.position + scale <= 0.0) { return none }
 
   height = pairs.sum(((p, _)) => request.peaks[p].height) / request.peaks.sum(peak => peak.height)
   intensity =

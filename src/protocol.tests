@@ -213,7 +213,7 @@ test "if every peak is faint, there's no calibration" {
   expect answer.missing == four.map(energy => report.Missing { line: "x", energy, position: none })
 }
 
-test "a faint peak at the end of the range gets a finite energy, from a curve that reaches it" {
+test "a faint peak at the end of the range gets a finite energy, if the curve rises there" {
   (positions, energies) = (extremes[each(0..4)], extremes[each(0..4)])
   (tolerance, max_bow) = (each(0.000001, 1.0, 1e9), each(0.000001, 1.0, 1e9))
   faint = each(-999_999_999.9, 999_999_999.9)
@@ -224,7 +224,8 @@ test "a faint peak at the end of the range gets a finite energy, from a curve th
   })
 
   expect answer.matches.size + answer.unexplained.size == positions.size + 1
-  expect answer.unexplained.any(stray => stray.position == faint and stray.energy is not none)
   fitted = answer.calibration else panic("any two peaks fit")
-  expect fitted.curvature is some(curvature) and 2.0 * curvature * faint + fitted.scale > 0.0
+  curvature = fitted.curvature else panic("it's a curve")
+  bump = answer.unexplained.first_where(stray => stray.position == faint) else panic("it's listed")
+  expect (bump.energy is not none) == (2.0 * curvature * faint + fitted.scale > 0.0)
 }

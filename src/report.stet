@@ -14,7 +14,7 @@ part report_lemmas
 pub data Match is Json { position: F64, line: Text, energy: F64, residual: F64 }
 
 // Where there's a calibration, these two say what energy the peak has, and where the line would be.
-// A curve that turns back may never reach the line.
+// A curve may turn back before it reaches a faint peak, or the line.
 pub data Unexplained is Json { position: F64, height: F64, energy: F64? }
 pub data Missing is Json { line: Text, energy: F64, position: F64? }
 
@@ -260,17 +260,7 @@ pub fn of(request: Request, steps: Int = search.default_steps) -> Report {
 
   claim (result.status == :ambiguous) == (result.rival is not none)
   claim (result.status == :confirmed) == result.doubts.is_empty()
-  claim if search.find(request.without_faint_peaks(), steps) returns first {
-    if inquiry.are_allowed(request, first) {
-      tells_of(result, first)
-    } else if first.is_finished {
-      if search.find(request, steps) returns second { tells_of(result, second) }
-    } else {
-      result.doubts.has(:search_unfinished)
-    }
-  }
-
-  claim if request.faint.is_empty() and search.find(request, steps) returns findings {
+  claim if search.find(request.without_faint_peaks(), steps) returns findings {
     tells_of(result, findings)
   }
 
@@ -435,9 +425,7 @@ fn write_up(request: Request, found: Inquiry) -> Report {
 
   for doubt in doubts { summary.add(" {verdict.explain(doubt, found.evidence)}") }
   if rival is not none and judged != :unknown { summary.add(" The readings agree on drift.") }
-  tall = request.without_faint_peaks()
-  if fitted is some(current)
-      and (current.is_held_at_limit(tall) or current.is_held_at_limit(request)) {
+  if fitted is some(current) and current.is_held_at_limit(request) {
     summary.add(" The curve was held at its limit, so max_bow may be too small.")
   }
 
@@ -449,7 +437,7 @@ fn write_up(request: Request, found: Inquiry) -> Report {
     drift: movement,
     shift: shift.map(rounded),
     calibration: fitted,
-    bow: fitted?.bow(tall).map(rounded),
+    bow: fitted?.bow(request).map(rounded),
     matches,
     unexplained,
     missing,
@@ -543,7 +531,11 @@ fn unexplained_peaks(
     .map(peak => Unexplained {
       position: peak.position,
       height: peak.height,
-      energy: fitted.map(calibration => rounded(calibration.energy_at(peak.position))),
+      energy: if fitted is some(current) and current.is_rising_at(peak.position) {
+        rounded(current.energy_at(peak.position))
+      } else {
+        none
+      },
     })
 }
 

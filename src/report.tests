@@ -802,9 +802,10 @@ test "a sodium iodide spectrum needs its curve" {
   expect straight.status == :ambiguous and straight.matches.size == 4 and straight.bow is none
 }
 
-test "no calibration bows more than is allowed, or turns back among the peaks" (seed: u64) {
-  request = samples.crowded_and_bent(seed)
-  report = of(each(request, samples.dimmed(request, seed)))
+test "no calibration bows more than is allowed, or turns back among the tall peaks" (seed: u64) {
+  whole = samples.crowded_and_bent(seed)
+  request = each(whole, samples.dimmed(whole, seed))
+  report = of(request)
   for fitted in [report.calibration, report.rival?.calibration].filter_map(found => found) {
     (low, high) = (request.peaks[0].position, request.peaks[request.peaks.size - 1].position)
     energies = List.filled_by(101, i => fitted.energy_at(low + (high - low) * F64(i) / 100.0))
@@ -816,16 +817,6 @@ test "no calibration bows more than is allowed, or turns back among the peaks" (
 
 fn with_faint(request: Request, positions: [F64]) -> Request {
   Request { ..request, faint: positions.map(position => Peak { position, height: 5.0 }) }
-}
-
-// Whether the report's curves keep to `max_bow`, and rise, across these peaks.
-fn reaches(report: Report, peaks: [Peak], max_bow: F64) -> Bool {
-  [report.calibration, report.rival?.calibration].filter_map(found => found).all(fitted => {
-    curvature = fitted.curvature else 0.0
-    half = (peaks[peaks.size - 1].position - peaks[0].position) / 2.0
-    curvature.abs() * half * half <= max_bow
-      and peaks.all(peak => 2.0 * curvature * peak.position + fitted.scale > 0.0)
-  })
 }
 
 test "the report is the tall peaks' own, with the faint ones listed" {
@@ -879,22 +870,23 @@ test "a faint peak beyond the others doesn't widen the bow that's reported" {
   expect not report.summary.contains("too small")
 }
 
-test "but a curve is held to max_bow all the way out to it, and the summary says so" {
-  // Either way, half of the span is 715.
-  report = of(with_faint(curved(bowed_peaks, bowed_lines, 20.0), [each(1530.0, -330.0)]))
-  expect report.status == :confirmed and report.matches.size == 5
-  expect report.calibration?.curvature is some(curvature)
-    and (curvature * 715.0 * 715.0).is_near(20.0, 1e-9)
-  expect report.bow == 9.780429 and report.summary.contains("max_bow may be too small")
+test "nor does it hold the curve to max_bow" {
+  (faint, energy) = each((2100.0, 2276.4), (-330.0, -325.644))
+  report = of(with_faint(curved(bowed_peaks, bowed_lines), [faint]))
+  expect report.status == :confirmed and report.matches.size == 5 and report.bow == 10.0
+  expect report.unexplained == [Unexplained { position: faint, height: 5.0, energy }]
+  expect not report.summary.contains("max_bow")
 }
 
-test "a curve that turns back before a faint peak isn't the calibration" {
-  request = curved(bowed_peaks, [96.0, 225.0, 400.0, 504.0, 616.0], 1000.0)
-  report = of(with_faint(request, [1200.0]))
-  expect report.status == :confirmed and is_curve(report.calibration, -0.0004, 1.0, 0.0)
-
-  beyond = of(with_faint(request, [1400.0]))
-  expect beyond.status != :confirmed and not is_curve(beyond.calibration, -0.0004, 1.0, 0.0)
+test "a faint peak has no energy beyond where the curve turns back" {
+  // It turns at 1,250, or in a mirror at -1,250.
+  sign = each(1.0, -1.0)
+  energies = [96.0, 225.0, 400.0, 504.0, 616.0].map(y => sign * y)
+  request = curved(bowed_peaks.map(x => sign * x), energies, 200.0)
+  report = of(with_faint(request, [sign * 1200.0, sign * 1400.0].sorted()))
+  expect report.status == :confirmed and report.matches.size == 5 and report.bow == sign * -100.0
+  expect report.unexplained.sorted_by(stray => stray.position.abs()).map(stray => stray.energy)
+    == [some(sign * 624.0), none]
 }
 
 test "with faint peaks too, a report is finished only if more steps would change nothing" {
@@ -906,18 +898,16 @@ test "with faint peaks too, a report is finished only if more steps would change
   }
 }
 
-test "a search that was cut short still shows a curve that reaches the faint peaks" {
+test "a faint peak doesn't change what a search that was cut short shows" {
   set_time_limit(120s)
 
-  // It bows by 4, so the tall peaks' own curve is held at the limit, and is too bent for the rest.
+  // It bows by 4, so the curve is held at the limit.
   positions = List.filled_by(60, i => 50.0 * F64(i) + 30.0 + 15.0 * F64(i * i).sin())
   energies = positions.map(position => position + 4.0 * (position / 1500.0 - 1.0).powi(2))
   request = Request { ..curved(positions, energies, 2.5), tolerance: 0.5 }
   (alone, report) = (of(request, 20_000_000), of(with_faint(request, [3050.0]), 20_000_000))
-  peaks = request.peaks + [Peak { position: 3050.0, height: 5.0 }]
-  expect alone.doubts.has(:search_unfinished) and not reaches(alone, peaks, 2.5)
-  expect report.doubts.has(:search_unfinished) and reaches(report, peaks, 2.5)
-  expect report.matches.size >= 30
+  expect report.doubts.has(:search_unfinished) and report.matches.size >= 30
+  expect Report { ..report, unexplained: alone.unexplained, summary: alone.summary } == alone
 }
 
 test "a faint peak costs a steady just where any other unexplained peak would" {

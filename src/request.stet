@@ -69,13 +69,11 @@ pub data Request {
       every i in 0..j { lines[i].energy < lines[j].energy }
     })
 
-// The positions of the lowest peak and the highest, whether they're tall or faint.
+// The positions of the lowest tall peak and the highest.
 pub fn Request.extent(self) -> (F64, F64) {
   require not @peaks.is_empty()
 
-  (low, high) = (@peaks[0].position, @peaks[@peaks.size - 1].position)
-  if @faint.is_empty() { return (low, high) }
-  (min(low, @faint[0].position), max(high, @faint[@faint.size - 1].position))
+  (@peaks[0].position, @peaks[@peaks.size - 1].position)
 }
 
 pub fn Request.without_faint_peaks(self) -> Request { Request { ..self, faint: [] } }

@@ -96,7 +96,7 @@ test "a rival is reported exactly when trying them all finds one" {
   expect rivals > 200 and clear_wins > 200
 }
 
-test "a search whose curves have to reach faint peaks finds what trying them all does" {
+test "with faint peaks too, a curved search finds what trying them all does" {
   for seed in 0..1500 {
     request = samples.dimmed(crowded(seed, true), u64(seed))
     (findings, all) = (find(request), model.alignments(request))

@@ -71,20 +71,34 @@ def largest_curved_request_is_solved():
     assert len(reply["matches"]) == len(reply["missing"]) == len(reply["rival"]["matches"]) == 100
 
 
+# Rule 11, for a previous scale of 0.37 and offset of 3, and a limit of 0.5.
+def top_may_have_moved(reply):
+    top = reply["matches"][-1]
+    return any(
+        0.5 < abs(0.37 * peak["position"] + 3 - line["energy"]) <= 0.03 * line["energy"]
+        for peak in reply["unexplained"] if peak["position"] > top["position"]
+        for line in reply["missing"] if line["energy"] > top["energy"]
+    )
+
+
 def faint_peaks_do_not_slow_the_search():
-    # If they were searched, 70 strays or more would use up the steps.
-    for tall, curve in [(8, {}), (30, {}), (30, {"max_bow": 5})]:
+    # If they were searched, 40 strays or more would use up the steps.
+    for tall, curve in [(8, {}), (30, {}), (30, {"max_bow": 5}), (60, {"max_bow": 5})]:
         request = {**spectrum(200, tall, 0, name='"' * 48), **curve, "min_height": 1}
         request["previous"] = {"scale": 0.37, "offset": 3}
-        positions = [peak["position"] for peak in request["peaks"]]
+        lowest = min(peak["position"] for peak in request["peaks"])
+
+        # They reach twice as far as the lines do.
         faint = [
-            {"position": random.uniform(min(positions), max(positions)), "height": random.random()}
+            {"position": random.uniform(lowest, 16000), "height": random.random()}
             for _ in range(100 - tall)
         ]
         alone = ask(request)
         reply = ask({**request, "peaks": faint + request["peaks"]}, padded_to=65507)
         assert len(reply["matches"]) == tall and "search_unfinished" not in reply["doubts"], reply
         assert len(reply["unexplained"]) == 100 - tall
+        if alone["drift"] == "steady" and top_may_have_moved(reply):
+            alone["drift"] = "unknown"
         assert {**alone, **{key: reply[key] for key in ["unexplained", "summary"]}} == reply
 
 
