@@ -960,3 +960,63 @@ test "nor does it remove a rival" {
   expect report.status == :ambiguous and report.drift == :unknown
   expect report.rival.map(rival => rival.matches[0].energy) == 136.47
 }
+
+// Without an offset, the previous curve is within 0.021 of all four lines.
+fn slightly_curved(offset: F64 = 0.0) -> Request {
+  Request {
+    ..samples.plain([119.0, 1316.4, 2324.8, 2637.2], [59.54, 661.66, 1173.23, 1332.49], 4.0),
+    previous: Previous { scale: 0.5, offset, curvature: 2e-6, max_shift: 1.0 },
+  }
+}
+
+test "a previous curve that still fits isn't condemned by a straight line" {
+  report = of(slightly_curved())
+  expect report.status == :confirmed and report.matches.size == 4
+  expect report.drift == :unknown and report.shift == -2.038642
+  expect report.summary
+    == "Can't tell whether the detector has drifted. The previous calibration still fits. "
+      + "It's curved, so try max_bow. Named 4 of 4 peaks, with 0 strong lines missing."
+}
+
+test "it's steady with max_bow, and has drifted if it no longer fits" {
+  bowed = of(Request { ..slightly_curved(), max_bow: 5.0 })
+  expect bowed.status == :confirmed and bowed.matches.size == 4 and bowed.drift == :steady
+  moved = of(slightly_curved(1.5))
+  expect moved.status == :confirmed and moved.matches.size == 4
+  expect moved.drift == :drifted and moved.shift == 2.667324
+  expect not bowed.summary.contains("still fits") and not moved.summary.contains("still fits")
+}
+
+test "nor is it condemned by an alignment that misnames a peak" {
+  straight = Request {
+    ..samples.plain([243.8, 272.5, 1777.1, 2871.9, 3594.6], five_lines, 4.0),
+    previous: Previous { scale: 0.5, offset: 0.0, curvature: 3e-6 },
+  }
+
+  (request, shift, advice) = each(
+    (steady_curve(11.0), 15.112233, "try a larger max_bow"),
+    (straight, 14.590767, "try max_bow"),
+  )
+  report = of(request)
+  expect report.status == :confirmed and report.matches.size == 4
+  expect report.drift == :unknown and report.shift == shift
+  expect report.summary.contains("still fits") and report.summary.contains(advice)
+}
+
+test "nor by readings that agree" {
+  request = slightly_curved()
+  report = of(Request { ..request, lines: request.lines + [Line { name: "x", energy: 1332.6 }] })
+  expect report.doubts == [:rival] and report.drift == :unknown
+  expect report.summary.contains("still fits") and not report.summary.contains("agree")
+}
+
+test "to still fit, it has to be within both the limit and the tolerance" {
+  previous = each(
+    Previous { scale: 1.002, offset: 0.0 },
+    Previous { scale: 1.0, offset: 2.0, max_shift: 1.5 },
+    Previous { scale: 1.0, offset: 0.5, max_shift: 0.25 },
+  )
+  energies = [100.0, 250.0, 500.0, 900.0]
+  report = of(Request { ..samples.plain(energies, energies), previous })
+  expect report.status == :confirmed and report.drift == :drifted
+}
