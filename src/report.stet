@@ -4,6 +4,7 @@ import ./calibration { Calibration }
 import ./chance
 import ./drift { Drift }
 import ./inquiry { Inquiry }
+import ./pairing
 import ./request { Label, Number, Previous, Request, Tolerance }
 import ./search { Findings, Reading }
 import ./verdict { Doubt, Status }
@@ -318,6 +319,10 @@ pub fn of(request: Request, steps: Int = search.default_steps) -> Report {
       and if result.rival is some(rival) {
         has_moved(request, previous, rival.matches, rival.calibration) == has_drifted
       }
+  }
+
+  claim if request.previous is some(previous) and result.drift is some(:drifted) {
+    not pairing.can_pair(request, previous, result.matches.size)
   }
 
   claim if request.previous is some(previous) and result.drift is some(:steady) {

@@ -1020,3 +1020,24 @@ test "to still fit, it has to be within both the limit and the tolerance" {
   report = of(Request { ..samples.plain(energies, energies), previous })
   expect report.status == :confirmed and report.drift == :drifted
 }
+
+test "a curved detector that hasn't moved is never called drifted, however it's fitted" {
+  var rng = random.new(16), confirmed = 0
+  (max_bow, limit): (Tolerance?, F64) = (each(none, some(0.3), some(10.0)), each(0.2, 0.5, 1.0))
+  for _ in 0..200 {
+    // It bows by up to three tolerances, and its noise is within the limit.
+    previous = Previous { scale: 0.5, offset: 2.0, curvature: 1.5e-6 * (rng.float() - 0.5) }
+    positions = scattered(edit rng, rng.between(3, 8), 4000.0)
+    energies = positions.map(x => previous.energy_at(x) + 1.9 * limit * (rng.float() - 0.5))
+    report = of(Request {
+      ..samples.plain(positions, (energies + scattered(edit rng, 2, 2000.0)).sorted()),
+      max_bow,
+      previous: Previous { ..previous, max_shift: limit },
+    })
+
+    expect report.drift != :drifted
+    if report.status == :confirmed { confirmed += 1 }
+  }
+
+  expect confirmed >= 50
+}
