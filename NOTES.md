@@ -11,7 +11,7 @@ None.
 5. Every peak that I sent is either named or listed as unexplained, and every strong line is either matched or listed as missing. Nothing is listed that I didn't send, or twice, or under another's name.
 6. The calibration that I'm given puts each named peak within my tolerance of its line.
 7. I'm told `drifted` or `steady` only if there's no doubt but a rival, and no alignment that fits nearly as well says otherwise.
-8. A confirmed reply says `drifted` exactly when my previous calibration misreads a named peak by more than my limit. After any `steady`, that calibration still puts each named peak within my limit plus the tolerance of its line.
+8. A confirmed reply says `drifted` exactly when my previous calibration misreads a named peak by more than my limit, except under rule 17. After any `steady`, that calibration still puts each named peak within my limit plus the tolerance of its line.
 9. A valid request is never refused as invalid, and every field that I send counts.
 10. A sender whose address isn't in 127.0.0.0/8, or ::1, never gets more than three times the bytes that it sent.
 11. I'm never told `steady` if an unexplained peak and a missing strong line lie beyond the same end of the matches, and my previous calibration puts them further apart than my limit, but within 3% of the size of the line's energy.
@@ -20,6 +20,7 @@ None.
 14. A faint peak is never named, in the best alignment or in a rival.
 15. Faint peaks never make up the number of matches that a confirmed calibration or a drift verdict needs.
 16. Faint peaks never change the status, doubts, calibration, `bow`, matches, rival, missing lines or `shift`. All that they can do to `drift` is turn `steady` into `unknown`, under rule 11.
+17. I'm never told `drifted` if my previous calibration pairs at least as many peaks as are named. It *pairs* tall peaks with lines if they're in order and one to one, and it puts each peak within both my limit and the tolerance of its line.
 
 ## Other rules that a user would notice
 The owner has decided these:
@@ -52,4 +53,5 @@ And these follow from the design:
 - A datagram gets no reply if it doesn't begin with `{` (after any whitespace), or if it begins with `{"status":`, as replies do. Nor does a remote one that's too short even for `needs_padding`.
 - A search that's cut short can still name nothing, if it never came near an alignment. What it does name may be wrong.
 - If several lines may have moved, the summary names the lowest with a tall peak near it, or else the lowest with a faint one. It names one only where that has cost a `steady`.
+- The summary says that the previous calibration still fits only where that has cost a `drifted`. That calibration is curved if its `curvature` isn't 0, however small it is.
 - A request gets the same report every time. A long search that hasn't ended 10 seconds after it began to wait gets `busy` instead. Judging many rivals for drift can make a search a long one.

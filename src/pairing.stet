@@ -1,6 +1,7 @@
 // Judges the previous calibration against the lines themselves, since a new fit can be the one
 // that's wrong.
-import ./alignment { Pair }
+import ./alignment { Alignment, Pair }
+import ./chain
 import ./drift
 import ./request { Previous, Request }
 
@@ -12,20 +13,46 @@ spec fn is_near(request: Request, previous: Previous, pair: Pair) -> Bool {
   miss <= request.tolerance and miss <= (previous.max_shift else request.tolerance)
 }
 
-// In order, and so one to one.
-spec fn is_in_order(pairs: [Pair]) -> Bool {
-  every j in 0..pairs.size {
-    every i in 0..j {
-      pairs[i].peak < pairs[j].peak and pairs[i].line < pairs[j].line
-    }
-  }
-}
-
 // The previous calibration can pair at least this many tall peaks with lines.
 pub spec fn can_pair(request: Request, previous: Previous, count: Int) -> Bool {
   any pairs: List<Pair> {
     pairs.size >= count
-      and is_in_order(pairs)
+      and chain.is_in_order(pairs)
       and every pair in pairs { is_near(request, previous, pair) }
   }
+}
+
+// Whether the previous calibration fits too well for the best alignment to condemn it.
+pub fn still_fits(request: Request, previous: Previous, best: Alignment) -> Bool {
+  claim result == can_pair(request, previous, best.pairs.size)
+
+  chain.longest(near_pairs(request, previous)) >= best.pairs.size
+}
+
+fn near_pairs(request: Request, previous: Previous) -> List<Pair> {
+  claim chain.is_listed(result)
+  claim every pair: Pair { result.has(pair) == is_near(request, previous, pair) }
+
+  reach = min(request.tolerance, previous.max_shift else request.tolerance)
+  var near = List<Pair>()
+  for peak, measured in request.peaks {
+    invariant chain.is_listed(near)
+    invariant every pair: Pair {
+      near.has(pair) == (pair.peak < peak and is_near(request, previous, pair))
+    }
+
+    energy = previous.energy_at(measured.position)
+    for line in reverse 0..request.lines.size {
+      invariant chain.is_listed(near)
+      invariant every pair: Pair {
+        near.has(pair)
+          == ((pair.peak < peak or (pair.peak == peak and pair.line >= line))
+            and is_near(request, previous, pair))
+      }
+
+      if (energy - request.lines[line].energy).abs() <= reach { near.push(Pair { peak, line }) }
+    }
+  }
+
+  near
 }

@@ -302,7 +302,11 @@ pub fn of(request: Request, steps: Int = search.default_steps) -> Report {
     result.calibration is some(fitted)
       and result.drift
         == if has_moved(request, previous, result.matches, fitted) {
-          Drift.drifted
+          if pairing.can_pair(request, previous, result.matches.size) {
+            Drift.unknown
+          } else {
+            Drift.drifted
+          }
         } else if any absent in result.missing {
           may_have_moved(request, previous, result.matches, result.unexplained, absent)
         } {
@@ -410,11 +414,27 @@ fn write_up(request: Request, found: Inquiry) -> Report {
     none
   }
 
-  judged = if suspect is none { found.drift else :unknown } else { Drift.unknown }
+  still_fits = request.previous is some(previous)
+    and found.drift == :drifted
+    and best is some(reading)
+    and pairing.still_fits(request, previous, reading.alignment)
+
+  judged = if suspect is none and not still_fits {
+    found.drift else :unknown
+  } else {
+    Drift.unknown
+  }
+
   movement = request.previous.map(_ => judged)
   var summary = if movement is some(known) { "{known.explanation} " } else { "" }
   if suspect is some(absent) {
     summary.add("The line {absent.line} at {absent.energy} may have moved. ")
+  }
+
+  if still_fits { summary.add("The previous calibration still fits. ") }
+  if still_fits and request.previous?.curvature != 0.0 {
+    advice = if request.max_bow is none { "max_bow" } else { "a larger max_bow" }
+    summary.add("It's curved, so try {advice}. ")
   }
 
   peak_count = request.peaks.size + request.faint.size
