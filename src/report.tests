@@ -1041,3 +1041,31 @@ test "a curved detector that hasn't moved is never called drifted, however it's 
 
   expect confirmed >= 50
 }
+
+// At half a keV to a channel, the three tallest peaks are on the three highest lines.
+fn tall_and_strays(scale: F64) -> Request {
+  peaks = [
+    (332.72, 16063.0),
+    (782.12, 8486.0),
+    (1675.77, 8327.0),
+    (2027.49, 1473.0),
+    (3040.57, 427.0),
+    (4917.54, 911.0),
+    (5044.33, 423.0),
+  ]
+  lines = [(88.03, 3.6), (165.86, 80.0), (391.7, 65.0), (834.85, 100.0)]
+  Request {
+    peaks: peaks.map(((position, height)) => Peak { position, height }),
+    lines: lines.map(((energy, intensity)) => Line { name: "{energy}", energy, intensity }),
+    tolerance: 4.0,
+    previous: Previous { scale, offset: 0.0 },
+  }
+}
+
+test "small strays don't outvote the three tallest peaks" {
+  (report, moved) = (of(tall_and_strays(0.5)), of(tall_and_strays(0.51)))
+  expect report.status == :confirmed and report.matches.size == 4
+  expect report.drift == :unknown and report.shift == 1687.006926
+  expect report.summary.contains("still fits") and not report.summary.contains("max_bow")
+  expect moved.status == :confirmed and moved.matches == report.matches and moved.drift == :drifted
+}
