@@ -6,7 +6,7 @@ import ./drift
 import ./request { Previous, Request }
 
 // The previous calibration puts this tall peak within both the limit and the tolerance of the line.
-spec fn is_near(request: Request, previous: Previous, pair: Pair) -> Bool {
+pub spec fn is_near(request: Request, previous: Previous, pair: Pair) -> Bool {
   peak = request.peaks.get(pair.peak) else return false
   line = request.lines.get(pair.line) else return false
   miss = (drift.old_energy(previous, peak.position) - line.energy).abs()
@@ -20,6 +20,14 @@ pub spec fn can_pair(request: Request, previous: Previous, count: Int) -> Bool {
       and chain.is_in_order(pairs)
       and every pair in pairs { is_near(request, previous, pair) }
   }
+}
+
+// Fewer than three tall peaks are taller. Of equal heights, the lower position counts as taller.
+pub spec fn is_among_tallest(request: Request, index: Size) -> Bool {
+  peak = request.peaks.get(index) else return false
+  request.peaks.count(other => {
+    other.height > peak.height or (other.height == peak.height and other.position < peak.position)
+  }) < 3
 }
 
 // Whether the previous calibration fits too well for the best alignment to condemn it.

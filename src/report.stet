@@ -1,6 +1,8 @@
 // The answer to a valid request.
 import json { Json }
+import ./alignment { Pair }
 import ./calibration { Calibration }
+import ./chain
 import ./chance
 import ./drift { Drift }
 import ./inquiry { Inquiry }
@@ -178,6 +180,25 @@ spec fn has_moved(
   }
 }
 
+spec fn is_a_match(request: Request, matches: [Match], pair: Pair) -> Bool {
+  peak = request.peaks.get(pair.peak) else return false
+  line = request.lines.get(pair.line) else return false
+  any named in matches {
+    named.position == peak.position and named.energy == line.energy
+  }
+}
+
+// The previous calibration can pair the three tallest peaks, and none of those pairs is a match.
+spec fn outvotes_tallest(request: Request, previous: Previous, matches: [Match]) -> Bool {
+  any pairs: List<Pair> {
+    pairs.size >= 3 and chain.is_in_order(pairs) and every pair in pairs {
+      pairing.is_near(request, previous, pair)
+        and pairing.is_among_tallest(request, pair.peak)
+        and not is_a_match(request, matches, pair)
+    }
+  }
+}
+
 // A strong line and an unexplained peak lie beyond the same end of the matches, and the previous
 // calibration puts them further apart than the request allows, but within 3% of the line's energy.
 spec fn may_have_moved(
@@ -327,6 +348,7 @@ pub fn of(request: Request, steps: Int = search.default_steps) -> Report {
 
   claim if request.previous is some(previous) and result.drift is some(:drifted) {
     not pairing.can_pair(request, previous, result.matches.size)
+      and not outvotes_tallest(request, previous, result.matches)
   }
 
   claim if request.previous is some(previous) and result.drift is some(:steady) {

@@ -1069,3 +1069,25 @@ test "small strays don't outvote the three tallest peaks" {
   expect report.summary.contains("still fits") and not report.summary.contains("max_bow")
   expect moved.status == :confirmed and moved.matches == report.matches and moved.drift == :drifted
 }
+
+test "a detector isn't called drifted if its three tallest peaks are in place, and strays line up" {
+  var rng = random.new(17), outvoted = 0
+  (strays, scale) = (each(4..=7), each(0.3, 1.7))
+  for _ in 0..50 {
+    energies = scattered(edit rng, 8, 2000.0)
+    tallest = rng.sample(energies, 3).map(energy => Peak {
+      position: energy + rng.float() - 0.5,
+      height: 101.0 + 1000.0 * rng.float(),
+    })
+
+    // They're an image of the lines, so they make the best alignment.
+    small = rng.sample(energies, strays)
+      .map(energy => Peak { position: scale * energy + 2100.0, height: 100.0 * rng.float() })
+    peaks = (tallest + small).sorted_by(peak => peak.position)
+    report = of(Request { ..monitored([], energies), peaks })
+    expect report.drift != :drifted
+    if report.status == :confirmed and report.matches[0].position > 2100.0 { outvoted += 1 }
+  }
+
+  expect outvoted >= 25
+}
