@@ -1,7 +1,7 @@
 # Notes
 
 ## Open questions about the spec
-None.
+- **Under rule 18, what if the three tallest peaks can be paired in more than one way?** That happens when one is near two close lines. For now, any one way that shares no match with the best alignment is enough, even if another way shares one. That errs toward `unknown`.
 
 ## Rules that must always hold
 1. No reference line is given to two peaks, and no peak gets two lines.
@@ -11,7 +11,7 @@ None.
 5. Every peak that I sent is either named or listed as unexplained, and every strong line is either matched or listed as missing. Nothing is listed that I didn't send, or twice, or under another's name.
 6. The calibration that I'm given puts each named peak within my tolerance of its line.
 7. I'm told `drifted` or `steady` only if there's no doubt but a rival, and no alignment that fits nearly as well says otherwise.
-8. A confirmed reply says `drifted` exactly when my previous calibration misreads a named peak by more than my limit, except under rule 17. After any `steady`, that calibration still puts each named peak within my limit plus the tolerance of its line.
+8. A confirmed reply says `drifted` exactly when my previous calibration misreads a named peak by more than my limit, except under rules 17 and 18. After any `steady`, that calibration still puts each named peak within my limit plus the tolerance of its line.
 9. A valid request is never refused as invalid, and every field that I send counts.
 10. A sender whose address isn't in 127.0.0.0/8, or ::1, never gets more than three times the bytes that it sent.
 11. I'm never told `steady` if an unexplained peak and a missing strong line lie beyond the same end of the matches, and my previous calibration puts them further apart than my limit, but within 3% of the size of the line's energy.
@@ -21,6 +21,7 @@ None.
 15. Faint peaks never make up the number of matches that a confirmed calibration or a drift verdict needs.
 16. Faint peaks never change the status, doubts, calibration, `bow`, matches, rival, missing lines or `shift`. All that they can do to `drift` is turn `steady` into `unknown`, under rule 11.
 17. I'm never told `drifted` if my previous calibration pairs at least as many peaks as are named. It *pairs* tall peaks with lines if they're in order and one to one, and it puts each peak within both my limit and the tolerance of its line.
+18. Nor am I if it can pair the three tallest peaks, and none of those three pairs is a match of the best alignment. Of equal heights, the lower position counts as taller.
 
 ## Other rules that a user would notice
 The owner has decided these:

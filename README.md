@@ -118,7 +118,9 @@ A calibration says `drifted` if `previous` misreads one of its named peaks by mo
 
 If `rival` is the only doubt, the best alignment and every rival that fits nearly as well are judged, each by its own calibration at its own peaks. That's all of them, and not just the one that's shown. If they all say the same, that's the verdict, and the summary says that the readings agree. It's `unknown` if they don't, or if the limit on work is reached first, which can happen once some 15 peaks each have a choice of lines. With any other doubt, it's `unknown`.
 
-`drifted` becomes `unknown` if the previous calibration still fits, even where the rivals agree. Say that `previous` *pairs* tall peaks with lines if they're in order and one to one, and it puts each peak within both your limit and the tolerance of its line. It still fits if it can pair at least as many peaks as are named.
+`drifted` becomes `unknown` if the previous calibration still fits, even where the rivals agree. Say that `previous` *pairs* tall peaks with lines if they're in order and one to one, and it puts each peak within both your limit and the tolerance of its line. It still fits if:
+- it can pair at least as many peaks as are named, or
+- it can pair the three tallest peaks, and none of those three pairs is a match of the best alignment. Of equal heights, the lower position counts as taller.
 
 That changes only `drift` and the summary, which says that the previous calibration still fits. If that's curved, the summary also suggests `max_bow`, or a larger one. **The names may then be wrong, even if they're `confirmed`,** and so may the new calibration and `shift`. So don't replace your calibration on the strength of that reply.
 
@@ -147,7 +149,7 @@ That rule can't tell a peak that has moved from a stray, so a stray near an unse
 - If a search says that it was cut short, the report says so too and isn't `confirmed`.
 - If the search finishes and finds a rival, the report shows it and isn't `confirmed`. A rival has a match that the best alignment doesn't.
 - `drifted` and `steady` are only said if there's no doubt but a rival, and both the best alignment and the rival that's shown say so. That the other rivals do is only tested.
-- No report says `drifted` if there's any way for `previous` to pair as many peaks as are named, or `steady` if an end may have moved (see Drift).
+- No report says `drifted` if there's any way for `previous` to pair as many peaks as are named, or to pair the three tallest without using a match of the best alignment. None says `steady` if an end may have moved (see Drift).
 - Given `previous`, a confirmed report says `drifted` if the two calibrations differ at some named peak by more than your limit, and `steady` if they don't. It says `unknown` exactly when the previous calibration still fits in the first case, or an end may have moved in the second.
 - `shift` is the largest difference between the two calibrations at a named peak.
 - After `steady`, the previous calibration puts each named peak within your limit plus the tolerance of its line, give or take a millionth of that sum. It may be further out at peaks that aren't named (see Drift).

@@ -30,11 +30,31 @@ pub spec fn is_among_tallest(request: Request, index: Size) -> Bool {
   }) < 3
 }
 
+// It can pair the three tallest peaks, and none of those pairs is in `best`.
+pub spec fn can_pair_tallest(request: Request, previous: Previous, best: [Pair]) -> Bool {
+  any pairs: List<Pair> {
+    pairs.size >= 3 and chain.is_in_order(pairs) and every pair in pairs {
+      is_near(request, previous, pair)
+        and is_among_tallest(request, pair.peak)
+        and not best.has(pair)
+    }
+  }
+}
+
 // Whether the previous calibration fits too well for the best alignment to condemn it.
 pub fn still_fits(request: Request, previous: Previous, best: Alignment) -> Bool {
-  claim result == can_pair(request, previous, best.pairs.size)
+  claim result
+    == (can_pair(request, previous, best.pairs.size)
+      or can_pair_tallest(request, previous, best.pairs))
 
-  chain.longest(near_pairs(request, previous)) >= best.pairs.size
+  near = near_pairs(request, previous)
+  outvoted = near.filter(pair => taller_peaks(request, pair.peak) < 3 and not best.pairs.has(pair))
+  chain.longest(near) >= best.pairs.size or chain.longest(outvoted) >= 3
+}
+
+fn taller_peaks(request: Request, index: Size) -> Size {
+  peak = request.peaks[index]
+  request.peaks.count(other => (other.height, -other.position) > (peak.height, -peak.position))
 }
 
 fn near_pairs(request: Request, previous: Previous) -> List<Pair> {

@@ -30,3 +30,43 @@ test "a faint peak isn't paired" {
   faint: List<Peak> = [Peak { position: 200.0, height: 5.0 }]
   expect most_pairs(Request { ..samples.plain([100.0], [100.0, 200.0]), faint }) == 1
 }
+
+// The first three peaks and lines are at 100, 200 and 300. The best alignment has the last four.
+fn outvoted(heights: [F64], first_match: Pair? = none) -> Bool {
+  var request = samples.plain(
+    [100.0, 200.0, 300.0, 1000.0, 2000.0, 3000.0, 4000.0],
+    [100.0, 200.0, 300.0, 400.0, 500.0, 600.0, 700.0],
+  )
+  for i, height in heights { request.peaks[i].height = height }
+
+  var best = Alignment()
+  if first_match is some(pair) { expect best.extend(pair) }
+  for i in 3..7 { expect best.extend(Pair { peak: i, line: i }) }
+  still_fits(request, unchanged, best)
+}
+
+test "all of the three tallest have to pair, and of equal heights the lower position is taller" {
+  expect outvoted([100.0, 100.0, 100.0])
+  expect outvoted([101.0, 500.0, 101.0])
+  expect not outvoted([99.0, 500.0, 500.0])
+  expect not outvoted([500.0, 500.0, 100.0, 101.0])
+}
+
+test "none of their pairs may be a match, though their peaks and lines may be in other matches" {
+  i = each(0..3)
+  expect not outvoted([], Pair { peak: i, line: i })
+  expect outvoted([], Pair { peak: i, line: (i + 1) % 3 })
+}
+
+test "where there's a choice of pairs, one that avoids the matches is enough" {
+  request = samples.plain(
+    [100.0, 200.0, 300.0, 1000.0, 2000.0, 3000.0],
+    [100.0, 100.5, 200.0, 300.0, 400.0, 500.0, 600.0],
+  )
+  var best = Alignment()
+  for (peak, line) in [(0, each(0, 1)), (3, 4), (4, 5), (5, 6)] {
+    expect best.extend(Pair { peak, line })
+  }
+
+  expect still_fits(request, unchanged, best)
+}

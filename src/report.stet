@@ -323,7 +323,8 @@ pub fn of(request: Request, steps: Int = search.default_steps) -> Report {
     result.calibration is some(fitted)
       and result.drift
         == if has_moved(request, previous, result.matches, fitted) {
-          if pairing.can_pair(request, previous, result.matches.size) {
+          if pairing.can_pair(request, previous, result.matches.size)
+              or outvotes_tallest(request, previous, result.matches) {
             Drift.unknown
           } else {
             Drift.drifted

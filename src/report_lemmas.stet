@@ -34,6 +34,15 @@ proof fn same_by_matches(request: Request, reading: Reading, matches: [Match]) {
     has_moved(request, previous, matches, reading.calibration)
       == drift.misreads_a_peak(request, previous, reading.alignment, reading.calibration)
   }
+
+  claim if request.previous is some(previous) {
+    outvotes_tallest(request, previous, matches)
+      == pairing.can_pair_tallest(request, previous, reading.alignment.pairs)
+  }
+
+  prove every pair: Pair {
+    is_a_match(request, matches, pair) == reading.alignment.pairs.has(pair)
+  }
 }
 
 proof fn unmoved_is_usable(
