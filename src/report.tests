@@ -1091,3 +1091,24 @@ test "a detector isn't called drifted if its three tallest peaks are in place, a
 
   expect outvoted >= 25
 }
+
+const whole_europium: List<F64> = [
+  122.0, 245.0, 344.0, 411.0, 444.0, 779.0, 867.0, 964.0, 1086.0, 1112.0, 1408.0,
+]
+
+fn against_europium(positions: [F64]) -> Request {
+  Request {
+    ..samples.plain(positions, whole_europium),
+    previous: Previous { scale: 1.5, offset: 0.0 },
+  }
+}
+
+test "three random whole channels that fit exactly could be chance" {
+  report = of(against_europium([80.0, 146.0, 248.0, 454.0, 599.0, 665.0, 866.0, 990.0]))
+  expect report.doubts == [:could_be_chance, :rival] and report.drift == :unknown
+}
+
+test "three whole numbers are still confirmed when the lists are short" {
+  report = of(monitored([100.0, 250.0, 500.0], [100.0, 250.0, 500.0, 900.0]))
+  expect report.status == :confirmed and report.drift == :steady
+}
