@@ -1112,3 +1112,50 @@ test "three whole numbers are still confirmed when the lists are short" {
   report = of(monitored([100.0, 250.0, 500.0], [100.0, 250.0, 500.0, 900.0]))
   expect report.status == :confirmed and report.drift == :steady
 }
+
+test "random channels seldom get a verdict, however round the numbers are" {
+  set_time_limit(120s)
+  var rng = random.new(18), verdicts = 0
+
+  // A peak is at `start + width × channel`, plus up to `blur`.
+  (top, start, width, blur) = each(
+    (1023, 0.0, 1.0, 0.0),
+    (1023, 0.0, 1.0, 1.0),
+    (255, 0.0, 1.0, 0.0),
+    (1023, 0.5, 1.0, 0.0),
+    (1023, 0.0, 0.1, 0.0),
+    (1023, 0.0, 2.0, 0.0),
+  )
+  energies = each(whole_europium, whole_europium.map(energy => 10.0 * (energy / 10.0).round()))
+  channels = List.filled_by(top - 19, i => F64(20 + i))
+  for _ in 0..1000 {
+    positions = rng.sample(channels, 8).map(channel => start + width * channel + blur * rng.float())
+    request = samples.plain(positions.sorted(), energies)
+    if of(Request { ..request, previous: Previous { scale: 1.5, offset: 0.0 } }).drift != :unknown {
+      verdicts += 1
+    }
+  }
+
+  expect verdicts < 50
+}
+
+test "a true spectrum in whole channels is confirmed as often as one that's a hair off them" {
+  var rng = random.new(19), whole = 0, blurred = 0
+  (seen, strays) = each((4, 0), (4, 2), (6, 2))
+  for _ in 0..300 {
+    scale = 1.4 + 0.2 * rng.float()
+    measured = rng.sample(whole_europium, seen).map(energy => energy / scale)
+      + scattered(edit rng, strays, 1023.0)
+    channels = Set.of(measured.map(position => position.to_int_clamped(0, 1023))).keys().sorted()
+    if of(against_europium(channels.map(channel => F64(channel)))).status == :confirmed {
+      whole += 1
+    }
+
+    if of(against_europium(channels.map(channel => F64(channel) + 0.0001 * rng.float()))).status
+        == :confirmed {
+      blurred += 1
+    }
+  }
+
+  expect blurred >= 60 and whole >= blurred - 3
+}
