@@ -67,7 +67,7 @@ The numbers in `previous` have to be within ±1e9 too. So a calibration for peak
 | Doubt | Meaning |
 |-|-|
 | `too_few_matches` | Fewer than three matches count, or four with `max_bow` (see below). |
-| `could_be_chance` | Unrelated peaks would line up this well about 1 time in 50, or more, or no three named peaks (four with `max_bow`) are all at least 1% of their span apart. List only the lines that you could expect to see. |
+| `could_be_chance` | Unrelated peaks would line up this well about 1 time in 50, or more, or no three named peaks (four with `max_bow`) are all at least 1% of their span apart. It allows for round numbers, such as whole channels, which can fit exactly by luck. List only the lines that you could expect to see. |
 | `loose_end` | The first or last named peak is over two tolerances from where the others put it, so it may be a stray that has tilted the fit. |
 | `rival` | A different alignment fits nearly as well. If it differs in just one of two close lines, merge those or drop one. |
 | `search_unfinished` | The search reached its limit on work, which takes a few seconds at most. The reply has the best that it could find quickly, but there may be a better alignment, or a rival. Most requests take milliseconds. It can happen with 30 strays against 200 lines, or with 40 peaks if many are near the edge of the tolerance, as from a detector that isn't quite linear and has no `max_bow`, or one that's too small. |
@@ -175,7 +175,7 @@ No proof rules out a panic, which would cost that request its reply.
 - That the search says when it was cut short, and still gives a good alignment for bent or noisy spectra of 50 to 90 lines.
 - That a search which finishes on the quick try would give the same answer with more time.
 - The rounding, the energies of unexplained peaks, the positions of missing lines, the summary, and that the calibration is the least-squares line or curve.
-- Exactly which matches count, `could_be_chance` and `loose_end`. Chance is an estimate. In simulations with 4 to 12 unrelated peaks that were scattered at random, up to 2% of trials were confirmed, and up to about 4% got a verdict on drift. With a `max_bow` from 0.000001 to 1e9, those were 1.4% and 3.5%. If both the peaks and the lines came in close pairs, a verdict was usually under 2%, and 8% at worst, with two pairs about as wide as the tolerance. It does worst when the pairs are just far enough apart to count, about 2.5% of the span. Then, straight or curved, up to 10% got a verdict with a tolerance of 0.5% of the span, and up to 30% with one of 2%. Whole numbers fool it too: with eight unrelated peaks in whole channels out of 1,024, and lines in whole keV, up to 11% got a verdict. No real detector's data has been tried.
+- Exactly which matches count, `could_be_chance` and `loose_end`. Chance is an estimate. In simulations with 4 to 12 unrelated peaks that were scattered at random, up to 2% of trials were confirmed, and up to about 4% got a verdict on drift. With a `max_bow` from 0.000001 to 1e9, those were 1.4% and 3.5%. If both the peaks and the lines came in close pairs, a verdict was usually under 2%, and 8% at worst, with two pairs about as wide as the tolerance. It does worst when the pairs are just far enough apart to count, about 2.5% of the span. Then, straight or curved, up to 10% got a verdict with a tolerance of 0.5% of the span, and up to 30% with one of 2%. With eight unrelated peaks in whole channels out of 1,024, and 11 lines in whole keV, 2.4% got a verdict, against 3.4% with fractions added. With those channels multiplied by 10, or by 0.37, it was about 5%. No real detector's data has been tried.
 - The JSON fields' names, the defaults for `intensity`, `strong_intensity` and `min_height`, and which requests are refused.
 - That the server pairs each datagram with its sender, and sends the text that was written for it. Remote senders are tested on a simulated network, but no test sends from another machine.
 - That the longest reply fits in a datagram, and behavior under load.

@@ -136,14 +136,40 @@ fn predicts(request: Request, others: [Pair], end: Pair) -> Bool {
 fn lucky_alignments(request: Request, alignment: Alignment) -> F64 {
   pairs = counted(request, alignment)
   (count, left_out) = (pairs.size, alignment.pairs.size - pairs.size)
-  var expected =
+  trials =
     choices(request.peaks.size - left_out, count) * choices(request.lines.size - left_out, count)
   hit_rate = 2.0 * worst_miss(request, pairs)
+  var expected = trials
   for inner in 1..count - 1 {
     expected *= F64(inner) * if inner == 1 { hit_rate + leeway(request, pairs) } else { hit_rate }
   }
 
-  expected
+  max(expected, trials * exact_fit_rate(request, pairs))
+}
+
+// Round numbers can fit with no miss at all, by luck. That takes end peaks whose distance divides
+// as the lines' does, and then each inner peak in just the right channel.
+fn exact_fit_rate(request: Request, pairs: [Pair]) -> F64 {
+  energies = pairs.map(pair => F64(request.lines[pair.line].energy))
+  positions = pairs.map(pair => F64(request.peaks[pair.peak].position))
+
+  // Peaks at 100, 250 and 500 don't show that a channel is 50 wide, so it's taken to be 1 at most.
+  channels = common_steps(positions, 1.0)
+  var rate = 1.0 / common_steps(energies, 0.0)
+  for inner in 1..pairs.size - 1 { rate *= F64(inner) / channels }
+  rate
+}
+
+// How many steps there are from the first number to the last, if a step is the longest that lands
+// on all of them, and divides `unit`.
+fn common_steps(rising: [F64], unit: F64) -> F64 {
+  var step = billionths(unit)
+  for number in rising { step = step.gcd(billionths(number - rising[0])) }
+  F64(billionths(rising[rising.size - 1] - rising[0]) / step)
+}
+
+fn billionths(gap: F64) -> Int {
+  (gap * 1e9).round().to_int() else panic("a request's numbers are within 2e9 of each other")
 }
 
 // How far the matches stray from the path that joins the two ends, as a share of its rise. That's

@@ -31,5 +31,23 @@ test "a curve's freedom adds to luck, up to the most that it can bend and still 
 }
 
 test "matches that are on a curve are measured from it, and not from the chord" {
-  expect luck([0.0, 300.0, 700.0, 1000.0], [0.0, 279.0, 679.0, 1000.0], 4, 30.0).is_near(0.0, 1e-9)
+  // They don't miss it at all, so this is the rate of an exact fit.
+  expect luck([0.0, 300.0, 700.0, 1000.0], [0.0, 279.0, 679.0, 1000.0], 4, 30.0)
+    .is_near(2e-9, 1e-12)
+}
+
+test "an exact fit is as likely as the numbers are round" {
+  // The line is 3/10 of the way up. One pair of ends in 10 has a channel there, out of 2,000.
+  (positions, channels): (List<F64>, F64) = each(
+    ([0.0, 600.0, 2000.0], 2000.0),
+    ([0.5, 600.5, 2000.5], 2000.0),
+    ([0.0, 600.3, 2001.0], 20_010.0),
+  )
+  energies: List<F64> = each([0.0, 300.0, 1000.0], [0.122, 0.125, 0.132])
+  expect luck(positions, energies, 3).is_near(0.1 / channels, 1e-12)
+}
+
+test "each further inner peak has to be in the right channel too" {
+  evenly = [0.0, 100.0, 200.0, 300.0]
+  expect luck(evenly, evenly, 4).is_near(2.0 / (3.0 * 300.0 * 300.0), 1e-12)
 }
