@@ -70,7 +70,7 @@ The numbers in `previous` have to be within ±1e9 too. So a calibration for peak
 | `could_be_chance` | Unrelated peaks would line up this well about 1 time in 50, or more, or no three named peaks (four with `max_bow`) are all at least 1% of their span apart. It allows for round numbers, such as whole channels, which can fit exactly by luck. List only the lines that you could expect to see. |
 | `loose_end` | The first or last named peak is over two tolerances from where the others put it, so it may be a stray that has tilted the fit. |
 | `rival` | A different alignment fits nearly as well. If it differs in just one of two close lines, merge those or drop one. |
-| `search_unfinished` | The search reached its limit on work, which takes a few seconds at most. The reply has the best that it could find quickly, but there may be a better alignment, or a rival. Most requests take milliseconds. It can happen with 30 strays against 200 lines, or with 40 peaks if many are near the edge of the tolerance, as from a detector that isn't quite linear and has no `max_bow`, or one that's too small. |
+| `search_unfinished` | The search reached its limit on work, which takes a few seconds at most. The reply has the best that it could find quickly, but there may be a better alignment, or a rival. Most requests take milliseconds. It can happen with 30 strays against 200 lines, or with 40 peaks if many are near the edge of the tolerance, as from a detector that isn't quite linear and has no `max_bow`, or one that's too small. On a curve, it can happen with 60 to 100 clean peaks too (see Curves). |
 
 Close matches count as one. The span is the highest named line's energy less the lowest's. The lowest match counts, and going up, so does each whose line is at least 2% of the span above the last that counted. The first three doubts are judged as if the other matches, with their peaks and lines, weren't in the request. They're still named, scored and fitted.
 
@@ -90,6 +90,19 @@ Each alignment gets the least-squares curve among those that bow no more than `m
 - If it's too small, the fit is held at the limit, and the summary says that `max_bow` may be too small. That isn't a doubt, but take it seriously, since a curve that's held can lose peaks and be called `drifted` when nothing has moved.
 - If it's far too large, luck fits more easily and the search is slower. Thirty peaks and five strays against 60 lines, with a tolerance of 0.5, take about 20 ms with a `max_bow` of 5, and half a second with 1e9. With many more strays, the search may then be cut short.
 - If the bow is well under the tolerance, leave `max_bow` out.
+
+**What it costs with many peaks.** A rich curved spectrum is often cut short, even with no strays. Many curves pass near most of its peaks, and the search has to rule each one out. The reply then has `search_unfinished` and no verdict on drift, though nearly every peak is usually named. These are for 100 peaks against 200 lines over 3,000 keV, bowing by 12, with a tolerance of 1, a `max_bow` of 18, and errors of 0.38 in the peaks:
+
+| Change | Cut short, of 100 |
+|-|-|
+| None | 72 |
+| List 150 lines, or just the 100 that are seen | 10, or 2 |
+| Set `min_height` to leave 80, 60 or 40 tall peaks | 31, 5 or 0 |
+| A `max_bow` of 13, which is just over the bow | 33 |
+| A tolerance of 0.75, 1.5 or 2 | 100, 14 or 32 |
+| Errors of 0.33, or 0.25 | 22, or 2 |
+
+So calibrate on the tallest 40 to 60 peaks, or list only the lines that you expect to see. It also helps to make the tolerance about four times the peaks' error, and to keep `max_bow` close to the bow.
 
 **What it costs with few peaks.** A curve uses up one more match, even if it comes out straight, so three peaks are never confirmed. With four, each end has to be where a curve through the other three puts it, and noise often spoils that. These are for a straight detector, with a tolerance of 4 keV, which was three times the peaks' error:
 
