@@ -146,6 +146,23 @@ def flood_does_not_hold_up_a_small_request():
     assert statuses <= {"busy", "unconfirmed"}, statuses
 
 
+def largest_request_can_still_fit():
+    request = spectrum(200, 100, 0)
+
+    # A straight line fits these within the tolerance, but not within the limit.
+    bend = 0.2 / 1500**2
+    positions = [(line["energy"] - 3) / 0.37 for line in request["lines"][:100]]
+    request["peaks"] = [{"position": position, "height": 1} for position in positions]
+    for line in request["lines"]:
+        line["energy"] += bend * (line["energy"] - 3) ** 2
+    request["previous"] = {"scale": 0.37, "offset": 3, "curvature": bend * 0.37**2, "max_shift": 0.01}
+    reply = ask(request)
+    assert len(reply["matches"]) == 100 and reply["drift"] == "unknown", reply["summary"]
+    assert "still fits" in reply["summary"], reply["summary"]
+    request["previous"]["offset"] = 4
+    assert ask(request)["drift"] == "drifted"
+
+
 random.seed(1)
 command = [os.environ["PROGRAM"], "--listen", "%s:%d" % ADDRESS]
 with subprocess.Popen(command, stdout=subprocess.PIPE, text=True) as server:
@@ -158,6 +175,7 @@ with subprocess.Popen(command, stdout=subprocess.PIPE, text=True) as server:
         largest_curved_request_is_solved()
         hopeless_curved_request_gives_up()
         faint_peaks_do_not_slow_the_search()
+        largest_request_can_still_fit()
     finally:
         server.terminate()
 
