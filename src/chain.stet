@@ -36,6 +36,7 @@ pub fn longest(options: [Pair]) -> Size {
   var ends = List<Size>()  // the lowest line that can end a chain of one, of two, and so on
   spec var ranks: [Int] = []
   for at, option in options {
+    // Each option so far ends a chain that's one longer than its rank, and ends none longer.
     invariant are_ranks(ranks, options[..at], ends.size)
     invariant every j in 0..ends.size {
       every i in 0..j { ends[i] < ends[j] }

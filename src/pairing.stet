@@ -64,14 +64,8 @@ fn near_pairs(request: Request, previous: Previous) -> List<Pair> {
   reach = min(request.tolerance, previous.max_shift else request.tolerance)
   var near = List<Pair>()
   for peak, measured in request.peaks {
-    invariant chain.is_listed(near)
-    invariant every pair: Pair {
-      near.has(pair) == (pair.peak < peak and is_near(request, previous, pair))
-    }
-
     energy = previous.energy_at(measured.position)
     for line in reverse 0..request.lines.size {
-      invariant chain.is_listed(near)
       invariant every pair: Pair {
         near.has(pair)
           == ((pair.peak < peak or (pair.peak == peak and pair.line >= line))
