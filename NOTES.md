@@ -40,7 +40,7 @@ The owner has decided these:
 
 And these follow from the design:
 - An alignment that only leaves out some of the best's matches isn't a rival, so it has no say on drift. A rival has a say even if it has only two matches, or could be chance.
-- A calibration rises across all of the tall peaks, and its scale and offset aren't otherwise limited. So a curve's scale can be negative, and a far stray that's tall can rule a curve out. The previous calibration plays no part in the search, so it can't hide a drift.
+- A calibration rises across all of the tall peaks, and its scale and offset aren't otherwise limited. So a curve's scale can be negative, and a far stray that's tall can rule a curve out. The previous calibration plays no part in the search.
 - Luck is taken to be at least as likely as an exact fit, given how round the counted peaks and their lines are, to nine places. A channel is taken to be the widest whole fraction of 1 that those peaks' gaps allow. So wider channels count as 1, and peaks at 100, 250 and 500 can still be confirmed.
 - With `max_bow`, `could_be_chance` and `loose_end` are only judged once four matches count. The limits on their curves are the search's, so they come from all of the tall peaks, even those of matches that don't count.
 - A curve has to be rising at the lowest and highest tall peaks themselves, so one that's level there isn't a calibration. A line that it only touches at its turn has no position.

@@ -182,7 +182,7 @@ No proof rules out a panic, which would cost that request its reply.
 **Only tested:**
 - That the search finds the best alignment, and a rival whenever there is one. It's compared with trying every alignment, on 1,500 spectra of up to seven peaks. On about 1,150 with 10 to 40 peaks, it's compared with a plain search that skips only what can't score enough. Those have strays, doublets, combs and repeated patterns. Above 40 peaks, there are only a few examples. Curves are compared in the same ways, on 1,500 small spectra and on 300 with 10 to 30 peaks.
 - That 30 peaks and five strays on a curve, against 60 lines over 3,000 keV, finish with a tolerance of 0.5 and a `max_bow` of 5. In simulations, all of 1,800 did, with errors from a fifth of the tolerance to all of it.
-- That an ambiguous report gives a verdict exactly when every near rival agrees. That's compared with judging every alignment of the small spectra, straight and curved, and with the plain search on 230 straight ones of 10 to 30 peaks.
+- That an ambiguous report gives a verdict exactly when every near rival agrees, unless the previous calibration still fits or an end may have moved. That's compared with judging every alignment of the small spectra, straight and curved, and with the plain search on 230 straight ones of 10 to 30 peaks.
 - That faint peaks don't slow the search, and which of them have an energy.
 - That `previous` changes nothing but `drift`, `shift` and the summary.
 - That the search says when it was cut short, and still gives a good alignment for bent or noisy spectra of 50 to 90 lines.
