@@ -1,7 +1,7 @@
 // Which peak goes with which line. The order of the matches is a rule of the type, so no search can
 // produce an alignment that breaks it.
 
-// Indexes into a request's peaks and lines.
+// Indexes into a request's tall peaks and lines. A faint peak can't be in a pair.
 pub data Pair { peak: Size, line: Size }
 
 pub fn Pair.is_before(self, other: Pair) -> Bool { @peak < other.peak and @line < other.line }

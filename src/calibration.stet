@@ -69,7 +69,7 @@ pub fn least_squares(request: Request, pairs: [Pair]) -> Calibration {
 fn closest_line(request: Request, pairs: [Pair]) -> Calibration {
   var line = Straight()
   for pair in pairs {
-    line = line.adding(request.peaks[pair.peak].position, request.lines[pair.line].energy)
+    line = line.adding(request.tall[pair.peak].position, request.lines[pair.line].energy)
   }
 
   scale = line.sum_xy / line.sum_xx
@@ -77,11 +77,11 @@ fn closest_line(request: Request, pairs: [Pair]) -> Calibration {
 }
 
 fn closest_curve(request: Request, pairs: [Pair], limit: F64) -> Calibration {
-  start = request.peaks[pairs[0].peak].position
-  end = request.peaks[pairs[pairs.size - 1].peak].position
+  start = request.tall[pairs[0].peak].position
+  end = request.tall[pairs[pairs.size - 1].peak].position
   var curve = Curve(start, end, -limit, limit)
   for pair in pairs {
-    curve = curve.adding(request.peaks[pair.peak].position, request.lines[pair.line].energy)
+    curve = curve.adding(request.tall[pair.peak].position, request.lines[pair.line].energy)
   }
 
   (curvature, scale, offset) = curve.coefficients()
@@ -91,8 +91,8 @@ fn closest_curve(request: Request, pairs: [Pair], limit: F64) -> Calibration {
 // It's a curve exactly when the request has `max_bow`, bows no more than that, and is rising at the
 // lowest tall peak and at the highest. Its slope changes steadily, so it rises between them too.
 pub spec fn is_allowed(request: Request, fitted: Calibration) -> Bool {
-  low = request.peaks.first()?.position else return false
-  high = request.peaks.last()?.position else return false
+  low = request.tall.first()?.position else return false
+  high = request.tall.last()?.position else return false
   curvature = fitted.curvature else 0.0
   half = (high - low) / 2.0
   (fitted.curvature is none) == (request.max_bow is none)
@@ -118,7 +118,7 @@ pub fn of(request: Request, alignment: Alignment) -> Calibration? {
   claim if result is some(calibration) {
     is_allowed(request, calibration) and every pair in alignment.pairs {
       (
-        energy(calibration, request.peaks[pair.peak].position) - request.lines[pair.line].energy
+        energy(calibration, request.tall[pair.peak].position) - request.lines[pair.line].energy
       ).abs() <= request.tolerance
     }
   }
@@ -127,7 +127,7 @@ pub fn of(request: Request, alignment: Alignment) -> Calibration? {
   if not calibration.is_within_bow(request) { panic("a fit is held within the limit on its bow") }
 
   is_close = alignment.pairs.all(pair => {
-    measured = calibration.energy_at(request.peaks[pair.peak].position)
+    measured = calibration.energy_at(request.tall[pair.peak].position)
     (measured - request.lines[pair.line].energy).abs() <= request.tolerance
   })
 

@@ -1,13 +1,13 @@
 import random
-import ./request { Tolerance }
+import ./request { Distance }
 import ./samples
 
-// Matches the first peak to the first line, and so on.
+// Matches the first tall peak to the first line, and so on.
 fn calibrate(
   positions: [F64],
   energies: [F64],
   tolerance: F64,
-  max_bow: Tolerance? = none,
+  max_bow: Distance? = none,
 ) -> Calibration? {
   var alignment = Alignment()
   for i in 0..energies.size { expect alignment.extend(Pair { peak: i, line: i }) }
@@ -61,7 +61,7 @@ test "two matches get a straight line, however much bow is allowed" {
     == Calibration { scale: 0.5, offset: 3.0, curvature: 0.0 }
 }
 
-test "a curve has to rise as far as the furthest peak, named or not" {
+test "a curve has to rise as far as the furthest tall peak, named or not" {
   // It turns at 1,250.
   (stray, fits) = each((1249.0, true), (1251.0, false))
   energies = [96.0, 225.0, 400.0, 504.0, 616.0]

@@ -21,10 +21,10 @@ pub spec fn has_inner_line(request: Request, pairs: [Pair]) -> Bool {
 }
 
 pub spec fn has_inner_peak(request: Request, pairs: [Pair]) -> Bool {
-  low = request.peaks[pairs[0].peak].position
-  high = request.peaks[pairs[pairs.size - 1].peak].position
+  low = request.tall[pairs[0].peak].position
+  high = request.tall[pairs[pairs.size - 1].peak].position
   any pair in pairs {
-    is_inside(low, request.peaks[pair.peak].position, high, 100.0)
+    is_inside(low, request.tall[pair.peak].position, high, 100.0)
   }
 }
 
@@ -36,14 +36,14 @@ pub spec fn are_four_apart(low: F64, second: F64, third: F64, high: F64) -> Bool
 }
 
 pub spec fn has_two_inner_peaks(request: Request, pairs: [Pair]) -> Bool {
-  low = request.peaks[pairs[0].peak].position
-  high = request.peaks[pairs[pairs.size - 1].peak].position
+  low = request.tall[pairs[0].peak].position
+  high = request.tall[pairs[pairs.size - 1].peak].position
   any second in pairs {
     any third in pairs {
       are_four_apart(
         low,
-        request.peaks[second.peak].position,
-        request.peaks[third.peak].position,
+        request.tall[second.peak].position,
+        request.tall[third.peak].position,
         high,
       )
     }
@@ -90,11 +90,11 @@ pub fn could_explain(request: Request, alignment: Alignment) -> Bool {
 // overrule lines that are just 2% apart.
 fn clusters(request: Request, alignment: Alignment) -> Size {
   claim alignment.pairs.size >= 1
-    and every pair in alignment.pairs { pair.peak < request.peaks.size }
+    and every pair in alignment.pairs { pair.peak < request.tall.size }
   claim if result >= 3 { has_inner_peak(request, alignment.pairs) }
   claim if result >= 4 { has_two_inner_peaks(request, alignment.pairs) }
 
-  positions = alignment.pairs.map(pair => F64(request.peaks[pair.peak].position))
+  positions = alignment.pairs.map(pair => F64(request.tall[pair.peak].position))
   (low, high) = (positions[0], positions[positions.size - 1])
   var starts: List<Size> = [0]
   for at in 1..positions.size {
@@ -126,7 +126,7 @@ pub fn has_loose_end(request: Request, alignment: Alignment) -> Bool {
 }
 
 fn predicts(request: Request, others: [Pair], end: Pair) -> Bool {
-  energy = calibration.least_squares(request, others).energy_at(request.peaks[end.peak].position)
+  energy = calibration.least_squares(request, others).energy_at(request.tall[end.peak].position)
   (energy - request.lines[end.line].energy).abs() <= 2.0 * request.tolerance
 }
 
@@ -137,7 +137,7 @@ fn lucky_alignments(request: Request, alignment: Alignment) -> F64 {
   pairs = counted(request, alignment)
   (count, left_out) = (pairs.size, alignment.pairs.size - pairs.size)
   trials =
-    choices(request.peaks.size - left_out, count) * choices(request.lines.size - left_out, count)
+    choices(request.tall.size - left_out, count) * choices(request.lines.size - left_out, count)
   hit_rate = 2.0 * worst_miss(request, pairs)
   var expected = trials
   for inner in 1..count - 1 {
@@ -151,7 +151,7 @@ fn lucky_alignments(request: Request, alignment: Alignment) -> F64 {
 // as the lines' does, and then each inner peak in just the right channel.
 fn exact_fit_rate(request: Request, pairs: [Pair]) -> F64 {
   energies = pairs.map(pair => F64(request.lines[pair.line].energy))
-  positions = pairs.map(pair => F64(request.peaks[pair.peak].position))
+  positions = pairs.map(pair => F64(request.tall[pair.peak].position))
 
   // Peaks at 100, 250 and 500 don't show that a channel is 50 wide, so it's taken to be 1 at most.
   channels = common_steps(positions, 1.0)
@@ -199,12 +199,12 @@ fn leeway(request: Request, pairs: [Pair]) -> F64 {
 // The curvature that's 1 once the positions and the energies are stretched.
 fn curvature_unit(request: Request, pairs: [Pair]) -> F64 {
   (first, last) = (pairs[0], pairs[pairs.size - 1])
-  length = request.peaks[last.peak].position - request.peaks[first.peak].position
+  length = request.tall[last.peak].position - request.tall[first.peak].position
   (request.lines[last.line].energy - request.lines[first.line].energy) / (length * length)
 }
 
 fn stretched_positions(request: Request, pairs: [Pair]) -> List<F64> {
-  stretched(pairs.map(pair => F64(request.peaks[pair.peak].position)))
+  stretched(pairs.map(pair => F64(request.tall[pair.peak].position)))
 }
 
 // Moves and scales rising numbers so that they run from 0 to 1.

@@ -1,8 +1,8 @@
-import ./request { Tolerance }
+import ./request { Distance }
 import ./samples
 
 // For the alignment of the first `count` peaks to the first `count` lines.
-fn luck(positions: [F64], energies: [F64], count: Size, max_bow: Tolerance? = none) -> F64 {
+fn luck(positions: [F64], energies: [F64], count: Size, max_bow: Distance? = none) -> F64 {
   var alignment = Alignment()
   for i in 0..count { expect alignment.extend(Pair { peak: i, line: i }) }
   lucky_alignments(Request { ..samples.plain(positions, energies), max_bow }, alignment)

@@ -27,15 +27,15 @@ pub inline fn between(request: Request, first: Pair, last: Pair, limit: F64?) ->
 }
 
 // The curvatures within the limit that could join two matches, and still be rising at the lowest
-// peak and at the highest. A curve's slope is that of its chord, halfway between the matches.
+// tall peak and at the highest. A curve's slope is that of its chord, halfway between the matches.
 pub fn rising(request: Request, first: Pair, last: Pair, limit: F64) -> Curvatures {
-  peaks = request.peaks
-  length = peaks[last.peak].position - peaks[first.peak].position
+  tall = request.tall
+  length = tall[last.peak].position - tall[first.peak].position
   rise = request.lines[last.line].energy - request.lines[first.line].energy
   steepest = (rise + 2.0 * request.tolerance) / length
   (lowest, highest) = request.extent()
-  below = peaks[first.peak].position - lowest
-  above = highest - peaks[last.peak].position
+  below = tall[first.peak].position - lowest
+  above = highest - tall[last.peak].position
   low = max(-limit, -steepest / (length + 2.0 * above))
   high = min(limit, steepest / (length + 2.0 * below))
   Curvatures { middle: (low + high) / 2.0, play: (high - low) / 2.0 }
@@ -56,7 +56,7 @@ pub fn Corridor.curve(self, request: Request) -> Curve? {
 
 // The curvature that's 1 in terms of `along` and `across`.
 fn Corridor.curvature_unit(self, request: Request) -> F64 {
-  length = request.peaks[@last.peak].position - request.peaks[@first.peak].position
+  length = request.tall[@last.peak].position - request.tall[@first.peak].position
   request.tolerance / (length * length)
 }
 
@@ -94,7 +94,7 @@ pub fn Tally.adding(self, candidate: Candidate) -> Tally<F> {
 pub fn Tally.score(self) -> F64 { @worth - @fit.misfit() }
 
 // Replaces `candidates` with those between the two ends, by peak and then by line. Gives up, and
-// returns false, once fewer than `needed` peaks could have one.
+// returns false, once fewer than `needed` tall peaks could have one.
 pub inline fn Corridor.collect(
   self,
   request: Request,
@@ -104,15 +104,15 @@ pub inline fn Corridor.collect(
   edit steps_left: Int,
 ) -> Bool {
   (first, last) = (@first, @last)
-  start = request.peaks[first.peak].position
-  length = request.peaks[last.peak].position - start
+  start = request.tall[first.peak].position
+  length = request.tall[last.peak].position - start
   start_energy = request.lines[first.line].energy
   scale = (request.lines[last.line].energy - start_energy) / length
 
   candidates.clear()
   var spare_peaks = last.peak - first.peak - 1 - needed, lowest = first.line + 1
   for peak in first.peak + 1..last.peak {
-    distance = request.peaks[peak].position - start
+    distance = request.tall[peak].position - start
     var energy = start_energy + scale * distance, reach = half_width * request.tolerance
     if @curvatures is some(range) {
       sag = distance * (length - distance)

@@ -50,7 +50,7 @@ pub spec fn misreads_a_peak(
 ) -> Bool {
   allowed = previous.max_shift else request.tolerance
   any pair in alignment.pairs {
-    misreading(previous, current, request.peaks[pair.peak].position).abs() > allowed
+    misreading(previous, current, request.tall[pair.peak].position).abs() > allowed
   }
 }
 
@@ -62,7 +62,7 @@ pub fn of(request: Request, alignment: Alignment, current: Calibration) -> Drift
   }
 
   previous = request.previous else return :unknown
-  positions = alignment.pairs.map(pair => F64(request.peaks[pair.peak].position))
+  positions = alignment.pairs.map(pair => F64(request.tall[pair.peak].position))
   judge(shift(previous, current, positions), previous.max_shift else request.tolerance)
 }
 

@@ -10,7 +10,7 @@ pub data Scored { pairs: List<(Int, Int)>, curvature: F64, scale: F64, offset: F
 pub fn alignments(request: Request) -> List<Scored> {
   var all = List<Scored>()
   line_sets = subsets(request.lines.size)
-  for peaks in subsets(request.peaks.size) {
+  for peaks in subsets(request.tall.size) {
     for lines in line_sets {
       if peaks.size < 2 or peaks.size != lines.size { continue }
       if score(request, List.filled_by(peaks.size, i => (peaks[i], lines[i]))) is some(scored) {
@@ -60,7 +60,7 @@ pub fn verdicts(request: Request, best: Scored, all: [Scored]) -> Set<Bool> {
   limit = previous.max_shift else request.tolerance
   readings = [best] + all.filter(other => is_rival(best, other))
   Set.of(readings.map(reading => reading.pairs.any(((peak, _)) => {
-    position = request.peaks[peak].position
+    position = request.tall[peak].position
     shift = (previous.curvature - reading.curvature) * position.powi(2)
       + (previous.scale - reading.scale) * position
       + (previous.offset - reading.offset)
@@ -78,7 +78,7 @@ pub fn near(request: Request, best: Scored) -> List<Scored> {
 fn scoring_above(request: Request, floor: F64, discounted: [(Int, Int)]) -> List<Scored> {
   var all = List<Scored>()
   line_spans = spans(request.lines.size, floor)
-  for (first_peak, last_peak) in spans(request.peaks.size, floor) {
+  for (first_peak, last_peak) in spans(request.tall.size, floor) {
     for (first_line, last_line) in line_spans {
       ends = [(first_peak, first_line), (last_peak, last_line)]
       choices = choices_between(request, ends[0], ends[1], floor) else continue
@@ -111,13 +111,13 @@ fn choices_between(
   last: (Int, Int),
   floor: F64,
 ) -> List<List<(Int, Int)>>? {
-  (x0, x1) = (request.peaks[first.0].position, request.peaks[last.0].position)
+  (x0, x1) = (request.tall[first.0].position, request.tall[last.0].position)
   (y0, y1) = (request.lines[first.1].energy, request.lines[last.1].energy)
   limit = max_curvature(request)
   var choices = List<(F64, List<(Int, Int)>)>()
   for peak in first.0 + 1..last.0 {
     if F64(2 + choices.size + last.0 - peak) + 0.4 <= floor { return none }
-    x = request.peaks[peak].position
+    x = request.tall[peak].position
     y = y0 + (y1 - y0) * (x - x0) / (x1 - x0)
     reach = 2.01 * request.tolerance + limit * (x - x0) * (x1 - x)
     from = request.lines.partition_point(line => line.energy < y - reach)
@@ -172,7 +172,7 @@ data Fitted { curvature: F64, scale: F64, offset: F64, errors: List<F64> }
 
 fn max_curvature(request: Request) -> F64 {
   max_bow = request.max_bow else return 0.0
-  width = request.peaks[request.peaks.size - 1].position - request.peaks[0].position
+  width = request.tall[request.tall.size - 1].position - request.tall[0].position
   4.0 * max_bow / width.powi(2)
 }
 
@@ -197,7 +197,7 @@ fn best_curvature(points: [(F64, F64)]) -> F64 {
 }
 
 fn fit(request: Request, pairs: [(Int, Int)]) -> Fitted {
-  points = pairs.map(((p, l)) => (F64(request.peaks[p].position), F64(request.lines[l].energy)))
+  points = pairs.map(((p, l)) => (F64(request.tall[p].position), F64(request.lines[l].energy)))
   limit = max_curvature(request)
   curvature = if limit == 0.0 or pairs.size == 2 {
     0.0
@@ -213,9 +213,9 @@ fn fit(request: Request, pairs: [(Int, Int)]) -> Fitted {
 fn score(request: Request, pairs: [(Int, Int)]) -> Scored? {
   Fitted { curvature, scale, offset, errors } = fit(request, pairs)
   if errors.any(error => error.abs() > 1.0) { return none }
-  if request.peaks.any(peak => 2.0 * curvature * peak.position + scale <= 0.0) { return none }
+  if request.tall.any(peak => 2.0 * curvature * peak.position + scale <= 0.0) { return none }
 
-  height = pairs.sum(((p, _)) => request.peaks[p].height) / request.peaks.sum(peak => peak.height)
+  height = pairs.sum(((p, _)) => request.tall[p].height) / request.tall.sum(peak => peak.height)
   intensity =
     pairs.sum(((_, l)) => request.lines[l].intensity) / request.lines.sum(line => line.intensity)
   total = F64(pairs.size) - errors.sum(error => error * error) + 0.2 * height + 0.2 * intensity

@@ -7,7 +7,7 @@ import ./request { Previous, Request }
 
 // The previous calibration puts this tall peak within both the limit and the tolerance of the line.
 pub spec fn is_near(request: Request, previous: Previous, pair: Pair) -> Bool {
-  peak = request.peaks.get(pair.peak) else return false
+  peak = request.tall.get(pair.peak) else return false
   line = request.lines.get(pair.line) else return false
   miss = (drift.old_energy(previous, peak.position) - line.energy).abs()
   miss <= request.tolerance and miss <= (previous.max_shift else request.tolerance)
@@ -24,8 +24,8 @@ pub spec fn can_pair(request: Request, previous: Previous, count: Int) -> Bool {
 
 // Fewer than three tall peaks are taller. Of equal heights, the lower position counts as taller.
 pub spec fn is_among_tallest(request: Request, index: Size) -> Bool {
-  peak = request.peaks.get(index) else return false
-  request.peaks.count(other => {
+  peak = request.tall.get(index) else return false
+  request.tall.count(other => {
     other.height > peak.height or (other.height == peak.height and other.position < peak.position)
   }) < 3
 }
@@ -53,8 +53,8 @@ pub fn still_fits(request: Request, previous: Previous, best: Alignment) -> Bool
 }
 
 fn taller_peaks(request: Request, index: Size) -> Size {
-  peak = request.peaks[index]
-  request.peaks.count(other => (other.height, -other.position) > (peak.height, -peak.position))
+  peak = request.tall[index]
+  request.tall.count(other => (other.height, -other.position) > (peak.height, -peak.position))
 }
 
 fn near_pairs(request: Request, previous: Previous) -> List<Pair> {
@@ -63,7 +63,7 @@ fn near_pairs(request: Request, previous: Previous) -> List<Pair> {
 
   reach = min(request.tolerance, previous.max_shift else request.tolerance)
   var near = List<Pair>()
-  for peak, measured in request.peaks {
+  for peak, measured in request.tall {
     energy = previous.energy_at(measured.position)
     for line in reverse 0..request.lines.size {
       invariant every pair: Pair {

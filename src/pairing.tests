@@ -37,7 +37,7 @@ fn outvoted(heights: [F64], first_match: Pair? = none) -> Bool {
     [100.0, 200.0, 300.0, 1000.0, 2000.0, 3000.0, 4000.0],
     [100.0, 200.0, 300.0, 400.0, 500.0, 600.0, 700.0],
   )
-  for i, height in heights { request.peaks[i].height = height }
+  for i, height in heights { request.tall[i].height = height }
 
   var best = Alignment()
   if first_match is some(pair) { expect best.extend(pair) }

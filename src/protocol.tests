@@ -1,5 +1,5 @@
 import ./calibration { Calibration }
-import ./request { Amount, Line, Number, Peak, Previous, Tolerance }
+import ./request { Amount, Line, Number, Peak, Previous, Distance }
 import ./samples
 import ./verdict { Doubt }
 
@@ -24,8 +24,8 @@ test "any datagram gets a JSON reply, which would itself go unanswered" (datagra
 data Sent is Json {
   peaks: List<Peak>,
   lines: List<Line>,
-  tolerance: Tolerance,
-  max_bow: Tolerance? = none,
+  tolerance: Distance,
+  max_bow: Distance? = none,
   min_height: Amount? = none,
   previous: Previous?,
 }
@@ -37,7 +37,7 @@ fn report_for(sent: Sent) -> report.Report {
 
 test "the quick try isn't the reply if it had no time to judge every reading" {
   asked = samples.twinned(14)
-  sent = Sent { peaks: asked.peaks, lines: asked.lines, tolerance: 1.0, previous: asked.previous }
+  sent = Sent { peaks: asked.tall, lines: asked.lines, tolerance: 1.0, previous: asked.previous }
   expect quick_reply_to(json.encode(Sent { ..sent, previous: none })) is not none
   expect quick_reply_to(json.encode(sent)) is none
   answer = report_for(sent)
@@ -204,7 +204,7 @@ test "a faint peak's energy comes from the curve" {
 }
 
 test "if every peak is faint, there's no calibration" {
-  max_bow: Tolerance? = each(none, some(15.0))
+  max_bow: Distance? = each(none, some(15.0))
   answer = report_for(Sent { ..with_faint(four, []), min_height: 101.0, max_bow })
   expect answer.status == :unconfirmed and answer.doubts == [:too_few_matches]
   expect answer.calibration is none

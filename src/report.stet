@@ -7,7 +7,7 @@ import ./chance
 import ./drift { Drift }
 import ./inquiry { Inquiry }
 import ./pairing
-import ./request { Label, Number, Previous, Request, Tolerance }
+import ./request { Label, Number, Previous, Request, Distance }
 import ./search { Findings, Reading }
 import ./verdict { Doubt, Status }
 
@@ -57,7 +57,7 @@ spec fn is_close(matches: [Match], fitted: Calibration, tolerance: F64) -> Bool 
 
 // Each peak is either named or unexplained, and never both.
 spec fn covers_peaks(request: Request, matches: [Match], unexplained: [Unexplained]) -> Bool {
-  every peak in request.peaks + request.faint {
+  every peak in request.tall + request.faint {
     (any named in matches { named.position == peak.position })
       != (any stray in unexplained { stray.position == peak.position })
   }
@@ -75,7 +75,7 @@ spec fn covers_strong_lines(request: Request, matches: [Match], missing: [Missin
 // Each match joins one of the request's tall peaks to one of its lines, under that line's own name.
 spec fn are_genuine(request: Request, matches: [Match]) -> Bool {
   every named in matches {
-    (any peak in request.peaks { peak.position == named.position })
+    (any peak in request.tall { peak.position == named.position })
       and (any line in request.lines { line.energy == named.energy and line.name == named.line })
   }
 }
@@ -89,7 +89,7 @@ spec fn names_no_faint_peak(request: Request, matches: [Match]) -> Bool {
 // Each is one of the request's peaks, with its own height. They rise, so none is listed twice.
 spec fn are_peaks_of(request: Request, unexplained: [Unexplained]) -> Bool {
   (every stray in unexplained {
-    any peak in request.peaks + request.faint {
+    any peak in request.tall + request.faint {
       peak.position == stray.position and peak.height == stray.height
     }
   })
@@ -127,9 +127,9 @@ spec fn tells_of(report: Report, findings: Findings) -> Bool {
 // These are the reading's matches, in its order.
 spec fn follows(request: Request, matches: [Match], reading: Reading) -> Bool {
   matches.size == reading.alignment.pairs.size and every i, pair in reading.alignment.pairs {
-    pair.peak < request.peaks.size
+    pair.peak < request.tall.size
       and pair.line < request.lines.size
-      and identical(matches[i].position, F64(request.peaks[pair.peak].position))
+      and identical(matches[i].position, F64(request.tall[pair.peak].position))
       and matches[i].energy == request.lines[pair.line].energy
   }
 }
@@ -181,7 +181,7 @@ spec fn has_moved(
 }
 
 spec fn is_a_match(request: Request, matches: [Match], pair: Pair) -> Bool {
-  peak = request.peaks.get(pair.peak) else return false
+  peak = request.tall.get(pair.peak) else return false
   line = request.lines.get(pair.line) else return false
   any named in matches {
     named.position == peak.position and named.energy == line.energy
@@ -274,7 +274,7 @@ pub fn of(request: Request, steps: Int = search.default_steps) -> Report {
   claim if result.calibration is some(fitted) { calibration.is_allowed(request, fitted) }
   claim if result.rival is some(rival) { calibration.is_allowed(request, rival.calibration) }
   claim if result.calibration?.curvature is some(curvature) {
-    half = (request.peaks[request.peaks.size - 1].position - request.peaks[0].position) / 2.0
+    half = (request.tall[request.tall.size - 1].position - request.tall[0].position) / 2.0
     result.bow is some(bow) and identical(bow, rounded(curvature * half * half))
   } else {
     result.bow is none
@@ -289,7 +289,7 @@ pub fn of(request: Request, steps: Int = search.default_steps) -> Report {
   claim names_no_faint_peak(request, result.matches)
   claim if result.rival is some(rival) { names_no_faint_peak(request, rival.matches) }
   claim if result.status == :confirmed or result.drift is some(:drifted | :steady) {
-    request.peaks.size >= if request.max_bow is none { 3 } else { 4 }
+    request.tall.size >= if request.max_bow is none { 3 } else { 4 }
   }
 
   claim if result.rival is some(other) { differs(other.matches, result.matches) }
@@ -460,7 +460,7 @@ fn write_up(request: Request, found: Inquiry) -> Report {
     summary.add("It's curved, so try {advice}. ")
   }
 
-  peak_count = request.peaks.size + request.faint.size
+  peak_count = request.tall.size + request.faint.size
   summary.add("Named {matches.size} of {peak_count.with_noun("peak", "peaks")}")
   summary.add(", with {missing.size.with_noun("strong line", "strong lines")} missing.")
   if not request.faint.is_empty() {
@@ -507,7 +507,7 @@ fn line_to_name(
   }
 
   lowest = try moved_line(request, previous, matches, unexplained, missing)
-  tall = unexplained.filter(stray => request.peaks.any(peak => peak.position == stray.position))
+  tall = unexplained.filter(stray => request.tall.any(peak => peak.position == stray.position))
   moved_line(request, previous, matches, tall, missing) else lowest
 }
 
@@ -559,7 +559,7 @@ fn matches_of(request: Request, reading: Reading) -> List<Match> {
   }
 
   reading.alignment.pairs.map(pair => {
-    (position, line) = (request.peaks[pair.peak].position, request.lines[pair.line])
+    (position, line) = (request.tall[pair.peak].position, request.lines[pair.line])
     residual = rounded(reading.calibration.energy_at(position) - line.energy)
     Match { position, line: line.name, energy: line.energy, residual }
   })
@@ -573,7 +573,7 @@ fn unexplained_peaks(
   claim covers_peaks(request, matches, result)
   claim are_peaks_of(request, result)
 
-  (request.peaks + request.faint)
+  (request.tall + request.faint)
     .sorted_by(peak => peak.position)
     .filter(peak => not matches.any(named => named.position == peak.position))
     .map(peak => Unexplained {

@@ -1,5 +1,5 @@
 import random
-import ./request { Line, Peak, Previous, Tolerance }
+import ./request { Line, Peak, Previous, Distance }
 import ./samples
 
 // Barium-133, cesium-137 and cobalt-60, with one faint line.
@@ -46,7 +46,7 @@ test "a peak that reads high has a positive residual" {
 
 test "worked-out numbers are rounded to six places, and never to minus zero" {
   var request = samples.plain([0.0, 1.0, 3.0], [0.0, 0.2222222, 1.0])
-  request.peaks[1].height = 0.0
+  request.tall[1].height = 0.0
   request.lines[1].intensity = 10.0
   request.tolerance = 0.001
   request.previous = Previous { scale: 1.0, offset: 0.1234567 }
@@ -139,7 +139,7 @@ test "a report accounts for each peak and strong line once, in order and within 
   }
 
   expect (positions + report.unexplained.map(peak => peak.position)).sorted()
-    == request.peaks.map(peak => F64(peak.position))
+    == request.tall.map(peak => F64(peak.position))
   expect report.missing.map(line => line.energy)
     == request.lines
       .filter(line => line.intensity >= 10.0 and not energies.has(line.energy))
@@ -198,7 +198,7 @@ test "a noisy spectrum with stray peaks is nearly always confirmed, and never wr
   expect confirmed >= 170
 }
 
-fn compared(positions: [F64], scale: F64, max_shift: Tolerance? = none) -> Report {
+fn compared(positions: [F64], scale: F64, max_shift: Distance? = none) -> Report {
   of(Request { ..check_sources(positions), previous: Previous { scale, offset: 2.0, max_shift } })
 }
 
@@ -478,7 +478,7 @@ test "a line may have moved if a stray beyond the same end is past the limit, bu
   request = europium_and([position], [energy])
   report = of(
     monitored(
-      request.peaks.map(peak => sign * peak.position).sorted(),
+      request.tall.map(peak => sign * peak.position).sorted(),
       request.lines.map(line => sign * line.energy).sorted(),
     )
   )
@@ -629,7 +629,7 @@ test "it's the whole previous curve that measures how far a line may have moved"
 
 const bowed_lines: List<F64> = [100.4, 252.5, 510.0, 719.6, 1148.4]
 
-fn curved(positions: [F64], energies: [F64], max_bow: Tolerance = 15.0) -> Request {
+fn curved(positions: [F64], energies: [F64], max_bow: Distance = 15.0) -> Request {
   Request { ..samples.plain(positions.sorted(), energies.sorted()), max_bow, previous: old_curve }
 }
 
@@ -807,7 +807,7 @@ test "no calibration bows more than is allowed, or turns back among the tall pea
   request = each(whole, samples.dimmed(whole, seed))
   report = of(request)
   for fitted in [report.calibration, report.rival?.calibration].filter_map(found => found) {
-    (low, high) = (request.peaks[0].position, request.peaks[request.peaks.size - 1].position)
+    (low, high) = (request.tall[0].position, request.tall[request.tall.size - 1].position)
     energies = List.filled_by(101, i => fitted.energy_at(low + (high - low) * F64(i) / 100.0))
     expect energies.is_sorted()
     sag = (energies[0] + energies[100]) / 2.0 - energies[50]
@@ -848,8 +848,8 @@ test "the report is the tall peaks' own, with the faint ones listed" {
     unexplained = (alone.unexplained + faint).sorted_by(stray => stray.position)
     summary = alone.summary
       .replace(
-        " of {request.peaks.size.with_noun("peak", "peaks")},",
-        " of {whole.peaks.size.with_noun("peak", "peaks")},",
+        " of {request.tall.size.with_noun("peak", "peaks")},",
+        " of {whole.tall.size.with_noun("peak", "peaks")},",
       )
       .replace("missing.", match faint.size {
         0 => "missing."
@@ -933,7 +933,7 @@ test "a faint peak doesn't change which line is said to have moved" {
 const five_lines: List<F64> = [122.06, 136.47, 898.04, 1460.82, 1836.06]
 
 // It's within 2 of all five lines.
-fn steady_curve(max_bow: Tolerance) -> Request {
+fn steady_curve(max_bow: Distance) -> Request {
   Request {
     ..samples.plain([240.4, 273.8, 1753.1, 2812.3, 3502.0], five_lines, 4.0),
     max_bow,
@@ -1023,7 +1023,7 @@ test "to still fit, it has to be within both the limit and the tolerance" {
 
 test "a curved detector that hasn't moved is never called drifted, however it's fitted" {
   var rng = random.new(16), confirmed = 0
-  (max_bow, limit): (Tolerance?, F64) = (each(none, some(0.3), some(10.0)), each(0.2, 0.5, 1.0))
+  (max_bow, limit): (Distance?, F64) = (each(none, some(0.3), some(10.0)), each(0.2, 0.5, 1.0))
   for _ in 0..200 {
     // It bows by up to three tolerances, and its noise is within the limit.
     previous = Previous { scale: 0.5, offset: 2.0, curvature: 1.5e-6 * (rng.float() - 0.5) }
@@ -1055,7 +1055,7 @@ fn tall_and_strays(scale: F64) -> Request {
   ]
   lines = [(88.03, 3.6), (165.86, 80.0), (391.7, 65.0), (834.85, 100.0)]
   Request {
-    peaks: peaks.map(((position, height)) => Peak { position, height }),
+    tall: peaks.map(((position, height)) => Peak { position, height }),
     lines: lines.map(((energy, intensity)) => Line { name: "{energy}", energy, intensity }),
     tolerance: 4.0,
     previous: Previous { scale, offset: 0.0 },
@@ -1084,7 +1084,7 @@ test "a detector isn't called drifted if its three tallest peaks are in place, a
     small = rng.sample(energies, strays)
       .map(energy => Peak { position: scale * energy + 2100.0, height: 100.0 * rng.float() })
     peaks = (tallest + small).sorted_by(peak => peak.position)
-    report = of(Request { ..monitored([], energies), peaks })
+    report = of(Request { ..monitored([], energies), tall: peaks })
     expect report.drift != :drifted
     if report.status == :confirmed and report.matches[0].position > 2100.0 { outvoted += 1 }
   }

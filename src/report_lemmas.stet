@@ -23,11 +23,11 @@ proof fn same_by_matches(request: Request, reading: Reading, matches: [Match]) {
 
   claim if chance.has_two_inner_peaks(request, reading.alignment.pairs) { has_four_apart(matches) }
   claim if matches.size >= 3 {
-    reading.alignment.pairs[2].peak >= 2 and request.peaks.size >= 3
+    reading.alignment.pairs[2].peak >= 2 and request.tall.size >= 3
   }
 
   claim if matches.size >= 4 {
-    reading.alignment.pairs[3].peak >= 3 and request.peaks.size >= 4
+    reading.alignment.pairs[3].peak >= 3 and request.tall.size >= 4
   }
 
   claim if request.previous is some(previous) {
@@ -70,13 +70,7 @@ proof fn unmoved_is_usable(
   }
 }
 
-proof fn errors_add(
-  before: F64,
-  now: F64,
-  energy: Number,
-  allowed: Tolerance,
-  tolerance: Tolerance,
-) {
+proof fn errors_add(before: F64, now: F64, energy: Number, allowed: Distance, tolerance: Distance) {
   require before.abs() <= 1e28
   require not ((before - now).abs() > allowed), (now - energy).abs() <= tolerance
   claim (before - energy).abs() <= (allowed + tolerance) * 1.000001

@@ -11,7 +11,9 @@ const min_gap = 0.000001
 
 pub type Number = F64 where -1e9 <= it <= 1e9, "must be from -1e9 to 1e9"
 pub type Amount = F64 where 0.0 <= it <= 1e15, "must be from 0 to 1e15"
-pub type Tolerance = F64 where min_gap <= it <= 1e9, "must be from 1e-6 to 1e9"
+
+// How far apart two energies may be.
+pub type Distance = F64 where min_gap <= it <= 1e9, "must be from 1e-6 to 1e9"
 
 pub type Label = Text
   where 1 <= it.size <= max_label_size and it.bytes.all(byte => byte >= ' '),
@@ -25,7 +27,7 @@ pub data Previous is Json {
   scale: Number,
   offset: Number,
   curvature: Number = 0.0,
-  max_shift: Tolerance? = none,
+  max_shift: Distance? = none,
 }
 
 pub fn Previous.energy_at(self, position: F64) -> F64 {
@@ -37,8 +39,8 @@ data Message is Json {
   id: Label?,
   peaks: List<Peak>,
   lines: List<Line>,
-  tolerance: Tolerance,
-  max_bow: Tolerance?,
+  tolerance: Distance,
+  max_bow: Distance?,
   min_height: Amount = 0.0,
   strong_intensity: Amount = 10.0,
   previous: Previous?,
@@ -47,23 +49,22 @@ data Message is Json {
 // Each list is in rising order, so comparing two indexes compares their positions or energies.
 pub data Request {
   id: Label? = none,
-  peaks: List<Peak>,       // the tall peaks, which are the only ones that can be matched
-  faint: List<Peak> = [],  // the peaks that are below `min_height`
+  tall: List<Peak>,        // the peaks that reach `min_height`, which alone can be matched
+  faint: List<Peak> = [],  // the rest of the peaks
   lines: List<Line>,
-  tolerance: Tolerance,  // how far a matched peak may be from its line, in units of energy
-  // how far the calibration may leave a straight line, in the same units
-  max_bow: Tolerance? = none,
+  tolerance: Distance,        // how far a matched peak may be from its line
+  max_bow: Distance? = none,  // how far the calibration may leave a straight line
   strong_intensity: Amount = 10.0,
   previous: Previous? = none,
 }
-  where (every j in 0..peaks.size {
-    every i in 0..j { peaks[i].position < peaks[j].position }
+  where (every j in 0..tall.size {
+    every i in 0..j { tall[i].position < tall[j].position }
   })
     and (every j in 0..faint.size {
       every i in 0..j { faint[i].position < faint[j].position }
     })
     and (every bump in faint {
-      every peak in peaks { bump.position != peak.position }
+      every peak in tall { bump.position != peak.position }
     })
     and (every j in 0..lines.size {
       every i in 0..j { lines[i].energy < lines[j].energy }
@@ -71,9 +72,9 @@ pub data Request {
 
 // The positions of the lowest tall peak and the highest.
 pub fn Request.extent(self) -> (F64, F64) {
-  require not @peaks.is_empty()
+  require not @tall.is_empty()
 
-  (@peaks[0].position, @peaks[@peaks.size - 1].position)
+  (@tall[0].position, @tall[@tall.size - 1].position)
 }
 
 pub fn Request.without_faint_peaks(self) -> Request { Request { ..self, faint: [] } }
@@ -83,8 +84,8 @@ pub data Invalid { reason: Text }
 // The request has all that the message has, with its peaks divided at `min_height`, and only the
 // order of the lists may differ.
 spec fn is_as_sent(request: Request, sent: Message) -> Bool {
-  is_permutation(request.peaks + request.faint, sent.peaks)
-    and (every peak in request.peaks { peak.height >= sent.min_height })
+  is_permutation(request.tall + request.faint, sent.peaks)
+    and (every peak in request.tall { peak.height >= sent.min_height })
     and (every peak in request.faint { peak.height < sent.min_height })
     and is_permutation(request.lines, sent.lines)
     and request.id == sent.id
@@ -155,7 +156,7 @@ pub fn decode(datagram: [u8]) -> Request fails Invalid {
   check_apart(lines.map(line => line.energy), "lines")
   Request {
     id: message.id,
-    peaks: peaks.filter(peak => peak.height >= message.min_height),
+    tall: peaks.filter(peak => peak.height >= message.min_height),
     faint: peaks.filter(peak => peak.height < message.min_height),
     lines,
     tolerance: message.tolerance,

@@ -17,7 +17,7 @@ fn refusal(datagram: Str) -> Text {
 
 test "both lists are put in order" {
   request = decode(message(peaks_at([30, 10, 20]), lines_at([7, 5])))
-  expect request.peaks.map(peak => peak.position) == [10.0, 20.0, 30.0]
+  expect request.tall.map(peak => peak.position) == [10.0, 20.0, 30.0]
   expect request.lines.map(line => line.energy) == [5.0, 7.0]
 }
 
@@ -45,10 +45,10 @@ fn with_faint(tall: [Int], faint: [Int], rest: Str = `"tolerance":1,"min_height"
 
 test "a peak is faint if it's below min_height, which is 0 if it's left out" {
   request = decode(with_faint([30, 10], [40, 20]))
-  expect request.peaks.map(peak => peak.position) == [10.0, 30.0]
+  expect request.tall.map(peak => peak.position) == [10.0, 30.0]
   expect request.faint.map(peak => peak.position) == [20.0, 40.0]
   rest = each(`"tolerance":1`, `"tolerance":1,"min_height":0`)
-  expect decode(with_faint([30, 10], [40, 20], rest)).peaks.size == 4
+  expect decode(with_faint([30, 10], [40, 20], rest)).tall.size == 4
 }
 
 test "faint peaks are checked like any others, and count toward the limit" {

@@ -1,11 +1,11 @@
 // Requests for the other tests to use.
 import random
-import ./request { Line, Peak, Previous, Request, Tolerance }
+import ./request { Line, Peak, Previous, Request, Distance }
 
 // Both lists have to be in rising order.
 pub fn plain(positions: [F64], energies: [F64], tolerance: F64 = 1.0) -> Request {
   Request {
-    peaks: positions.map(position => Peak { position, height: 100.0 }),
+    tall: positions.map(position => Peak { position, height: 100.0 }),
     lines: energies.map(energy => Line { name: "{energy}", energy }),
     tolerance,
   }
@@ -33,7 +33,7 @@ pub fn crowded(seed: u64) -> Request {
   }
 
   Request {
-    peaks: positions.sorted().map(position => Peak { position, height: 1000.0 * rng.float() }),
+    tall: positions.sorted().map(position => Peak { position, height: 1000.0 * rng.float() }),
     lines: energies.map(energy => Line { name: "{energy}", energy, intensity: 30.0 * rng.float() }),
     tolerance,
   }
@@ -69,7 +69,7 @@ pub fn real_sized(layout: Layout, peaks: Size, seed: u64) -> Request {
     + List.filled_by(strays, _ => 1.1 * top * rng.float())
   (scale, offset) = (0.1 + 3.0 * rng.float(), 100.0 * rng.float() - 50.0)
   Request {
-    peaks: measured.sorted()
+    tall: measured.sorted()
       .map(energy => Peak { position: (energy - offset) / scale, height: 1000.0 * rng.float() }),
     lines: energies.sorted()
       .map(energy => Line { name: "{energy}", energy, intensity: 30.0 * rng.float() }),
@@ -79,19 +79,19 @@ pub fn real_sized(layout: Layout, peaks: Size, seed: u64) -> Request {
 
 // The same spectrum from a detector whose response bows by this share of the energy that its peaks
 // span. From a quarter on, it would turn back.
-pub fn bent(request: Request, bow: F64, max_bow: Tolerance) -> Request {
-  if request.peaks.size < 2 { return Request { ..request, max_bow } }
-  (low, high) = (request.peaks[0].position, request.peaks[request.peaks.size - 1].position)
+pub fn bent(request: Request, bow: F64, max_bow: Distance) -> Request {
+  if request.tall.size < 2 { return Request { ..request, max_bow } }
+  (low, high) = (request.tall[0].position, request.tall[request.tall.size - 1].position)
   (middle, half) = ((low + high) / 2.0, (high - low) / 2.0)
   share = 2.0 * bow
-  peaks = request.peaks.map(peak => {
+  peaks = request.tall.map(peak => {
     // From -1 at one end to 1 at the other, this solves straight = moved + share × (moved² - 1).
     sum = (peak.position - middle) / half + share
     moved = 2.0 * sum / (1.0 + (1.0 + 4.0 * share * sum).sqrt())
     Peak { position: middle + half * moved, height: peak.height }
   })
 
-  Request { ..request, peaks, max_bow }
+  Request { ..request, tall: peaks, max_bow }
 }
 
 // `max_bow` runs from far less than the tolerance to no limit, and may be less than the true bow.
@@ -115,7 +115,7 @@ pub fn dimmed(request: Request, seed: u64) -> Request {
   min_height = 500.0 * rng.float()
   Request {
     ..request,
-    peaks: request.peaks.filter(peak => peak.height >= min_height),
-    faint: request.peaks.filter(peak => peak.height < min_height),
+    tall: request.tall.filter(peak => peak.height >= min_height),
+    faint: request.tall.filter(peak => peak.height < min_height),
   }
 }

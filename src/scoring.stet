@@ -4,8 +4,8 @@ import ./alignment { Alignment, Pair }
 import ./calibration
 import ./request { Request }
 
-// What an alignment gains by explaining all of the peaks' height, and again by explaining all of
-// the lines' intensity.
+// What an alignment gains by explaining all of the tall peaks' height, and again by explaining all
+// of the lines' intensity.
 const full_bonus = 0.2
 
 // No alignment is worth more than this, plus 1 for each match.
@@ -21,7 +21,7 @@ const margin_per_match = 0.1
 pub type Worths { table: List<List<F64>> }
 
 pub fn Worths.new(request: Request) -> Worths {
-  heights = shares(request.peaks.map(peak => peak.height))
+  heights = shares(request.tall.map(peak => peak.height))
   intensities = shares(request.lines.map(line => line.intensity))
   Worths {
     table: heights.map(height => {
@@ -36,7 +36,7 @@ pub fn Worths.of(self, pair: Pair) -> F64 { @table[pair.peak][pair.line] }
 pub fn Worths.score(self, request: Request, alignment: Alignment) -> F64 {
   fitted = calibration.least_squares(request, alignment.pairs)
   alignment.pairs.sum(pair => {
-    residual = fitted.energy_at(request.peaks[pair.peak].position) - request.lines[pair.line].energy
+    residual = fitted.energy_at(request.tall[pair.peak].position) - request.lines[pair.line].energy
     @of(pair) - (residual / request.tolerance).powi(2)
   })
 }

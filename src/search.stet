@@ -23,17 +23,17 @@ const max_refits = 20
 
 pub data Reading { alignment: Alignment, calibration: Calibration, score: F64 }
 
-// There are at least two matches. Each is a real peak and a real line, and the calibration is one
-// that the request allows, and puts them within the tolerance.
+// There are at least two matches. Each is one of the tall peaks and a line, and the calibration is
+// one that the request allows, and puts them within the tolerance.
 pub spec fn fits(request: Request, found: Reading?) -> Bool {
   reading = found else return true
   reading.alignment.pairs.size >= 2
     and calibration.is_allowed(request, reading.calibration)
     and every pair in reading.alignment.pairs {
-      pair.peak < request.peaks.size
+      pair.peak < request.tall.size
         and pair.line < request.lines.size
         and (
-          calibration.energy(reading.calibration, request.peaks[pair.peak].position)
+          calibration.energy(reading.calibration, request.tall[pair.peak].position)
             - request.lines[pair.line].energy
         ).abs() <= request.tolerance
     }
@@ -111,7 +111,7 @@ fn find_best(request: Request, steps: Int) -> Outcome {
 
   // A low bar would let crowded, worthless corridors use up the steps before the true one is
   // reached. So the bar starts high, and comes down until something clears it.
-  var bar = min(request.peaks.size, request.lines.size)
+  var bar = min(request.tall.size, request.lines.size)
   loop {
     invariant identical(search.request, request)
 
@@ -150,8 +150,8 @@ fn find_rival(request: Request, best: Reading, steps: Int, ignored: Drift? = non
 fn Search.run(edit self) -> Outcome {
   claim fits(@request, result.reading) and disagrees(result.reading, @excluded)
 
-  for gap in reverse 1..@request.peaks.size {
-    for first_peak in 0..@request.peaks.size - gap {
+  for gap in reverse 1..@request.tall.size {
+    for first_peak in 0..@request.tall.size - gap {
       @try_outer_peaks(first_peak, first_peak + gap)
       if @steps_left < 0 { return Outcome { reading: @found, is_finished: false } }
     }

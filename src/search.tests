@@ -38,7 +38,7 @@ test "of two peaks near one line, the closer gets it" {
 
 test "between equal fits, the taller peaks and the more intense lines win" {
   var request = samples.plain([0.0, 1.0, 10.0], [0.0, 500.0, 1000.0])
-  request.peaks[0].height = 1.0
+  request.tall[0].height = 1.0
   request.lines[1].intensity = 1.0
   expect best_pairs(request) == [(1, 0), (2, 2)]
 }

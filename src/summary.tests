@@ -14,7 +14,7 @@ fn spectrum(tall: [F64], faint: [F64], energies: [F64], tolerance: F64 = 1.0) ->
 fn tallest_in_place(more_lines: [F64]) -> report.Report {
   energies = ([100.0, 200.0, 300.0, 471.3, 655.1, 912.4] + more_lines).sorted()
   var request = spectrum([100.0, 200.0, 300.0, 1028.2, 1487.8, 2131.0], [], energies)
-  for i in 0..3 { request.peaks[i].height = 1000.0 }
+  for i in 0..3 { request.tall[i].height = 1000.0 }
   answer = report.of(Request { ..request, previous: Previous { scale: 1.0, offset: 0.0 } })
   expect answer.matches.map(named => (named.position, named.energy))
     == [(100.0, 100.0), (1028.2, 471.3), (1487.8, 655.1), (2131.0, 912.4)]
