@@ -12,6 +12,12 @@ pub table Drift | explanation: Str {
 
 pub Drift is Json
 
+// The largest misreading that isn't drift. The spec functions work it out for themselves, so that
+// a slip here can't get past a proof.
+pub fn limit(request: Request, previous: Previous) -> F64 {
+  previous.max_shift else request.tolerance
+}
+
 pub spec fn old_energy(previous: Previous, position: F64) -> F64 {
   previous.curvature * position * position + previous.scale * position + previous.offset
 }
@@ -63,7 +69,7 @@ pub fn of(request: Request, alignment: Alignment, current: Calibration) -> Drift
 
   previous = request.previous else return :unknown
   positions = alignment.pairs.map(pair => F64(request.tall[pair.peak].position))
-  judge(shift(previous, current, positions), previous.max_shift else request.tolerance)
+  judge(shift(previous, current, positions), limit(request, previous))
 }
 
 fn judge(shift: F64?, max_shift: F64) -> Drift {

@@ -61,7 +61,7 @@ fn near_pairs(request: Request, previous: Previous) -> List<Pair> {
   claim chain.is_listed(result)
   claim every pair: Pair { result.has(pair) == is_near(request, previous, pair) }
 
-  reach = min(request.tolerance, previous.max_shift else request.tolerance)
+  reach = min(request.tolerance, drift.limit(request, previous))
   var near = List<Pair>()
   for peak, measured in request.tall {
     energy = previous.energy_at(measured.position)

@@ -528,7 +528,7 @@ fn moved_line(
     may_have_moved(request, previous, matches, unexplained, absent)
   }
 
-  allowed = previous.max_shift else request.tolerance
+  allowed = drift.limit(request, previous)
   missing.first_where(absent => unexplained.any(stray => {
     distance = (previous.energy_at(stray.position) - absent.energy).abs()
     distance > allowed
