@@ -6,8 +6,9 @@ import ./chain
 import ./chance
 import ./drift { Drift }
 import ./inquiry { Inquiry }
+import ./moved_end
 import ./pairing
-import ./request { Label, Number, Previous, Request, Distance }
+import ./request { Label, Line, Number, Peak, Previous, Request, Distance }
 import ./search { Findings, Reading }
 import ./verdict { Doubt, Status }
 
@@ -199,26 +200,32 @@ spec fn outvotes_tallest(request: Request, previous: Previous, matches: [Match])
   }
 }
 
-// A strong line and an unexplained peak lie beyond the same end of the matches, and the previous
+// A missing line and an unexplained peak lie beyond the same end of the matches, and the previous
 // calibration puts them further apart than the request allows, but within 3% of the line's energy.
 spec fn may_have_moved(
   request: Request,
   previous: Previous,
   matches: [Match],
-  unexplained: [Unexplained],
   absent: Missing,
+  stray: Unexplained,
 ) -> Bool {
   allowed = previous.max_shift else request.tolerance
-  any stray in unexplained {
-    distance = (drift.old_energy(previous, stray.position) - absent.energy).abs()
-    distance > allowed
-      and 100.0 * distance <= 3.0 * absent.energy.abs()
-      and ((every named in matches {
-        stray.position < named.position and absent.energy < named.energy
-      })
-        or (every named in matches {
-          stray.position > named.position and absent.energy > named.energy
-        }))
+  distance = (drift.old_energy(previous, stray.position) - absent.energy).abs()
+  distance > allowed
+    and 100.0 * distance <= 3.0 * absent.energy.abs()
+    and ((every named in matches {
+      stray.position < named.position and absent.energy < named.energy
+    })
+      or (every named in matches {
+        stray.position > named.position and absent.energy > named.energy
+      }))
+}
+
+spec fn an_end_may_have_moved(request: Request, previous: Previous, report: Report) -> Bool {
+  any absent in report.missing {
+    any stray in report.unexplained {
+      may_have_moved(request, previous, report.matches, absent, stray)
+    }
   }
 }
 
@@ -329,9 +336,7 @@ pub fn of(request: Request, steps: Int = search.default_steps) -> Report {
           } else {
             Drift.drifted
           }
-        } else if any absent in result.missing {
-          may_have_moved(request, previous, result.matches, result.unexplained, absent)
-        } {
+        } else if an_end_may_have_moved(request, previous, result) {
           Drift.unknown
         } else {
           Drift.steady
@@ -353,9 +358,7 @@ pub fn of(request: Request, steps: Int = search.default_steps) -> Report {
   }
 
   claim if request.previous is some(previous) and result.drift is some(:steady) {
-    not any absent in result.missing {
-      may_have_moved(request, previous, result.matches, result.unexplained, absent)
-    }
+    not an_end_may_have_moved(request, previous, result)
   }
 
   claim if request.previous is some(previous) and result.calibration is some(fitted) {
@@ -383,6 +386,10 @@ pub fn of(request: Request, steps: Int = search.default_steps) -> Report {
   }
 
   proof if found.findings.best is some(first) { same_by_matches(request, first, report.matches) }
+  proof if found.findings.best is some(first) and request.previous is some(previous) {
+    suspects_are_listed(request, previous, first, report)
+  }
+
   proof if found.findings.rival is some(second) and report.rival is some(other) {
     same_by_matches(request, second, other.matches)
   }
@@ -431,8 +438,10 @@ fn write_up(request: Request, found: Inquiry) -> Report {
     none
   }
 
-  suspect = if request.previous is some(previous) and found.drift == :steady {
-    line_to_name(request, previous, matches, unexplained, missing)
+  suspect = if request.previous is some(previous)
+      and found.drift == :steady
+      and best is some(reading) {
+    moved_end.find(request, previous, reading.alignment)
   } else {
     none
   }
@@ -450,8 +459,8 @@ fn write_up(request: Request, found: Inquiry) -> Report {
 
   movement = request.previous.map(_ => judged)
   var summary = if movement is some(known) { "{known.explanation} " } else { "" }
-  if suspect is some(absent) {
-    summary.add("The line {absent.line} at {absent.energy} may have moved. ")
+  if suspect is some(line) {
+    summary.add("The line {line.name} at {line.energy} may have moved. ")
   }
 
   if still_fits { summary.add("The previous calibration still fits. ") }
@@ -491,55 +500,6 @@ fn write_up(request: Request, found: Inquiry) -> Report {
     missing,
     rival: contender,
   }
-}
-
-// Any unexplained peak can cost a `steady`, even a faint one. But if a tall one does too, the line
-// that's named is the one that would be without the faint peaks.
-fn line_to_name(
-  request: Request,
-  previous: Previous,
-  matches: [Match],
-  unexplained: [Unexplained],
-  missing: [Missing],
-) -> Missing? {
-  claim (result is not none) == any absent in missing {
-    may_have_moved(request, previous, matches, unexplained, absent)
-  }
-
-  lowest = try moved_line(request, previous, matches, unexplained, missing)
-  tall = unexplained.filter(stray => request.tall.any(peak => peak.position == stray.position))
-  moved_line(request, previous, matches, tall, missing) else lowest
-}
-
-// Named peaks say nothing about the spectrum beyond them. This finds a missing line out there with
-// an unexplained peak a little way off, which may be its own peak, moved, or may be a stray.
-fn moved_line(
-  request: Request,
-  previous: Previous,
-  matches: [Match],
-  unexplained: [Unexplained],
-  missing: [Missing],
-) -> Missing? {
-  claim (result is not none) == any absent in missing {
-    may_have_moved(request, previous, matches, unexplained, absent)
-  }
-
-  claim if result is some(absent) {
-    may_have_moved(request, previous, matches, unexplained, absent)
-  }
-
-  allowed = drift.limit(request, previous)
-  missing.first_where(absent => unexplained.any(stray => {
-    distance = (previous.energy_at(stray.position) - absent.energy).abs()
-    distance > allowed
-      and 100.0 * distance <= 3.0 * absent.energy.abs()
-      and are_beyond_one_end(matches, stray.position, absent.energy)
-  }))
-}
-
-fn are_beyond_one_end(matches: [Match], position: F64, energy: F64) -> Bool {
-  matches.all(named => position < named.position and energy < named.energy)
-    or matches.all(named => position > named.position and energy > named.energy)
 }
 
 fn largest_shift(previous: Previous, matches: [Match], fitted: Calibration) -> F64? {

@@ -76,64 +76,65 @@ proof fn errors_add(before: F64, now: F64, energy: Number, allowed: Distance, to
   claim (before - energy).abs() <= (allowed + tolerance) * 1.000001
 }
 
-proof fn written_alike(request: Request, found: Inquiry) {
-  claim if write_up(request, found) returns report
-      and write_up(request.without_faint_peaks(), found) returns alone {
-    is_same_reading(report, alone)
+// Beyond the matches, every peak is unexplained and every strong line is missing. So looking there
+// among the request's peaks and lines is the same as looking in the report's lists.
+proof fn suspects_are_listed(request: Request, previous: Previous, best: Reading, report: Report) {
+  require follows(request, report.matches, best), report.matches.size >= 2
+  require covers_peaks(request, report.matches, report.unexplained)
+  require covers_strong_lines(request, report.matches, report.missing)
+  require are_peaks_of(request, report.unexplained), are_lines_of(request, report.missing)
+  claim an_end_may_have_moved(request, previous, report)
+    == moved_end.has_suspect(request, previous, best.alignment.pairs, request.tall + request.faint)
+
+  prove every line in request.lines {
+    every peak in request.tall + request.faint {
+      if moved_end.is_suspect(request, previous, best.alignment.pairs, line, peak) {
+        an_end_may_have_moved(request, previous, report)
+      }
+    }
+  } by {
+    if report.missing.first_where(absent => absent.energy == line.energy) is some(absent)
+        and report.unexplained.first_where(stray => stray.position == peak.position)
+          is some(stray) {
+      same_suspicion(request, previous, best, report.matches, line, peak, absent, stray)
+    }
   }
 
-  if write_up(request, found) returns report
-      and write_up(request.without_faint_peaks(), found) returns alone {
-    prove identical(report.matches, alone.matches) and identical(report.missing, alone.missing)
-    lists_no_fewer(request, report.matches, alone.unexplained, report.unexplained)
-    if request.previous is some(previous) {
-      prove every absent in report.missing {
-        if may_have_moved(
-          request.without_faint_peaks(),
-          previous,
-          report.matches,
-          alone.unexplained,
-          absent,
-        ) {
-          may_have_moved(request, previous, report.matches, report.unexplained, absent)
-        }
-      } by {
-        still_may_have_moved(
-          request, previous, report.matches, alone.unexplained, report.unexplained, absent,
-        )
+  prove every absent in report.missing {
+    every stray in report.unexplained {
+      if may_have_moved(request, previous, report.matches, absent, stray) {
+        moved_end.has_suspect(request, previous, best.alignment.pairs, request.tall + request.faint)
       }
+    }
+  } by {
+    if request.lines.first_where(line => line.energy == absent.energy) is some(line)
+        and (request.tall + request.faint).first_where(peak => peak.position == stray.position)
+          is some(peak) {
+      same_suspicion(request, previous, best, report.matches, line, peak, absent, stray)
     }
   }
 }
 
-// Faint peaks only add to what's unexplained, so they can't clear an end that may have moved.
-proof fn lists_no_fewer(
-  request: Request,
-  matches: [Match],
-  few: [Unexplained],
-  all: [Unexplained],
-) {
-  require covers_peaks(request, matches, all)
-  require covers_peaks(request.without_faint_peaks(), matches, few)
-  require are_peaks_of(request.without_faint_peaks(), few)
-  claim every stray in few {
-    any other in all { other.position == stray.position }
-  }
-}
-
-proof fn still_may_have_moved(
+// A line and a peak are just as suspect as their entries in a report.
+proof fn same_suspicion(
   request: Request,
   previous: Previous,
+  best: Reading,
   matches: [Match],
-  few: [Unexplained],
-  all: [Unexplained],
+  line: Line,
+  peak: Peak,
   absent: Missing,
+  stray: Unexplained,
 ) {
-  require every stray in few {
-    any other in all { other.position == stray.position }
-  }
+  require follows(request, matches, best), line.intensity >= request.strong_intensity
+  require absent.energy == line.energy, stray.position == peak.position
+  claim may_have_moved(request, previous, matches, absent, stray)
+    == moved_end.is_suspect(request, previous, best.alignment.pairs, line, peak)
+}
 
-  claim if may_have_moved(request.without_faint_peaks(), previous, matches, few, absent) {
-    may_have_moved(request, previous, matches, all, absent)
+proof fn written_alike(request: Request, found: Inquiry) {
+  claim if write_up(request, found) returns report
+      and write_up(request.without_faint_peaks(), found) returns alone {
+    is_same_reading(report, alone)
   }
 }
