@@ -1,6 +1,6 @@
 import random
 import ./request { Distance }
-import ./samples
+import ./samples { bowed_lines, bowed_peaks }
 
 // Matches the first tall peak to the first line, and so on.
 fn calibrate(
@@ -9,9 +9,10 @@ fn calibrate(
   tolerance: F64,
   max_bow: Distance? = none,
 ) -> Calibration? {
-  var alignment = Alignment()
-  for i in 0..energies.size { expect alignment.extend(Pair { peak: i, line: i }) }
-  of(Request { ..samples.plain(positions, energies, tolerance), max_bow }, alignment)
+  of(
+    Request { ..samples.plain(positions, energies, tolerance), max_bow },
+    samples.in_step(energies.size),
+  )
 }
 
 test "two points give the line through them" {
@@ -28,16 +29,13 @@ test "a fit is refused if it leaves a peak beyond the tolerance" {
 
 expect Calibration { scale: 0.5, offset: 3.0 }.position_of(53.0) == 100.0
 
-const peaks: List<F64> = [100.0, 250.0, 500.0, 700.0, 1100.0]
-
 test "a curve that would bend further is held at the limit" {
   (max_bow, curvature, scale, offset) =
     each((15.0, 0.00004, 1.0, 0.0), (9.5, 0.000038, 1.002407, -0.466602))
-  energies = [100.4, 252.5, 510.0, 719.6, 1148.4]
-  fitted = calibrate(peaks, energies, 1.0, max_bow) else panic("it fits")
+  fitted = calibrate(bowed_peaks, bowed_lines, 1.0, max_bow) else panic("it fits")
   expect fitted.curvature is some(found) and found.is_near(curvature, 1e-15)
   expect fitted.scale.is_near(scale, 1e-6) and fitted.offset.is_near(offset, 1e-6)
-  expect fitted.is_held_at_limit(Request { ..samples.plain(peaks, energies), max_bow })
+  expect fitted.is_held_at_limit(Request { ..samples.plain(bowed_peaks, bowed_lines), max_bow })
     == (max_bow < 10.0)
 }
 
@@ -65,7 +63,7 @@ test "a curve has to rise as far as the furthest tall peak, named or not" {
   // It turns at 1,250.
   (stray, fits) = each((1249.0, true), (1251.0, false))
   energies = [96.0, 225.0, 400.0, 504.0, 616.0]
-  expect (calibrate(peaks + [stray], energies, 1.0, 200.0) is not none) == fits
+  expect (calibrate(bowed_peaks + [stray], energies, 1.0, 200.0) is not none) == fits
 }
 
 test "a line's position is where the curve rises through it, if it ever does" {

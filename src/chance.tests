@@ -3,9 +3,10 @@ import ./samples
 
 // For the alignment of the first `count` peaks to the first `count` lines.
 fn luck(positions: [F64], energies: [F64], count: Size, max_bow: Distance? = none) -> F64 {
-  var alignment = Alignment()
-  for i in 0..count { expect alignment.extend(Pair { peak: i, line: i }) }
-  lucky_alignments(Request { ..samples.plain(positions, energies), max_bow }, alignment)
+  lucky_alignments(
+    Request { ..samples.plain(positions, energies), max_bow },
+    samples.in_step(count),
+  )
 }
 
 test "one inner peak lands within 1 of its line, on a rise of 1,000, one time in 500" {

@@ -3,6 +3,7 @@ import fake_net
 import json
 import tasks
 import server/scenarios { checkpoint, send_sigterm, udp_connect_to, write_bytes }
+import ./samples
 
 with scenarios
 
@@ -26,7 +27,7 @@ test "a request is answered under its id" {
 
 // At half a keV to a channel, from 2 keV, with one stray peak. Neither list is in order. One of the
 // unseen lines is just strong by default, and one is just too faint.
-fn check_sources(optional_fields: Str) -> Text {
+fn sources_datagram(optional_fields: Str) -> Text {
   peaks = [
     `{"position":2660,"height":3}`,
     `{"position":1320,"height":9}`,
@@ -59,7 +60,7 @@ test "every field of a request reaches the reply, under the names that README.md
   fields =
     `,"id":"run 7","strong_intensity":5,"previous":{"scale":0.5,"offset":2.5,"max_shift":0.25}`
   with_server(() => {
-    expect send("monitor", check_sources(fields))
+    expect send("monitor", sources_datagram(fields))
       == `{"status":"confirmed","id":"run 7",`
         + `"summary":"The detector has drifted. Named 3 of 4 peaks, with 2 strong lines missing.",`
         + `"doubts":[],"drift":"drifted","shift":0.5,"calibration":{"scale":0.5,"offset":2},`
@@ -72,10 +73,9 @@ test "every field of a request reaches the reply, under the names that README.md
   })
 }
 
-// The curve is 0.00004 × position² + position.
-fn curved(optional_fields: Str) -> Text {
-  peaks = [100, 250, 500, 700, 1100].map(position => `{"height":100,"position":` + "{position}}")
-  lines = [100.4, 252.5, 510.0, 719.6, 1148.4].map(energy => `{"name":"x","energy":` + "{energy}}")
+fn bowed_datagram(optional_fields: Str) -> Text {
+  peaks = samples.bowed_peaks.map(position => `{"height":100,"position":` + "{position}}")
+  lines = samples.bowed_lines.map(energy => `{"name":"x","energy":` + "{energy}}")
   `{"tolerance":1,"peaks":[`
     + peaks.join(",")
     + `],"lines":[`
@@ -87,18 +87,18 @@ fn curved(optional_fields: Str) -> Text {
 
 test "a curved calibration can be sent back as the previous one" {
   with_server(() => {
-    first = json.parse(send("monitor", curved(`,"max_bow":15`)))
+    first = json.parse(send("monitor", bowed_datagram(`,"max_bow":15`)))
     expect first.at("bow").float() == 10.0
     expect first.at("calibration").at("curvature").float().is_near(0.00004, 1e-15)
 
     previous = `,"previous":` + first.at("calibration").json()
-    second = send("monitor", curved(`,"max_bow":15` + previous))
+    second = send("monitor", bowed_datagram(`,"max_bow":15` + previous))
     expect second.starts_with(`{"status":"confirmed"`)
       and second.contains(`"drift":"steady","shift":0,`)
 
-    straight = send("monitor", curved(previous))
+    straight = send("monitor", bowed_datagram(previous))
     expect not straight.contains("curvature") and not straight.contains("bow")
-    expect send("monitor", curved(`,"max_bow":0`)).starts_with(`{"status":"invalid"`)
+    expect send("monitor", bowed_datagram(`,"max_bow":0`)).starts_with(`{"status":"invalid"`)
   })
 }
 
@@ -111,14 +111,14 @@ test "the limit on drift is the tolerance, unless the request gives another" {
     (`"offset":7.001,"max_shift":5`, "drifted"),
   )
   with_server(() => {
-    reply = send("monitor", check_sources(`,"previous":{"scale":0.5,` + rest + "}"))
+    reply = send("monitor", sources_datagram(`,"previous":{"scale":0.5,` + rest + "}"))
     expect json.parse(reply).at("drift").as_text() == drift
   })
 }
 
 test "by default a line is strong from 10 up, and nothing is said about drift" {
   with_server(() => {
-    reply = send("monitor", check_sources(""))
+    reply = send("monitor", sources_datagram(""))
     expect reply.ends_with(`"missing":[{"line":"Ba-133","energy":356,"position":708}]}`)
     expect not reply.contains("drift") and not reply.contains("shift")
   })

@@ -127,12 +127,12 @@ test "the longest reply fits in a datagram" {
 
 const four: List<F64> = [100.0, 250.0, 500.0, 900.0]
 
-// The tall peaks have a height of 100, and the faint ones 5.
-fn with_faint(tall: [F64], faint: [F64], energies: [F64] = four) -> Sent {
+// A request as it's sent, with its tall and faint peaks in one list.
+fn sent_with(tall: [F64], faint: [F64], energies: [F64] = four) -> Sent {
+  asked = samples.with_faint(samples.plain(tall, energies), faint)
   Sent {
-    peaks: tall.map(position => Peak { position, height: 100.0 })
-      + faint.map(position => Peak { position, height: 5.0 }),
-    lines: energies.map(energy => Line { name: "x", energy }),
+    peaks: asked.tall + asked.faint,
+    lines: asked.lines,
     tolerance: 1.0,
     min_height: 10.0,
     previous: none,
@@ -142,7 +142,7 @@ fn with_faint(tall: [F64], faint: [F64], energies: [F64] = four) -> Sent {
 test "faint bumps get their energies, and don't spoil the verdict" {
   bumps = [300.0, 820.0, 1710.0, 2010.0, 2500.0]
   sent = Sent {
-    ..with_faint([1323.9, 2346.1, 2665.3], bumps, [661.66, 1173.23, 1332.49]),
+    ..sent_with([1323.9, 2346.1, 2665.3], bumps, [661.66, 1173.23, 1332.49]),
     previous: Previous { scale: 0.5, offset: 0.0 },
   }
 
@@ -160,7 +160,7 @@ test "faint bumps get their energies, and don't spoil the verdict" {
 }
 
 test "a peak that's just below min_height is unexplained, even right on a line" {
-  var sent = with_faint(four, [])
+  var sent = sent_with(four, [])
   sent.peaks[2].height = 10.0
   expect report_for(sent).status == :confirmed and report_for(sent).matches.size == 4
   expect reply_to(json.encode(sent)) == reply_to(json.encode(Sent { ..sent, min_height: none }))
@@ -169,12 +169,12 @@ test "a peak that's just below min_height is unexplained, even right on a line" 
   answer = report_for(sent)
   expect answer.status == :confirmed and answer.matches.size == 3
   expect answer.unexplained == [report.Unexplained { position: 500.0, height: 9.9, energy: 500.0 }]
-  expect answer.missing == [report.Missing { line: "x", energy: 500.0, position: 500.0 }]
+  expect answer.missing == [report.Missing { line: "500", energy: 500.0, position: 500.0 }]
   expect answer.summary.ends_with("Of the peaks, 1 was below min_height.")
 }
 
 test "a faint peak doesn't make up the number of matches" {
-  sent = with_faint([100.0, 900.0], [250.0], [100.0, 250.0, 900.0])
+  sent = sent_with([100.0, 900.0], [250.0], [100.0, 250.0, 900.0])
   answer = report_for(Sent { ..sent, previous: Previous { scale: 1.0, offset: 0.0 } })
   expect answer.doubts == [:too_few_matches, :rival] and answer.drift == :unknown
   expect answer.matches.map(named => named.position) == [100.0, 900.0]
@@ -182,13 +182,13 @@ test "a faint peak doesn't make up the number of matches" {
 }
 
 test "a faint peak doesn't make a rival" {
-  sent = with_faint(four, [500.3])
+  sent = sent_with(four, [500.3])
   expect report_for(sent).status == :confirmed and report_for(sent).matches.size == 4
   expect report_for(Sent { ..sent, min_height: none }).status == :ambiguous
 }
 
 test "the shift isn't taken at a faint peak" {
-  sent = Sent { ..with_faint(four[..3], [900.0]), previous: Previous { scale: 1.01, offset: 0.0 } }
+  sent = Sent { ..sent_with(four[..3], [900.0]), previous: Previous { scale: 1.01, offset: 0.0 } }
   answer = report_for(sent)
   expect answer.status == :confirmed and answer.drift == :drifted and answer.shift == 5.0
   expect report_for(Sent { ..sent, min_height: none }).shift == 9.0
@@ -196,21 +196,22 @@ test "the shift isn't taken at a faint peak" {
 
 test "a faint peak's energy comes from the curve" {
   energies = [100.4, 252.5, 510.0, 719.6, 932.4, 1148.4]
-  sent = with_faint([100.0, 250.0, 500.0, 700.0, 1100.0], [900.0], energies)
+  sent = sent_with(samples.bowed_peaks, [900.0], energies)
   answer = report_for(Sent { ..sent, max_bow: 15.0 })
   expect answer.status == :confirmed and answer.matches.size == 5 and answer.bow == 10.0
   expect answer.unexplained == [report.Unexplained { position: 900.0, height: 5.0, energy: 932.4 }]
-  expect answer.missing == [report.Missing { line: "x", energy: 932.4, position: 900.0 }]
+  expect answer.missing == [report.Missing { line: "932.4", energy: 932.4, position: 900.0 }]
 }
 
 test "if every peak is faint, there's no calibration" {
   max_bow: Distance? = each(none, some(15.0))
-  answer = report_for(Sent { ..with_faint(four, []), min_height: 101.0, max_bow })
+  answer = report_for(Sent { ..sent_with(four, []), min_height: 101.0, max_bow })
   expect answer.status == :unconfirmed and answer.doubts == [:too_few_matches]
   expect answer.calibration is none
   expect answer.unexplained
     == four.map(position => report.Unexplained { position, height: 100.0, energy: none })
-  expect answer.missing == four.map(energy => report.Missing { line: "x", energy, position: none })
+  expect answer.missing
+    == four.map(energy => report.Missing { line: "{energy}", energy, position: none })
 }
 
 test "a faint peak at the end of the range gets a finite energy, if the curve rises there" {
@@ -218,7 +219,7 @@ test "a faint peak at the end of the range gets a finite energy, if the curve ri
   (tolerance, max_bow) = (each(0.000001, 1.0, 1e9), each(0.000001, 1.0, 1e9))
   faint = each(-999_999_999.9, 999_999_999.9)
   answer = report_for(Sent {
-    ..with_faint(positions.map(x => F64(x)), [faint], energies.map(y => F64(y))),
+    ..sent_with(positions.map(x => F64(x)), [faint], energies.map(y => F64(y))),
     tolerance,
     max_bow,
   })

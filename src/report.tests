@@ -1,6 +1,6 @@
 import random
 import ./request { Line, Peak, Previous, Distance }
-import ./samples
+import ./samples { bowed_lines, bowed_peaks, with_faint }
 
 // Barium-133, cesium-137 and cobalt-60, with one faint line.
 fn check_sources(positions: [F64]) -> Request {
@@ -592,12 +592,7 @@ test "if the steps run out before every reading is judged, that only costs the v
 test "the previous calibration changes nothing but the drift, the shift and the summary" {
   is_curved = each(false, true)
   for seed in 0..500 {
-    request = if is_curved {
-      samples.crowded_and_bent(u64(seed))
-    } else {
-      samples.crowded(u64(seed))
-    }
-
+    request = samples.small(seed, is_curved)
     plain = of(request)
     fitted = plain.calibration else continue
     previous = Previous {
@@ -611,7 +606,6 @@ test "the previous calibration changes nothing but the drift, the shift and the 
   }
 }
 
-const bowed_peaks: List<F64> = [100.0, 250.0, 500.0, 700.0, 1100.0]
 const old_curve = Previous { scale: 1.0, offset: 0.0, curvature: 0.00004 }
 
 test "a previous curve is compared whole, and doesn't bend the new calibration" {
@@ -626,8 +620,6 @@ test "it's the whole previous curve that measures how far a line may have moved"
   previous = Previous { scale: 1.0, offset: 0.0, curvature, max_shift: 21.0 }
   expect of(Request { ..europium_and([1020.0], [1000.0]), previous }).drift == expected
 }
-
-const bowed_lines: List<F64> = [100.4, 252.5, 510.0, 719.6, 1148.4]
 
 fn curved(positions: [F64], energies: [F64], max_bow: Distance = 15.0) -> Request {
   Request { ..samples.plain(positions.sorted(), energies.sorted()), max_bow, previous: old_curve }
@@ -815,17 +807,12 @@ test "no calibration bows more than is allowed, or turns back among the tall pea
   }
 }
 
-fn with_faint(request: Request, positions: [F64]) -> Request {
-  Request { ..request, faint: positions.map(position => Peak { position, height: 5.0 }) }
-}
-
 test "the report is the tall peaks' own, with the faint ones listed" {
   var compared = 0
   is_curved = each(false, true)
-  for number in 0..1000 {
-    seed = u64(number)
-    whole = if is_curved { samples.crowded_and_bent(seed) } else { samples.crowded(seed) }
-    var request = samples.dimmed(whole, seed)
+  for seed in 0..1000 {
+    whole = samples.small(seed, is_curved)
+    var request = samples.dimmed(whole, u64(seed))
     if of(whole).calibration is some(fitted) {
       curvature = fitted.curvature else 0.0
       request.previous = Previous { scale: fitted.scale, offset: fitted.offset, curvature }

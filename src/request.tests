@@ -39,24 +39,25 @@ test "a list may reach its limit, and not pass it" {
 
 fn faint_at(positions: [Int]) -> Text { peaks_at(positions).replace(`"height":1`, `"height":0`) }
 
-fn with_faint(tall: [Int], faint: [Int], rest: Str = `"tolerance":1,"min_height":1`) -> Text {
+// The tall peaks have a height of 1, and the faint ones 0.
+fn two_heights(tall: [Int], faint: [Int], rest: Str = `"tolerance":1,"min_height":1`) -> Text {
   message(peaks_at(tall) + "," + faint_at(faint), rest: rest)
 }
 
 test "a peak is faint if it's below min_height, which is 0 if it's left out" {
-  request = decode(with_faint([30, 10], [40, 20]))
+  request = decode(two_heights([30, 10], [40, 20]))
   expect request.tall.map(peak => peak.position) == [10.0, 30.0]
   expect request.faint.map(peak => peak.position) == [20.0, 40.0]
   rest = each(`"tolerance":1`, `"tolerance":1,"min_height":0`)
-  expect decode(with_faint([30, 10], [40, 20], rest)).tall.size == 4
+  expect decode(two_heights([30, 10], [40, 20], rest)).tall.size == 4
 }
 
 test "faint peaks are checked like any others, and count toward the limit" {
-  expect refusal(with_faint([5, 9], [5])) == "two peaks are at 5, so merge them into one"
-  expect refusal(with_faint([9], [5, 5])) == "two peaks are at 5, so merge them into one"
+  expect refusal(two_heights([5, 9], [5])) == "two peaks are at 5, so merge them into one"
+  expect refusal(two_heights([9], [5, 5])) == "two peaks are at 5, so merge them into one"
   numbers = List.filled_by(101, i => i)
-  expect refusal(with_faint(numbers[..3], numbers[3..100])) == "accepted"
-  expect refusal(with_faint(numbers[..3], numbers[3..])) == "more than 100 peaks"
+  expect refusal(two_heights(numbers[..3], numbers[3..100])) == "accepted"
+  expect refusal(two_heights(numbers[..3], numbers[3..])) == "more than 100 peaks"
 }
 
 test "a value that's out of range is refused by name" {

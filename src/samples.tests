@@ -1,5 +1,6 @@
 // Requests for the other tests to use.
 import random
+import ./alignment { Alignment, Pair }
 import ./request { Line, Peak, Previous, Request, Distance }
 
 // Both lists have to be in rising order.
@@ -10,6 +11,22 @@ pub fn plain(positions: [F64], energies: [F64], tolerance: F64 = 1.0) -> Request
     tolerance,
   }
 }
+
+// The same request, with these faint peaks.
+pub fn with_faint(request: Request, positions: [F64]) -> Request {
+  Request { ..request, faint: positions.map(position => Peak { position, height: 5.0 }) }
+}
+
+// Matches the first tall peak to the first line, and so on.
+pub fn in_step(count: Size) -> Alignment {
+  var alignment = Alignment()
+  for i in 0..count { expect alignment.extend(Pair { peak: i, line: i }) }
+  alignment
+}
+
+// These are on the curve 0.00004 × position² + position, which bows by 10 across them.
+pub const bowed_peaks: List<F64> = [100.0, 250.0, 500.0, 700.0, 1100.0]
+pub const bowed_lines: List<F64> = [100.4, 252.5, 510.0, 719.6, 1148.4]
 
 // A steady detector with 20 peaks. Some are between two close lines, and each of those doubles the
 // number of readings.
@@ -99,6 +116,11 @@ pub fn crowded_and_bent(seed: u64) -> Request {
   var rng = random.new(~seed)
   max_bow = if rng.chance(0.2) { 1e9 } else { 0.05 * 1000.0.pow(rng.float()) }
   bent(crowded(seed), 0.24 * (2.0 * rng.float() - 1.0).powi(3), max_bow)
+}
+
+// For a test that's run on straight lines, and again on curves.
+pub fn small(seed: Int, is_curved: Bool) -> Request {
+  if is_curved { crowded_and_bent(u64(seed)) } else { crowded(u64(seed)) }
 }
 
 // `max_bow` is from 1 to 10 tolerances, and the true bow is sometimes a little more.

@@ -7,11 +7,6 @@ fn pairs_of(reading: Reading) -> List<(Int, Int)> {
   reading.alignment.pairs.map(pair => (pair.peak, pair.line))
 }
 
-// Each comparison is made for straight lines, and again for curves.
-fn crowded(seed: Int, is_curved: Bool) -> Request {
-  if is_curved { samples.crowded_and_bent(u64(seed)) } else { samples.crowded(u64(seed)) }
-}
-
 fn expect_same(reading: Reading, expected: model.Scored) {
   expect pairs_of(reading) == expected.pairs
   expect reading.calibration.scale.is_near(expected.scale, 1e-6)
@@ -50,7 +45,7 @@ test "it takes two peaks and two lines to make an alignment" {
 }
 
 test "a search says that it's finished only if more steps would change nothing" {
-  request = crowded(each(0..20), each(false, true))
+  request = samples.small(each(0..20), each(false, true))
   whole = find(request)
   for steps in 0..3000 by 37 {
     findings = find(request, steps)
@@ -63,7 +58,7 @@ test "a search says that it's finished only if more steps would change nothing" 
 test "the best alignment is the one that trying them all finds" {
   is_curved = each(false, true)
   for seed in 0..1500 {
-    request = crowded(seed, is_curved)
+    request = samples.small(seed, is_curved)
     findings = find(request)
     expect findings.is_finished
     expected = model.alignments(request).max_by(scored => scored.score) else {
@@ -81,7 +76,7 @@ test "a rival is reported exactly when trying them all finds one" {
   var rivals = 0, clear_wins = 0
   is_curved = each(false, true)
   for seed in 0..2000 {
-    request = crowded(seed, is_curved)
+    request = samples.small(seed, is_curved)
     findings = find(request)
     expect findings.is_finished
     if model.closest_rival(model.alignments(request)) is some(expected) {
@@ -98,7 +93,7 @@ test "a rival is reported exactly when trying them all finds one" {
 
 test "with faint peaks too, a curved search finds what trying them all does" {
   for seed in 0..1500 {
-    request = samples.dimmed(crowded(seed, true), u64(seed))
+    request = samples.dimmed(samples.small(seed, true), u64(seed))
     (findings, all) = (find(request), model.alignments(request))
     expect findings.is_finished
     expect findings.best.map(pairs_of) == all.max_by(scored => scored.score)?.pairs
@@ -170,7 +165,7 @@ test "a search that runs out of steps in a corridor that it had postponed says s
 test "the model for large spectra agrees with trying them all, whatever its hint" {
   is_curved = each(false, true)
   for seed in 0..500 {
-    request = crowded(seed, is_curved)
+    request = samples.small(seed, is_curved)
     all = model.alignments(request)
     best = all.max_by(scored => scored.score) else continue
     hint = all[seed % all.size].pairs
@@ -315,7 +310,7 @@ test "the readings agree on drift exactly when trying them all says so" {
   var counts = Map<Text, Int>()
   is_curved = each(false, true)
   for seed in 0..1500 {
-    request = crowded(seed, is_curved)
+    request = samples.small(seed, is_curved)
     compare_verdicts(request, model.alignments(request), edit counts)
   }
 

@@ -1,13 +1,13 @@
 // Whole summaries, with the verdicts that they tell of.
 import ./report
-import ./request { Peak, Previous, Request }
+import ./request { Previous, Request }
 import ./samples
 
 // Each line's name is "L" and its energy.
 fn spectrum(tall: [F64], faint: [F64], energies: [F64], tolerance: F64 = 1.0) -> Request {
   var request = samples.plain(tall, energies, tolerance)
   for edit line in request.lines { line.name = "L{line.energy}" }
-  Request { ..request, faint: faint.map(position => Peak { position, height: 5.0 }) }
+  samples.with_faint(request, faint)
 }
 
 // The three tallest peaks are in place, but the best alignment uses only the lowest of them.
@@ -70,7 +70,7 @@ test "a summary suggests max_bow for a previous calibration that curves downward
 test "a summary says that the readings agree after its doubts, and before a held fit" {
   energies = [100.4, 252.5, 510.0, 510.3, 719.6, 1148.4]
   answer = report.of(Request {
-    ..spectrum([100.0, 250.0, 500.0, 700.0, 1100.0], [900.0], energies),
+    ..spectrum(samples.bowed_peaks, [900.0], energies),
     max_bow: 9.5,
     previous: Previous { scale: 1.0, offset: 0.0, curvature: 0.00004 },
   })
