@@ -1,23 +1,19 @@
 // All of the work on a request that's limited by steps. A report is written from what it finds.
 import ./chance
-import ./drift { Drift }
+import ./drift
+import ./drift_verdict { Consensus }
 import ./request { Request }
 import ./search { Findings, Reading }
 import ./verdict { Evidence }
 
-pub data Inquiry {
-  findings: Findings,
-  evidence: Evidence,
-  // the verdict at the named peaks, or none if the steps ran out before it was known
-  drift: Drift?,
-}
+pub data Inquiry { findings: Findings, evidence: Evidence, consensus: Consensus }
 
 // Unless it has finished, more steps might change the report, if only its verdict on drift.
-pub fn Inquiry.is_finished(self) -> Bool { @findings.is_finished and @drift is not none }
+pub fn Inquiry.is_finished(self) -> Bool { @findings.is_finished and @consensus != :out_of_steps }
 
-// The evidence is that of the findings, and so is any verdict on drift.
+// The evidence is that of the findings, and so is any consensus on drift.
 pub spec fn is_fair(request: Request, found: Inquiry) -> Bool {
-  Inquiry { findings, evidence, .. } = found
+  Inquiry { findings, evidence, consensus } = found
   evidence.is_curved == (request.max_bow is not none)
     and evidence.has_rival == (findings.rival is not none)
     and evidence.is_search_finished == findings.is_finished
@@ -30,13 +26,13 @@ pub spec fn is_fair(request: Request, found: Inquiry) -> Bool {
             and (request.max_bow is none or chance.has_two_inner_peaks(request, pairs))
         }
     })
-    and (if found.drift is some(:drifted | :steady) {
+    and (if consensus is :all_drifted | :all_steady {
       (every doubt in verdict.doubts(evidence) { doubt == :rival })
-        and says(request, findings.best, found.drift == :drifted)
-        and (findings.rival is none or says(request, findings.rival, found.drift == :drifted))
+        and says(request, findings.best, consensus == :all_drifted)
+        and (findings.rival is none or says(request, findings.rival, consensus == :all_drifted))
     })
     and (if request.previous is not none and verdict.doubts(evidence).is_empty() {
-      found.drift is some(:drifted | :steady)
+      consensus is :all_drifted | :all_steady
     })
 }
 
@@ -86,16 +82,6 @@ fn weigh(request: Request, findings: Findings, steps: Int) -> Inquiry {
     is_search_finished: findings.is_finished,
   }
 
-  Inquiry { findings, evidence, drift: agreed_drift(request, findings, evidence, steps) }
-}
-
-// What every plausible reading says about drift, if there's no doubt but a rival.
-fn agreed_drift(request: Request, findings: Findings, evidence: Evidence, steps: Int) -> Drift? {
-  if request.previous is none or verdict.doubts(evidence).any(doubt => doubt != :rival) {
-    return :unknown
-  }
-
-  best = findings.best else return :unknown
-  closest = findings.rival else return drift.of(request, best.alignment, best.calibration)
-  search.shared_drift(request, best, closest, steps)
+  consensus = drift_verdict.consensus(request, findings, evidence, steps)
+  Inquiry { findings, evidence, consensus }
 }

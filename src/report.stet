@@ -5,6 +5,7 @@ import ./calibration { Calibration }
 import ./chain
 import ./chance
 import ./drift { Drift }
+import ./drift_verdict
 import ./inquiry { Inquiry }
 import ./moved_end
 import ./pairing
@@ -438,31 +439,13 @@ fn write_up(request: Request, found: Inquiry) -> Report {
     none
   }
 
-  suspect = if request.previous is some(previous)
-      and found.drift == :steady
-      and best is some(reading) {
-    moved_end.find(request, previous, reading.alignment)
-  } else {
-    none
-  }
-
-  still_fits = request.previous is some(previous)
-    and found.drift == :drifted
-    and best is some(reading)
-    and pairing.still_fits(request, previous, reading.alignment)
-
-  judged = if suspect is none and not still_fits {
-    found.drift else :unknown
-  } else {
-    Drift.unknown
-  }
-
-  movement = request.previous.map(_ => judged)
-  var summary = if movement is some(known) { "{known.explanation} " } else { "" }
-  if suspect is some(line) {
+  on_drift = drift_verdict.of(request, best, found.consensus)
+  var summary = if on_drift is some(known) { "{known.drift().explanation} " } else { "" }
+  if on_drift is some(:may_have_moved(line)) {
     summary.add("The line {line.name} at {line.energy} may have moved. ")
   }
 
+  still_fits = on_drift is some(:previous_still_fits)
   if still_fits { summary.add("The previous calibration still fits. ") }
   if still_fits and request.previous?.curvature != 0.0 {
     advice = if request.max_bow is none { "max_bow" } else { "a larger max_bow" }
@@ -481,7 +464,10 @@ fn write_up(request: Request, found: Inquiry) -> Report {
   }
 
   for doubt in doubts { summary.add(" {verdict.explain(doubt, found.evidence)}") }
-  if rival is not none and judged != :unknown { summary.add(" The readings agree on drift.") }
+  if rival is not none and on_drift is some(:drifted | :steady) {
+    summary.add(" The readings agree on drift.")
+  }
+
   if fitted is some(current) and current.is_held_at_limit(request) {
     summary.add(" The curve was held at its limit, so max_bow may be too small.")
   }
@@ -491,7 +477,7 @@ fn write_up(request: Request, found: Inquiry) -> Report {
     id: request.id,
     summary,
     doubts,
-    drift: movement,
+    drift: on_drift?.drift(),
     shift: shift.map(rounded),
     calibration: fitted,
     bow: fitted?.bow(request).map(rounded),

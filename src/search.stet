@@ -46,7 +46,7 @@ pub spec fn disagrees(found: Reading?, other: Alignment) -> Bool {
 }
 
 // If the search ran out of steps, `reading` is only the best that it could find quickly.
-data Outcome { reading: Reading?, is_finished: Bool }
+pub data Outcome { reading: Reading?, is_finished: Bool }
 
 // Unless the search finished, there may be a better alignment, or a rival that wasn't found.
 pub data Findings { best: Reading?, rival: Reading?, is_finished: Bool }
@@ -94,16 +94,6 @@ pub fn find(request: Request, steps: Int = default_steps) -> Findings {
   Findings { best: first.reading, rival: none, is_finished: first.is_finished }
 }
 
-// What the best alignment and all of its near rivals say about drift. It's unknown if they
-// disagree, and none if the steps ran out before that was known.
-pub fn shared_drift(request: Request, best: Reading, closest: Reading, steps: Int) -> Drift? {
-  verdict = drift.of(request, best.alignment, best.calibration)
-  if drift.of(request, closest.alignment, closest.calibration) != verdict { return :unknown }
-  dissent = find_rival(request, best, steps, ignored: verdict)
-  if dissent.reading is not none { return :unknown }
-  if dissent.is_finished { verdict } else { none }
-}
-
 fn find_best(request: Request, steps: Int) -> Outcome {
   claim fits(request, result.reading)
 
@@ -129,7 +119,7 @@ fn find_best(request: Request, steps: Int) -> Outcome {
 // Finds the closest alignment that fits nearly as well as the best, and has a match that the best
 // doesn't. Its score includes the handicap. It passes over those whose verdict on drift is
 // `ignored`.
-fn find_rival(request: Request, best: Reading, steps: Int, ignored: Drift? = none) -> Outcome {
+pub fn find_rival(request: Request, best: Reading, steps: Int, ignored: Drift? = none) -> Outcome {
   claim fits(request, result.reading) and disagrees(result.reading, best.alignment)
 
   var worths = Worths(request)
