@@ -11,6 +11,7 @@ import ./moved_end
 import ./pairing
 import ./request { Label, Line, Number, Peak, Previous, Request, Distance }
 import ./search { Findings, Reading }
+import ./summary
 import ./verdict { Doubt, Status }
 
 part report_lemmas
@@ -425,58 +426,20 @@ fn write_up(request: Request, found: Inquiry) -> Report {
   Findings { best, rival, .. } = found.findings
   fitted = best?.calibration
   matches = if best is some(reading) { matches_of(request, reading) } else { [] }
-  contender = rival.map(reading => Rival {
-    calibration: reading.calibration,
-    matches: matches_of(request, reading),
-  })
-
   unexplained = unexplained_peaks(request, matches, fitted)
   missing = missing_lines(request, matches, fitted)
-  (status, doubts) = (verdict.status(found.evidence), verdict.doubts(found.evidence))
+  on_drift = drift_verdict.of(request, best, found.consensus)
   shift = if request.previous is some(previous) and fitted is some(current) {
     largest_shift(previous, matches, current)
   } else {
     none
   }
 
-  on_drift = drift_verdict.of(request, best, found.consensus)
-  var summary = if on_drift is some(known) { "{known.drift().explanation} " } else { "" }
-  if on_drift is some(:may_have_moved(line)) {
-    summary.add("The line {line.name} at {line.energy} may have moved. ")
-  }
-
-  still_fits = on_drift is some(:previous_still_fits)
-  if still_fits { summary.add("The previous calibration still fits. ") }
-  if still_fits and request.previous?.curvature != 0.0 {
-    advice = if request.max_bow is none { "max_bow" } else { "a larger max_bow" }
-    summary.add("It's curved, so try {advice}. ")
-  }
-
-  peak_count = request.tall.size + request.faint.size
-  summary.add("Named {matches.size} of {peak_count.with_noun("peak", "peaks")}")
-  summary.add(", with {missing.size.with_noun("strong line", "strong lines")} missing.")
-  if not request.faint.is_empty() {
-    summary.add(" Of the peaks, {request.faint.size.with_noun("was", "were")} below min_height.")
-  }
-
-  if matches.size >= found.evidence.needed_matches() and doubts.has(:too_few_matches) {
-    summary.add(" Close peaks count as one.")
-  }
-
-  for doubt in doubts { summary.add(" {verdict.explain(doubt, found.evidence)}") }
-  if rival is not none and on_drift is some(:drifted | :steady) {
-    summary.add(" The readings agree on drift.")
-  }
-
-  if fitted is some(current) and current.is_held_at_limit(request) {
-    summary.add(" The curve was held at its limit, so max_bow may be too small.")
-  }
-
   Report {
-    status,
+    status: verdict.status(found.evidence),
     id: request.id,
-    summary,
-    doubts,
+    summary: summary.of(request, found, on_drift, missing.size),
+    doubts: verdict.doubts(found.evidence),
     drift: on_drift?.drift(),
     shift: shift.map(rounded),
     calibration: fitted,
@@ -484,7 +447,10 @@ fn write_up(request: Request, found: Inquiry) -> Report {
     matches,
     unexplained,
     missing,
-    rival: contender,
+    rival: rival.map(reading => Rival {
+      calibration: reading.calibration,
+      matches: matches_of(request, reading),
+    }),
   }
 }
 

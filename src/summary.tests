@@ -1,6 +1,6 @@
 // Whole summaries, with the verdicts that they tell of.
 import ./report
-import ./request { Previous, Request }
+import ./request { Previous }
 import ./samples
 
 // Each line's name is "L" and its energy.
