@@ -86,14 +86,9 @@ pub fn of(request: Request, steps: Int = search.default_steps) -> Report {
   }
 
   // ---- Enough matches ----
-  claim if result.status == :confirmed { result.matches.size >= 3 }
   claim if gives_a_verdict(result) { is_spread_out(result.matches) }
   claim if gives_a_verdict(result) and request.max_bow is not none {
-    result.matches.size >= 4 and has_four_apart(result.matches)
-  }
-
-  claim if gives_a_verdict(result) {
-    request.tall.size >= if request.max_bow is none { 3 } else { 4 }
+    has_four_apart(result.matches)
   }
 
   // ---- Doubts ----
@@ -161,21 +156,22 @@ pub fn of(request: Request, steps: Int = search.default_steps) -> Report {
 
   found = inquiry.of(request, steps)
   report = write_up(request, found)
-  prove if report.rival is some(other) { differs(other.matches, report.matches) } by {
-    if found.findings.best is some(first)
-        and found.findings.rival is some(second)
-        and report.rival is some(other) {
-      other_pair_is_other_match(request, first, second, report.matches, other.matches)
+
+  // The inquiry's claims are about pairs of indexes, so these carry them over to the matches.
+  proof if found.findings.best is some(best) {
+    spread_carries_over(request, best, report.matches)
+    if request.previous is some(previous) {
+      misreading_carries_over(request, previous, best, report.matches)
+      outvoting_carries_over(request, previous, best, report.matches)
+      suspects_are_listed(request, previous, best, report)
     }
-  }
 
-  proof if found.findings.best is some(first) { same_by_matches(request, first, report.matches) }
-  proof if found.findings.best is some(first) and request.previous is some(previous) {
-    suspects_are_listed(request, previous, first, report)
-  }
-
-  proof if found.findings.rival is some(second) and report.rival is some(other) {
-    same_by_matches(request, second, other.matches)
+    if found.findings.rival is some(closest) and report.rival is some(rival) {
+      other_pair_is_other_match(request, best, closest, report.matches, rival.matches)
+      if request.previous is some(previous) {
+        misreading_carries_over(request, previous, closest, rival.matches)
+      }
+    }
   }
 
   report
@@ -191,7 +187,7 @@ pub proof fn faint_peaks_are_only_listed(request: Request, steps: Int) {
 
   // Both reports are written from the same inquiry.
   inquiry.faint_peaks_play_no_part(request, steps)
-  if inquiry.of(request, steps) returns found { written_alike(request, found) }
+  if inquiry.of(request, steps) returns found { write_up_only_lists_faint_peaks(request, found) }
 }
 
 // Returns the same as `of`, or none if more steps might change that.

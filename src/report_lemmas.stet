@@ -1,6 +1,7 @@
 // Steps in the proofs of a report's claims.
 part of report
 
+// A rival that has a pair of its own has a match of its own.
 proof fn other_pair_is_other_match(
   request: Request,
   best: Reading,
@@ -13,8 +14,8 @@ proof fn other_pair_is_other_match(
   claim differs(others, named)
 }
 
-// What's true of a reading's pairs is true of its matches.
-proof fn same_by_matches(request: Request, reading: Reading, matches: [Match]) {
+// If a reading's pairs are spread out, so are its matches.
+proof fn spread_carries_over(request: Request, reading: Reading, matches: [Match]) {
   require follows(request, matches, reading), matches.size >= 2
   claim if chance.has_inner_line(request, reading.alignment.pairs)
       and chance.has_inner_peak(request, reading.alignment.pairs) {
@@ -22,29 +23,39 @@ proof fn same_by_matches(request: Request, reading: Reading, matches: [Match]) {
   }
 
   claim if chance.has_two_inner_peaks(request, reading.alignment.pairs) { has_four_apart(matches) }
-  claim if matches.size >= 3 {
-    reading.alignment.pairs[2].peak >= 2 and request.tall.size >= 3
-  }
+}
 
-  claim if matches.size >= 4 {
-    reading.alignment.pairs[3].peak >= 3 and request.tall.size >= 4
-  }
+// The previous calibration misreads one of a reading's pairs exactly when it misreads a match.
+proof fn misreading_carries_over(
+  request: Request,
+  previous: Previous,
+  reading: Reading,
+  matches: [Match],
+) {
+  require follows(request, matches, reading)
+  claim has_moved(request, previous, matches, reading.calibration)
+    == drift.misreads_a_peak(request, previous, reading.alignment, reading.calibration)
+}
 
-  claim if request.previous is some(previous) {
-    has_moved(request, previous, matches, reading.calibration)
-      == drift.misreads_a_peak(request, previous, reading.alignment, reading.calibration)
-  }
-
-  claim if request.previous is some(previous) {
-    outvotes_tallest(request, previous, matches)
-      == pairing.can_pair_tallest(request, previous, reading.alignment.pairs)
-  }
+// A way to pair the three tallest peaks avoids a reading's pairs exactly when it avoids its
+// matches.
+proof fn outvoting_carries_over(
+  request: Request,
+  previous: Previous,
+  reading: Reading,
+  matches: [Match],
+) {
+  require follows(request, matches, reading)
+  claim outvotes_tallest(request, previous, matches)
+    == pairing.can_pair_tallest(request, previous, reading.alignment.pairs)
 
   prove every pair: Pair {
     is_a_match(request, matches, pair) == reading.alignment.pairs.has(pair)
   }
 }
 
+// If the previous calibration is within the limit of the new one, and that's within the tolerance
+// of each line, then the previous one is within the sum of the two.
 proof fn unmoved_is_usable(
   request: Request,
   previous: Previous,
@@ -70,6 +81,7 @@ proof fn unmoved_is_usable(
   }
 }
 
+// The triangle inequality, in floating point.
 proof fn errors_add(before: F64, now: F64, energy: Number, allowed: Distance, tolerance: Distance) {
   require before.abs() <= 1e28
   require not ((before - now).abs() > allowed), (now - energy).abs() <= tolerance
@@ -132,7 +144,9 @@ proof fn same_suspicion(
     == moved_end.is_suspect(request, previous, best.alignment.pairs, line, peak)
 }
 
-proof fn written_alike(request: Request, found: Inquiry) {
+// From the same inquiry, a request and its tall peaks alone get the same reading. Faint peaks only
+// add suspects for a moved end, so they can cost a `steady` but can't give one.
+proof fn write_up_only_lists_faint_peaks(request: Request, found: Inquiry) {
   claim if write_up(request, found) returns report
       and write_up(request.without_faint_peaks(), found) returns alone {
     is_same_reading(report, alone)

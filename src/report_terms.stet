@@ -105,11 +105,11 @@ spec fn gives_a_verdict(report: Report) -> Bool {
   report.status == :confirmed or report.drift is some(:drifted | :steady)
 }
 
-// The matches aren't just two tight clusters. Some line is at least 2% of the way in from both ends
-// of the named lines, and some peak is at least 1% in from both ends of the named peaks.
+// The matches aren't just two, or two tight clusters. Some line is at least 2% of the way in from
+// both ends of the named lines, and some peak is at least 1% in from both ends of the named peaks.
 spec fn is_spread_out(matches: [Match]) -> Bool {
-  low = matches.first() else return false
-  high = matches.last() else return false
+  if matches.size < 3 { return false }
+  (low, high) = (matches[0], matches[matches.size - 1])
   (any named in matches {
     chance.is_inside(low.energy, named.energy, high.energy, 50.0)
   })
@@ -118,10 +118,11 @@ spec fn is_spread_out(matches: [Match]) -> Bool {
     })
 }
 
-// Nor are they just three. Four of the named peaks are all at least 1% of their span apart.
+// The matches aren't just three, or three tight clusters. Four of the named peaks are all at least
+// 1% of their span apart.
 spec fn has_four_apart(matches: [Match]) -> Bool {
-  low = matches.first() else return false
-  high = matches.last() else return false
+  if matches.size < 4 { return false }
+  (low, high) = (matches[0], matches[matches.size - 1])
   any second in matches {
     any third in matches {
       chance.are_four_apart(low.position, second.position, third.position, high.position)
