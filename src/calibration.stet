@@ -8,10 +8,20 @@ import ./request { Request }
 // There's a curvature exactly when the request has `max_bow`, even if it's 0.
 pub data Calibration is Json { scale: F64, offset: F64, curvature: F64? = none }
 
-// How many numbers a fit chooses. That many matches can fit, whether or not they're the true ones.
-pub fn free_numbers(request: Request) -> Size {
-  if request.max_bow is none { 2 } else { 3 }
+// `free_numbers` is how many numbers a fit chooses. That many matches can fit, whether or not
+// they're the true ones.
+pub table Shape | free_numbers: Size {
+  straight      | 2
+  curved        | 3
 }
+
+// It's `curved` whenever the request has `max_bow`, even if the fit comes out straight.
+pub fn shape(request: Request) -> Shape {
+  if request.max_bow is none { :straight } else { :curved }
+}
+
+// It takes one match more than a fit is free to place, to be evidence of anything.
+pub fn Shape.needed_matches(self) -> Size { @free_numbers + 1 }
 
 pub spec fn energy(fitted: Calibration, position: F64) -> F64 {
   (fitted.curvature else 0.0) * position * position + fitted.scale * position + fitted.offset

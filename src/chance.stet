@@ -81,7 +81,7 @@ pub fn could_explain(request: Request, alignment: Alignment) -> Bool {
   claim result or request.max_bow is none or has_two_inner_peaks(request, alignment.pairs)
 
   lucky_alignments(request, alignment) > max_lucky_alignments
-    or clusters(request, alignment) <= calibration.free_numbers(request)
+    or clusters(request, alignment) < calibration.shape(request).needed_matches()
 }
 
 // The most named peaks that are all at least 1% of their span apart. Under a wide tolerance, tight
@@ -120,7 +120,7 @@ fn clusters(request: Request, alignment: Alignment) -> Size {
 // barely move. So each end has to be within two tolerances of where the other matches put it.
 pub fn has_loose_end(request: Request, alignment: Alignment) -> Bool {
   pairs = counted(request, alignment)
-  if pairs.size <= calibration.free_numbers(request) { return false }
+  if pairs.size < calibration.shape(request).needed_matches() { return false }
   last = pairs.size - 1
   not predicts(request, pairs[1..], pairs[0]) or not predicts(request, pairs[..last], pairs[last])
 }

@@ -1,4 +1,5 @@
 // All of the work on a request that's limited by steps. A report is written from what it finds.
+import ./calibration
 import ./chance
 import ./drift
 import ./drift_verdict { Consensus }
@@ -14,7 +15,7 @@ pub fn Inquiry.is_finished(self) -> Bool { @findings.is_finished and @consensus 
 // The evidence is that of the findings, and so is any consensus on drift.
 pub spec fn is_fair(request: Request, found: Inquiry) -> Bool {
   Inquiry { findings, evidence, consensus } = found
-  evidence.is_curved == (request.max_bow is not none)
+  (evidence.shape == :curved) == (request.max_bow is not none)
     and evidence.has_rival == (findings.rival is not none)
     and evidence.is_search_finished == findings.is_finished
     and evidence.counted_matches <= (findings.best?.alignment.pairs.size else 0)
@@ -74,7 +75,7 @@ fn weigh(request: Request, findings: Findings, steps: Int) -> Inquiry {
 
   best = findings.best
   evidence = Evidence {
-    is_curved: request.max_bow is not none,
+    shape: calibration.shape(request),
     counted_matches: best.map(reading => chance.counted(request, reading.alignment).size) else 0,
     could_be_chance: best is some(reading) and chance.could_explain(request, reading.alignment),
     has_loose_end: best is some(reading) and chance.has_loose_end(request, reading.alignment),

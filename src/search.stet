@@ -306,7 +306,7 @@ fn Search.salvage(edit self) -> Reading? {
   claim fits(@request, result)
 
   @to_beat = @found?.score else 0.0
-  parts = calibration.free_numbers(@request)
+  parts = calibration.shape(@request).free_numbers
   length = @hardest.size / parts
   for at in 0..length by 1 + length / max_salvage_starts {
     var start = Alignment()

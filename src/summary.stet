@@ -50,10 +50,10 @@ fn add_counts(edit text: Text, request: Request, named: Size, missing: Size) {
 
 fn add_doubts(edit text: Text, evidence: Evidence, named: Size) {
   for doubt in verdict.doubts(evidence) {
-    if doubt == :too_few_matches and named >= evidence.needed_matches() {
+    if doubt == :too_few_matches and named >= evidence.shape.needed_matches() {
       text.add(" Close peaks count as one.")
     }
 
-    text.add(" {verdict.explain(doubt, evidence)}")
+    text.add(" {verdict.explain(doubt, evidence.shape)}")
   }
 }
