@@ -3,8 +3,10 @@ import ./calibration
 import ./chance
 import ./drift
 import ./drift_verdict { Consensus }
+import ./loose_end
 import ./request { Request }
 import ./search { Findings, Reading }
+import ./spread
 import ./verdict { Evidence }
 
 pub data Inquiry { findings: Findings, evidence: Evidence, consensus: Consensus }
@@ -21,10 +23,10 @@ pub spec fn is_fair(request: Request, found: Inquiry) -> Bool {
     and evidence.counted_matches <= (findings.best?.alignment.pairs.size else 0)
     and (if findings.best is some(best) and evidence.counted_matches >= 3 {
       pairs = best.alignment.pairs
-      chance.has_inner_line(request, pairs)
+      spread.has_inner_line(request, pairs)
         and if not evidence.could_be_chance {
-          chance.has_inner_peak(request, pairs)
-            and (request.max_bow is none or chance.has_two_inner_peaks(request, pairs))
+          spread.has_inner_peak(request, pairs)
+            and (request.max_bow is none or spread.has_two_inner_peaks(request, pairs))
         }
     })
     and (if consensus is :all_drifted | :all_steady {
@@ -76,9 +78,9 @@ fn weigh(request: Request, findings: Findings, steps: Int) -> Inquiry {
   best = findings.best
   evidence = Evidence {
     shape: calibration.shape(request),
-    counted_matches: best.map(reading => chance.counted(request, reading.alignment).size) else 0,
+    counted_matches: best.map(reading => spread.counted(request, reading.alignment).size) else 0,
     could_be_chance: best is some(reading) and chance.could_explain(request, reading.alignment),
-    has_loose_end: best is some(reading) and chance.has_loose_end(request, reading.alignment),
+    has_loose_end: best is some(reading) and loose_end.exists(request, reading.alignment),
     has_rival: findings.rival is not none,
     is_search_finished: findings.is_finished,
   }

@@ -3,7 +3,6 @@ import json { Json }
 import ./alignment { Pair }
 import ./calibration { Calibration }
 import ./chain
-import ./chance
 import ./drift { Drift }
 import ./drift_verdict
 import ./inquiry { Inquiry }
@@ -11,6 +10,7 @@ import ./moved_end
 import ./pairing
 import ./request { Distance, Label, Line, Number, Peak, Previous, Request }
 import ./search { Findings, Reading }
+import ./spread
 import ./summary
 import ./verdict { Doubt, Status }
 

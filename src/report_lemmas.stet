@@ -17,12 +17,12 @@ proof fn other_pair_is_other_match(
 // If a reading's pairs are spread out, so are its matches.
 proof fn spread_carries_over(request: Request, reading: Reading, matches: [Match]) {
   require follows(request, matches, reading), matches.size >= 2
-  claim if chance.has_inner_line(request, reading.alignment.pairs)
-      and chance.has_inner_peak(request, reading.alignment.pairs) {
+  claim if spread.has_inner_line(request, reading.alignment.pairs)
+      and spread.has_inner_peak(request, reading.alignment.pairs) {
     is_spread_out(matches)
   }
 
-  claim if chance.has_two_inner_peaks(request, reading.alignment.pairs) { has_four_apart(matches) }
+  claim if spread.has_two_inner_peaks(request, reading.alignment.pairs) { has_four_apart(matches) }
 }
 
 // The previous calibration misreads one of a reading's pairs exactly when it misreads a match.

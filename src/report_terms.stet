@@ -111,10 +111,10 @@ spec fn is_spread_out(matches: [Match]) -> Bool {
   if matches.size < 3 { return false }
   (low, high) = (matches[0], matches[matches.size - 1])
   (any named in matches {
-    chance.is_inside(low.energy, named.energy, high.energy, 50.0)
+    spread.is_inside(low.energy, named.energy, high.energy, percent: 2.0)
   })
     and (any named in matches {
-      chance.is_inside(low.position, named.position, high.position, 100.0)
+      spread.is_inside(low.position, named.position, high.position, percent: 1.0)
     })
 }
 
@@ -125,7 +125,7 @@ spec fn has_four_apart(matches: [Match]) -> Bool {
   (low, high) = (matches[0], matches[matches.size - 1])
   any second in matches {
     any third in matches {
-      chance.are_four_apart(low.position, second.position, third.position, high.position)
+      spread.are_four_apart(low.position, second.position, third.position, high.position)
     }
   }
 }
