@@ -44,18 +44,23 @@ fn exact_fit_rate(request: Request, pairs: [Pair]) -> F64 {
   energies = pairs.map(pair => F64(request.lines[pair.line].energy))
   positions = pairs.map(pair => F64(request.tall[pair.peak].position))
 
-  // Peaks at 100, 250 and 500 don't show that a channel is 50 wide, so it's taken to be 1 at most.
-  channels = common_steps(positions, 1.0)
-  var rate = 1.0 / common_steps(energies, 0.0)
+  // Peaks at 100, 250 and 500 don't show that a channel is 50 wide, so it has to divide 1 too.
+  channel = common_step(positions).gcd(billionths(1.0))
+  channels = steps_across(positions, channel)
+  var rate = 1.0 / steps_across(energies, common_step(energies))
   for inner in 1..pairs.size - 1 { rate *= F64(inner) / channels }
   rate
 }
 
-// How many steps there are from the first number to the last, if a step is the longest that lands
-// on all of them, and divides `unit`.
-fn common_steps(rising: [F64], unit: F64) -> F64 {
-  var step = billionths(unit)
-  for number in rising { step = step.gcd(billionths(number - rising[0])) }
+// The longest step, in billionths, that lands on all of the numbers.
+fn common_step(rising: [F64]) -> Int {
+  var step = billionths(rising[1] - rising[0])
+  for number in rising[2..] { step = step.gcd(billionths(number - rising[0])) }
+  step
+}
+
+// How many of those steps there are from the first number to the last.
+fn steps_across(rising: [F64], step: Int) -> F64 {
   F64(billionths(rising[rising.size - 1] - rising[0]) / step)
 }
 
@@ -67,7 +72,7 @@ fn billionths(gap: F64) -> Int {
 // the chord, bent as their own fit is.
 fn worst_miss(request: Request, pairs: [Pair]) -> F64 {
   curvature = calibration.least_squares(request, pairs).curvature else 0.0
-  bend = curvature / curvature_unit(request, pairs)
+  bend = curvature / stretched_unit(request, pairs)
   energies = stretched(pairs.map(pair => F64(request.lines[pair.line].energy)))
   var worst = 0.0
   for i, along in stretched_positions(request, pairs) {
@@ -84,11 +89,11 @@ fn leeway(request: Request, pairs: [Pair]) -> F64 {
   limit = calibration.max_curvature(request) else return 0.0
   allowed = corridor.rising(request, pairs[0], pairs[pairs.size - 1], limit)
   sags = stretched_positions(request, pairs).sum(along => along * (1.0 - along))
-  2.0 * allowed.play / curvature_unit(request, pairs) * sags
+  2.0 * allowed.play / stretched_unit(request, pairs) * sags
 }
 
-// The curvature that's 1 once the positions and the energies are stretched.
-fn curvature_unit(request: Request, pairs: [Pair]) -> F64 {
+// The curvature that's 1 once the positions and the energies are both stretched to run from 0 to 1.
+fn stretched_unit(request: Request, pairs: [Pair]) -> F64 {
   (first, last) = (pairs[0], pairs[pairs.size - 1])
   length = request.tall[last.peak].position - request.tall[first.peak].position
   (request.lines[last.line].energy - request.lines[first.line].energy) / (length * length)
