@@ -15,6 +15,11 @@ import ./scoring { Worths }
 // is about what it costs to look at one peak or line.
 pub const default_steps = 400_000_000
 const steps_per_fit = 10
+
+// A curved corridor is postponed after this many steps, which is a few milliseconds' work. A
+// postponed corridor is searched again from the start, so a quick one is better finished. But a
+// slow one mustn't use up the steps, and this is only 1/400 of them. The figure is a round one, but
+// changing it changes what a search that's cut short shows.
 const steps_before_postponing = 1_000_000
 
 // These keep the work after the steps have run out to about a millisecond.
@@ -69,8 +74,8 @@ type Search {
   candidates: List<Candidate> = [],
   ceilings: List<F64> = [],  // the most that the candidates from each index on could add to a score
   path: Alignment = Alignment(),
-  // An alignment scored well enough, but left a peak beyond the tolerance.
-  has_near_miss: Bool = false,
+  // An alignment scored well enough, but its fit left a peak beyond the tolerance, or turned back.
+  has_failed_fit: Bool = false,
 }
   claim fits(@request, @found)
   claim disagrees(@found, @excluded)
@@ -210,47 +215,70 @@ fn Search.try_candidates<F: Fit + Plain>(
   empty: Tally<F>,
   may_postpone: Bool,
 ) {
-  Corridor { first, last, .. } = corridor
   ends = empty.with_ends(corridor, @worths)
+  if @work_out_ceilings(corridor.first, ends, empty) {
+    @lower_the_bar(corridor, ends, may_postpone)
+  }
+}
 
-  // Two sets of matches never fit better together than apart. So the best score of the later
-  // candidates, fitted by themselves, limits what they can add to any earlier ones.
+// Two sets of matches never fit better together than apart. So the best score of the later
+// candidates, fitted by themselves, limits what they can add to any earlier ones. Gives up, and
+// returns false, once it's clear that nothing here can score enough, or if the steps run out.
+inline fn Search.work_out_ceilings<F: Fit + Plain>(
+  edit self,
+  first: Pair,
+  ends: Tally<F>,
+  empty: Tally<F>,
+) -> Bool {
   @ceilings = List.filled(@candidates.size + 1, 0.0)
   for at in reverse 0..@candidates.size {
     @ceilings[at] = @highest_with(at, empty, @ceilings[at + 1])
     earlier_peaks = min(at, @candidates[at].pair.peak - first.peak)
     most = ends.score() + F64(earlier_peaks) + scoring.max_bonus + @ceilings[at]
-    if most <= @to_beat or @steps_left < 0 { return }
+    if most <= @to_beat or @steps_left < 0 { return false }
   }
 
-  @path = Alignment()
-  if not @path.extend(first) { panic("any pair can start an alignment") }
+  true
+}
 
-  // The bar starts near the ceiling here too. Under a low one, each poor early choice would be
-  // explored to the end before a better one was tried.
+// Explores the corridor under a bar that starts near its ceiling, and comes down until an alignment
+// clears it. Under a low bar, each poor early choice would be explored to the end before a better
+// one was tried.
+fn Search.lower_the_bar<F: Fit + Plain>(
+  edit self,
+  corridor: Corridor,
+  ends: Tally<F>,
+  may_postpone: Bool,
+) {
+  @path = Alignment()
+  if not @path.extend(corridor.first) { panic("any pair can start an alignment") }
+
   (floor, steps_before) = (@to_beat, @steps_left)
-  @has_near_miss = false
+  @has_failed_fit = false
   var bar = ends.score() + @ceilings[0]
   while bar > floor and @steps_left >= 0 {
     bar = max(bar - 0.5, floor)
     @to_beat = bar
-    @explore(0, ends, last)
+    @explore(0, ends, corridor.last)
     if @to_beat > bar { return }
-
-    // If it's an end that's beyond the tolerance, every alignment here may fail, and there are far
-    // too many to try. A narrower corridor scores about as well without that end, so let it go
-    // first and raise the floor. A curve can also bend to reach a wrong end and keep most of the
-    // true matches, which the ceilings don't show. Then the corridor with the right end should go
-    // first.
-    is_slow_curve =
-      corridor.curvatures is not none and steps_before - @steps_left > steps_before_postponing
-    if may_postpone and (@has_near_miss or is_slow_curve) and bar > floor {
+    if may_postpone and bar > floor and @should_postpone(corridor, steps_before - @steps_left) {
       @postponed.push(corridor)
       break
     }
   }
 
   @to_beat = floor
+}
+
+// Whether the corridor looks to have a wrong end. Then there may be far too many alignments in it
+// to try, so the one with the right ends should go first, and raise the score to beat. There are
+// two signs of that:
+// - A fit has failed. If it's an end that's beyond the tolerance, every alignment here may fail,
+//   while a narrower corridor scores about as well without that end.
+// - A curve is taking long. It can bend to reach a wrong end and keep most of the true matches,
+//   which the ceilings don't show.
+fn Search.should_postpone(self, corridor: Corridor, steps_taken: Int) -> Bool {
+  @has_failed_fit or (corridor.curvatures is not none and steps_taken > steps_before_postponing)
 }
 
 // Returns the highest score from adding the candidate at `at`, and perhaps later ones, to `before`.
@@ -334,7 +362,7 @@ fn Search.offer_path(edit self, score: F64) {
   @steps_left -= steps_per_fit * @path.pairs.size
   if @path.is_part_of(@excluded) { return }
   fitted = calibration.of(@request, @path) else {
-    @has_near_miss = true
+    @has_failed_fit = true
     return
   }
 
