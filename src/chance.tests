@@ -48,7 +48,7 @@ test "an exact fit is as likely as the numbers are round" {
   expect luck(positions, energies, 3).is_near(0.1 / channels, 1e-12)
 }
 
-test "each further inner peak has to be in the right channel too" {
+test "an exact fit needs every inner peak to be in the right channel" {
   evenly = [0.0, 100.0, 200.0, 300.0]
   expect luck(evenly, evenly, 4).is_near(2.0 / (3.0 * 300.0 * 300.0), 1e-12)
 }

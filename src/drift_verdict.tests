@@ -37,7 +37,7 @@ fn compare_verdicts(request: Request, all: [model.Scored], edit counts: Map<Text
   }
 }
 
-test "the readings agree on drift exactly when trying them all says so" {
+test "the readings agree on drift exactly when trying every alignment says so" {
   var counts = Map<Text, Int>()
   is_curved = each(false, true)
   for seed in 0..1500 {

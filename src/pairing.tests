@@ -45,20 +45,20 @@ fn outvoted(heights: [F64], first_match: Pair? = none) -> Bool {
   still_fits(request, unchanged, best)
 }
 
-test "all of the three tallest have to pair, and of equal heights the lower position is taller" {
+test "all three of the tallest peaks have to pair, and of equal heights the lower position is taller" {
   expect outvoted([100.0, 100.0, 100.0])
   expect outvoted([101.0, 500.0, 101.0])
   expect not outvoted([99.0, 500.0, 500.0])
   expect not outvoted([500.0, 500.0, 100.0, 101.0])
 }
 
-test "none of their pairs may be a match, though their peaks and lines may be in other matches" {
+test "no pair of a tallest peak may be a match, though its peak and line may be in other matches" {
   i = each(0..3)
   expect not outvoted([], Pair { peak: i, line: i })
   expect outvoted([], Pair { peak: i, line: (i + 1) % 3 })
 }
 
-test "where there's a choice of pairs, one that avoids the matches is enough" {
+test "of several ways to pair the three tallest peaks, one that avoids the matches is enough" {
   request = samples.plain(
     [100.0, 200.0, 300.0, 1000.0, 2000.0, 3000.0],
     [100.0, 100.5, 200.0, 300.0, 400.0, 500.0, 600.0],

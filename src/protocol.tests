@@ -66,7 +66,7 @@ test "numbers at the ends of their ranges give a finite reply" {
   expect answer.matches.all(named => named.residual.abs() <= tolerance)
 }
 
-test "so do they on a curve, which keeps within its bow and rises" {
+test "numbers at the ends of their ranges give a finite curve, which keeps within its bow and rises" {
   (positions, energies) = (extremes[each(0..4)], extremes[each(0..4)])
   (tolerance, max_bow) = (each(0.000001, 1.0, 1e9), each(0.000001, 1.0, 1e9))
   answer = report_for(Sent {

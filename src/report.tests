@@ -265,7 +265,7 @@ test "a far stray peak can't tilt a calibration and have it confirmed" {
   expect of(samples.plain([110.0] + high, [122.0] + high, 2.0)).doubts == [:loose_end]
 }
 
-test "nor can it when only two other peaks are named" {
+test "a far stray peak isn't confirmed when only two other peaks are named" {
   // The detector hasn't moved. It sees potassium in the walls, and not europium's line at 1,408.
   request = samples.plain([276.4, 302.9, 1460.8], [276.4, 302.9, 1408.0], 2.0)
   report = of(Request { ..request, previous: Previous { scale: 1.0, offset: 0.0 } })
@@ -353,7 +353,7 @@ test "a match counts from 2% of the span above the last one that counted" {
   expect report.summary.contains("Close peaks count as one.") == not is_enough
 }
 
-test "it's the lines that have to be 2% apart, and not the peaks" {
+test "for matches to count, it's their lines that have to be 2% apart, and not their peaks" {
   expect of(samples.plain([100.0, 119.99, 1100.0], [100.0, 120.01, 1100.0], 2.0)).doubts == []
   expect of(samples.plain([100.0, 120.01, 1100.0], [100.0, 119.99, 1100.0], 2.0)).doubts
     == [:too_few_matches]
@@ -647,7 +647,7 @@ test "a curve's end is loose from two tolerances off the curve through the other
   expect report.matches.size == 5 and report.doubts == if is_loose { [:loose_end] } else { [] }
 }
 
-test "the curve through the others has the same limit on curvature as the whole" {
+test "the curve that predicts an end has the same limit on curvature as the whole fit" {
   // Alone, the first three would curve by 0.0001, and miss the last by 80. Held, they bow by 0.5
   // across all four, and miss it by 1.3.
   positions = [0.0, 100.0, 200.0, 1000.0]
@@ -691,7 +691,7 @@ test "with max_bow, three tight clusters are never confirmed, and never give a v
   expect bridged >= 90
 }
 
-test "unrelated peaks are as seldom confirmed on a curve, however much bow is allowed" {
+test "unrelated peaks are seldom confirmed on a curve, however much bow is allowed" {
   set_time_limit(120s)
   var rng = random.new(15), confirmed = 0
   (peaks, lines) = each((4, 4), (4, 8), (6, 6), (7, 9))
@@ -746,7 +746,7 @@ test "the bow reaches to a peak that isn't named, and the curve to a line that m
   expect report.drift == :unknown and report.summary.contains("1590 may have moved")
 }
 
-test "three peaks have a bow, and two have none" {
+test "a curve through three peaks has a bow, and one through two has none" {
   expect of(curved([100.0, 500.0, 1100.0], [100.4, 510.0, 1148.4])).bow == 10.0
   expect of(curved([100.0, 500.0, 505.0, 1100.0], [100.4, 510.0, 515.201, 1148.4])).bow == 10.0
   report = of(curved([100.0, 1100.0], [100.4, 1148.4]))
@@ -807,7 +807,7 @@ test "no calibration bows more than is allowed, or turns back among the tall pea
   }
 }
 
-test "the report is the tall peaks' own, with the faint ones listed" {
+test "a report is the one that the tall peaks would get alone, with the faint ones listed" {
   var compared = 0
   is_curved = each(false, true)
   for seed in 0..1000 {
@@ -857,7 +857,7 @@ test "a faint peak beyond the others doesn't widen the bow that's reported" {
   expect not report.summary.contains("too small")
 }
 
-test "nor does it hold the curve to max_bow" {
+test "a faint peak beyond the others doesn't hold the curve to max_bow" {
   (faint, energy) = each((2100.0, 2276.4), (-330.0, -325.644))
   report = of(with_faint(curved(bowed_peaks, bowed_lines), [faint]))
   expect report.status == :confirmed and report.matches.size == 5 and report.bow == 10.0
@@ -876,7 +876,7 @@ test "a faint peak has no energy beyond where the curve turns back" {
     == [some(sign * 624.0), none]
 }
 
-test "with faint peaks too, a report is finished only if more steps would change nothing" {
+test "a report with faint peaks is finished only if more steps would change nothing" {
   seed = u64(each(0..60))
   request = samples.dimmed(samples.crowded_and_bent(seed), seed)
   whole = of(request)
@@ -935,7 +935,7 @@ test "a far faint peak doesn't spoil a curve" {
   expect report.unexplained == [Unexplained { position: 5500.0, height: 5.0, energy: 2959.927943 }]
 }
 
-test "nor does it remove a rival" {
+test "a far faint peak doesn't remove a rival" {
   energies = [122.06, 136.47, 511.0, 1274.54, 1460.82]
   request = Request {
     ..samples.plain([267.07, 1014.52, 2477.17, 2831.77], energies, 4.0),
@@ -965,7 +965,7 @@ test "a previous curve that still fits isn't condemned by a straight line" {
       + "It's curved, so try max_bow. Named 4 of 4 peaks, with 0 strong lines missing."
 }
 
-test "it's steady with max_bow, and has drifted if it no longer fits" {
+test "a slightly curved detector is steady with max_bow, and has drifted if its curve no longer fits" {
   bowed = of(Request { ..slightly_curved(), max_bow: 5.0 })
   expect bowed.status == :confirmed and bowed.matches.size == 4 and bowed.drift == :steady
   moved = of(slightly_curved(1.5))
@@ -974,7 +974,7 @@ test "it's steady with max_bow, and has drifted if it no longer fits" {
   expect not bowed.summary.contains("still fits") and not moved.summary.contains("still fits")
 }
 
-test "nor is it condemned by an alignment that misnames a peak" {
+test "a previous curve that still fits isn't condemned by an alignment that misnames a peak" {
   straight = Request {
     ..samples.plain([243.8, 272.5, 1777.1, 2871.9, 3594.6], five_lines, 4.0),
     previous: Previous { scale: 0.5, offset: 0.0, curvature: 3e-6 },
@@ -990,14 +990,14 @@ test "nor is it condemned by an alignment that misnames a peak" {
   expect report.summary.contains("still fits") and report.summary.contains(advice)
 }
 
-test "nor by readings that agree" {
+test "a previous curve that still fits isn't condemned by readings that agree" {
   request = slightly_curved()
   report = of(Request { ..request, lines: request.lines + [Line { name: "x", energy: 1332.6 }] })
   expect report.doubts == [:rival] and report.drift == :unknown
   expect report.summary.contains("still fits") and not report.summary.contains("agree")
 }
 
-test "to still fit, it has to be within both the limit and the tolerance" {
+test "a previous calibration only still fits within both the limit and the tolerance" {
   previous = each(
     Previous { scale: 1.002, offset: 0.0 },
     Previous { scale: 1.0, offset: 2.0, max_shift: 1.5 },

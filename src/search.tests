@@ -54,7 +54,7 @@ test "a search says that it's finished only if more steps would change nothing" 
   if whole.best is not none { expect not find(request, 0).is_finished }
 }
 
-test "the best alignment is the one that trying them all finds" {
+test "the best alignment is the one that trying every alignment finds" {
   is_curved = each(false, true)
   for seed in 0..1500 {
     request = samples.small(seed, is_curved)
@@ -71,7 +71,7 @@ test "the best alignment is the one that trying them all finds" {
   }
 }
 
-test "a rival is reported exactly when trying them all finds one" {
+test "a rival is reported exactly when trying every alignment finds one" {
   var rivals = 0, clear_wins = 0
   is_curved = each(false, true)
   for seed in 0..2000 {
@@ -90,7 +90,7 @@ test "a rival is reported exactly when trying them all finds one" {
   expect rivals > 200 and clear_wins > 200
 }
 
-test "with faint peaks too, a curved search finds what trying them all does" {
+test "a curved search with faint peaks finds what trying every alignment does" {
   for seed in 0..1500 {
     request = samples.dimmed(samples.small(seed, true), u64(seed))
     (findings, all) = (find(request), model.alignments(request))
@@ -161,7 +161,7 @@ test "a search that runs out of steps in a corridor that it had postponed says s
   expect finished > 0
 }
 
-test "the model for large spectra agrees with trying them all, whatever its hint" {
+test "the model for large spectra agrees with trying every alignment, whatever its hint" {
   is_curved = each(false, true)
   for seed in 0..500 {
     request = samples.small(seed, is_curved)
@@ -209,7 +209,7 @@ test "with 10 to 40 peaks, the best alignment and its rival are those of the pla
   expect rivals < spectra or layout == :echo
 }
 
-test "so are those of 10 to 20 peaks that have nothing to do with the lines" {
+test "with 10 to 20 unrelated peaks, the best alignment and its rival are those of the plain search" {
   set_time_limit(120s)
   for seed in 0..22 {
     request = samples.real_sized(:scattered, 10 + seed % 11, u64(seed))
@@ -218,7 +218,7 @@ test "so are those of 10 to 20 peaks that have nothing to do with the lines" {
   }
 }
 
-test "so are those of 10 to 30 peaks on a curve" {
+test "with 10 to 30 peaks on a curve, the best alignment and its rival are the plain search's" {
   set_time_limit(120s)
   (layout, spectra) = each(
     (samples.Layout.scattered, 105),
