@@ -1,19 +1,8 @@
 import random
 import ./request { Line, Peak, Previous, Distance }
-import ./samples { bowed_lines, bowed_peaks, with_faint }
-
-// Barium-133, cesium-137 and cobalt-60, with one faint line.
-fn check_sources(positions: [F64]) -> Request {
-  Request {
-    ..samples.plain(positions, []),
-    lines: [
-      Line { name: "Ba-133", energy: 276.4, intensity: 7.2 },
-      Line { name: "Ba-133", energy: 356.0, intensity: 62.0 },
-      Line { name: "Cs-137", energy: 661.7, intensity: 85.1 },
-      Line { name: "Co-60", energy: 1173.2, intensity: 99.9 },
-      Line { name: "Co-60", energy: 1332.5, intensity: 100.0 },
-    ],
-  }
+import ./samples {
+  barium, bowed_lines, bowed_peaks, check_sources, curved, europium_and, five_lines, monitored,
+  old_curve, scattered, steady_curve, with_faint,
 }
 
 test "peaks are named, and the stray peak and the absent strong line are listed" {
@@ -159,10 +148,6 @@ test "three peaks that only fit loosely, among longer lists, could be chance" {
   expect report.status == :unconfirmed and report.doubts == [:could_be_chance, :loose_end]
 }
 
-fn scattered(edit rng: random.Rng, count: Size, top: F64) -> List<F64> {
-  List.filled_by(count, _ => top * rng.float()).sorted()
-}
-
 test "peaks that have nothing to do with the lines are seldom confirmed" {
   var rng = random.new(1), confirmed = 0
   (peaks, lines) = each((3, 3), (3, 8), (4, 6), (6, 6), (8, 12))
@@ -250,9 +235,7 @@ test "with nothing to compare, nothing is said about drift" {
   expect report.drift is none and report.shift is none
 }
 
-// Barium-133's four lines are close together, so they say little about where 1,408 keV would be.
 fn barium_and(far_position: F64) -> Report {
-  barium = [276.4, 302.9, 356.0, 383.8]
   of(samples.plain(barium + [far_position], barium + [1408.0], 2.0))
 }
 
@@ -314,17 +297,8 @@ test "an alignment could be chance from 1 time in 50 on" {
 }
 
 test "a rival doesn't hide another doubt" {
-  barium = [276.4, 302.9, 356.0, 383.8]
   report = of(samples.plain(barium + [1420.0], barium + [1408.0, 1409.0], 2.0))
   expect report.doubts == [:loose_end, :rival]
-}
-
-// For a detector whose positions used to be its energies.
-fn monitored(positions: [F64], energies: [F64], tolerance: F64 = 1.0) -> Request {
-  Request {
-    ..samples.plain(positions, energies, tolerance),
-    previous: Previous { scale: 1.0, offset: 0.0 },
-  }
 }
 
 test "two close strays can't vouch for each other" {
@@ -374,7 +348,6 @@ test "a close pair is still named, when there are enough matches without it" {
 }
 
 test "a close neighbor doesn't hold a loose end in place" {
-  barium = [276.4, 302.9, 356.0, 383.8]
   report = of(samples.plain(barium + [1420.0, 1425.0], barium + [1408.0, 1413.0], 2.0))
   expect report.matches.size == 6 and report.doubts == [:loose_end]
 }
@@ -433,12 +406,6 @@ test "two tight clusters of peaks are never confirmed, and never give a verdict 
   }
 
   expect bridged >= 90
-}
-
-// Five of europium-152's lines, each with its peak in place, and some others.
-fn europium_and(positions: [F64], energies: [F64]) -> Request {
-  in_place = [121.78, 244.7, 344.28, 411.12, 443.96]
-  monitored((in_place + positions).sorted(), (in_place + energies).sorted())
 }
 
 test "a detector isn't called steady when the top of its spectrum may have moved" {
@@ -571,7 +538,6 @@ test "a rival that isn't shown can withhold the verdict" {
 }
 
 test "readings that agree don't outweigh another doubt" {
-  barium = [276.4, 302.9, 356.0, 383.8]
   report = of(monitored(barium + [1420.0], barium + [1408.0, 1409.0], 2.0))
   expect report.doubts == [:loose_end, :rival] and report.drift == :unknown
 }
@@ -606,8 +572,6 @@ test "the previous calibration changes nothing but the drift, the shift and the 
   }
 }
 
-const old_curve = Previous { scale: 1.0, offset: 0.0, curvature: 0.00004 }
-
 test "a previous curve is compared whole, and doesn't bend the new calibration" {
   report = of(Request { ..samples.plain(bowed_peaks, bowed_peaks), previous: old_curve })
   expect report.status == :confirmed and report.drift == :drifted and report.shift == 48.4
@@ -619,10 +583,6 @@ test "it's the whole previous curve that measures how far a line may have moved"
   (curvature, expected) = each((0.0, Drift.steady), (0.000001, :unknown), (-0.000001, :steady))
   previous = Previous { scale: 1.0, offset: 0.0, curvature, max_shift: 21.0 }
   expect of(Request { ..europium_and([1020.0], [1000.0]), previous }).drift == expected
-}
-
-fn curved(positions: [F64], energies: [F64], max_bow: Distance = 15.0) -> Request {
-  Request { ..samples.plain(positions.sorted(), energies.sorted()), max_bow, previous: old_curve }
 }
 
 test "with max_bow it takes four matches that count, even if the fit is straight" {
@@ -915,17 +875,6 @@ test "a faint peak doesn't change which line is said to have moved" {
   request = europium_and([1422.01], [1112.08, 1408.01])
   expect of(request).summary.contains("1408.01 may have moved")
   expect of(with_faint(request, [1122.08])).summary.contains("1408.01 may have moved")
-}
-
-const five_lines: List<F64> = [122.06, 136.47, 898.04, 1460.82, 1836.06]
-
-// It's within 2 of all five lines.
-fn steady_curve(max_bow: Distance) -> Request {
-  Request {
-    ..samples.plain([240.4, 273.8, 1753.1, 2812.3, 3502.0], five_lines, 4.0),
-    max_bow,
-    previous: Previous { scale: 0.5, offset: 0.0, curvature: 6.8e-6 },
-  }
 }
 
 test "a far faint peak doesn't spoil a curve" {

@@ -24,9 +24,62 @@ pub fn in_step(count: Size) -> Alignment {
   alignment
 }
 
+// Random numbers from 0 to `top`, in rising order.
+pub fn scattered(edit rng: random.Rng, count: Size, top: F64) -> List<F64> {
+  List.filled_by(count, _ => top * rng.float()).sorted()
+}
+
+// Barium-133, cesium-137 and cobalt-60, with one faint line.
+pub fn check_sources(positions: [F64]) -> Request {
+  Request {
+    ..plain(positions, []),
+    lines: [
+      Line { name: "Ba-133", energy: 276.4, intensity: 7.2 },
+      Line { name: "Ba-133", energy: 356.0, intensity: 62.0 },
+      Line { name: "Cs-137", energy: 661.7, intensity: 85.1 },
+      Line { name: "Co-60", energy: 1173.2, intensity: 99.9 },
+      Line { name: "Co-60", energy: 1332.5, intensity: 100.0 },
+    ],
+  }
+}
+
+// For a detector whose positions used to be its energies.
+pub fn monitored(positions: [F64], energies: [F64], tolerance: F64 = 1.0) -> Request {
+  Request {
+    ..plain(positions, energies, tolerance),
+    previous: Previous { scale: 1.0, offset: 0.0 },
+  }
+}
+
+// Barium-133's four lines are close together, so they say little about where 1,408 keV would be.
+pub const barium: List<F64> = [276.4, 302.9, 356.0, 383.8]
+
+// Five of europium-152's lines, each with its peak in place, and some others.
+pub fn europium_and(positions: [F64], energies: [F64]) -> Request {
+  in_place = [121.78, 244.7, 344.28, 411.12, 443.96]
+  monitored((in_place + positions).sorted(), (in_place + energies).sorted())
+}
+
 // These are on the curve 0.00004 × position² + position, which bows by 10 across them.
 pub const bowed_peaks: List<F64> = [100.0, 250.0, 500.0, 700.0, 1100.0]
 pub const bowed_lines: List<F64> = [100.4, 252.5, 510.0, 719.6, 1148.4]
+pub const old_curve = Previous { scale: 1.0, offset: 0.0, curvature: 0.00004 }
+
+// For a detector that used to be on that curve, and may bow by `max_bow`.
+pub fn curved(positions: [F64], energies: [F64], max_bow: Distance = 15.0) -> Request {
+  Request { ..plain(positions.sorted(), energies.sorted()), max_bow, previous: old_curve }
+}
+
+pub const five_lines: List<F64> = [122.06, 136.47, 898.04, 1460.82, 1836.06]
+
+// The previous curve is within 2 of all five lines.
+pub fn steady_curve(max_bow: Distance) -> Request {
+  Request {
+    ..plain([240.4, 273.8, 1753.1, 2812.3, 3502.0], five_lines, 4.0),
+    max_bow,
+    previous: Previous { scale: 0.5, offset: 0.0, curvature: 6.8e-6 },
+  }
+}
 
 // A steady detector with 20 peaks. Some are between two close lines, and each of those doubles the
 // number of readings.
