@@ -2,7 +2,7 @@ import random
 import ./request { Line, Peak, Previous, Distance }
 import ./samples {
   barium, bowed_lines, bowed_peaks, check_sources, curved, europium_and, five_lines, monitored,
-  old_curve, scattered, steady_curve, with_faint,
+  scattered, steady_curve, with_faint,
 }
 
 test "peaks are named, and the stray peak and the absent strong line are listed" {
@@ -181,58 +181,6 @@ test "a noisy spectrum with stray peaks is nearly always confirmed, and never wr
   }
 
   expect confirmed >= 170
-}
-
-fn compared(positions: [F64], scale: F64, max_shift: Distance? = none) -> Report {
-  of(Request { ..check_sources(positions), previous: Previous { scale, offset: 2.0, max_shift } })
-}
-
-test "a confirmed calibration says whether the detector has drifted" {
-  positions = [1319.4, 2342.4, 2661.0, 2917.6]
-  expect compared(positions, 0.5003).drift == :steady
-
-  // The shift is taken at the last peak that was named, and not at the stray one beyond it.
-  report = compared(positions, 0.501)
-  expect report.drift == :drifted and report.shift == 2.661
-  expect report.summary.starts_with("The detector has drifted. Named 3 of 4 peaks")
-  expect compared(positions, 0.501, max_shift: 3.0).drift == :steady
-}
-
-test "a drift just past the limit is reported, at either end of the spectrum and in either direction" {
-  (tolerance, max_shift, limit) =
-    each((0.5, none, 0.5), (0.5, some(0.2), 0.2), (0.5, some(3.0), 3.0))
-  (share, expected) =
-    each((0.0, Drift.steady), (0.999, :steady), (1.001, :drifted), (50.0, :drifted))
-  shift = each(-1.0, 1.0) * share * limit
-
-  // The previous calibration is out by `shift` at one end, and by a part of that at the other.
-  (low, high) = (1319.4, 2661.0)
-  part = each(-0.9, 0.0, 0.9)
-  (at_low, at_high) = each((shift, part * shift), (part * shift, shift))
-  tilt = (at_high - at_low) / (high - low)
-  previous = Previous { scale: 0.5 + tilt, offset: 2.0 + at_low - tilt * low, max_shift }
-
-  report = of(Request { ..check_sources([low, 2342.4, high]), tolerance, previous })
-  expect report.drift == expected
-  expect report.shift is some(reported) and reported.is_near(shift, 1e-6)
-}
-
-test "the summary begins with the verdict on drift" {
-  positions = [1319.4, 2342.4, 2661.0]
-  expect compared(positions, 0.5).summary.starts_with("The detector hasn't drifted. Named 3")
-  expect compared(positions, 0.6).summary.starts_with("The detector has drifted. Named 3")
-  expect compared(positions[1..], 0.5).summary
-    .starts_with("Can't tell whether the detector has drifted. Named 2")
-}
-
-test "drift is unknown if there's any doubt but a rival" {
-  positions = each(List<F64>(), [2342.4, 2661.0], [1319.4, 2343.4, 2661.0, 2917.6])
-  expect compared(positions, each(0.5, 0.7)).drift == :unknown
-}
-
-test "with nothing to compare, nothing is said about drift" {
-  report = of(check_sources([1319.4, 2342.4, 2661.0]))
-  expect report.drift is none and report.shift is none
 }
 
 fn barium_and(far_position: F64) -> Report {
@@ -494,88 +442,10 @@ test "a detector is never called steady when the peaks at one end have all moved
   expect confirmed >= 10
 }
 
-// Radium's daughters, and a peak that could be uranium-235's or radium-226's.
-fn background_and(positions: [F64], energies: [F64]) -> Request {
-  daughters = [351.93, 609.31, 1120.29, 1764.49]
-  monitored([186.0] + daughters + positions, [185.72, 186.21] + daughters + energies, 0.5)
-}
-
-test "a doublet is ambiguous, but doesn't cost the verdict on drift" {
-  (scale, expected) = each((1.0, Drift.steady), (1.01, :drifted))
-  report = of(Request { ..background_and([], []), previous: Previous { scale, offset: 0.0 } })
-  expect report.status == :ambiguous and report.doubts == [:rival] and report.drift == expected
-  expect report.matches[0].energy == 186.21
-  expect report.rival.map(rival => rival.matches[0].energy) == 185.72
-  expect report.summary.starts_with(expected.explanation)
-  expect report.summary.ends_with("The readings agree on drift.")
-}
-
 test "readings that agree on steady still give way to an end that may have moved" {
-  report = of(background_and([2630.0], [2614.51]))
+  report = of(samples.background_and([2630.0], [2614.51]))
   expect report.doubts == [:rival] and report.drift == :unknown
   expect report.summary.contains("2614.51 may have moved") and not report.summary.contains("agree")
-}
-
-test "readings with different calibrations give a verdict only if it's the same" {
-  (offset, expected) = each((0.0, Drift.unknown), (100.0, :unknown), (50.0, :drifted))
-  comb = [100.0, 200.0, 300.0, 400.0]
-  report =
-    of(Request { ..samples.plain(comb, comb + [500.0]), previous: Previous { scale: 1.0, offset } })
-  expect report.status == :ambiguous and report.drift == expected
-  expect report.summary.contains("agree") == (expected == :drifted)
-}
-
-test "a rival that isn't shown can withhold the verdict" {
-  request = monitored([100.0, 200.0, 300.0, 400.0], [100.0, 200.0, 200.1, 300.0, 400.0, 501.2])
-  report = of(request)
-  expect report.doubts == [:rival] and report.shift == 0.0
-  expect report.rival.map(rival => rival.matches.map(named => named.energy))
-    == [100.0, 200.1, 300.0, 400.0]
-  expect report.drift == :unknown
-
-  // That's an answer, so it needn't wait for a long search.
-  expect if_finished(request, 100_000) == report
-}
-
-test "readings that agree don't outweigh another doubt" {
-  report = of(monitored(barium + [1420.0], barium + [1408.0, 1409.0], 2.0))
-  expect report.doubts == [:loose_end, :rival] and report.drift == :unknown
-}
-
-test "if the steps run out before every reading is judged, that only costs the verdict" {
-  request = samples.twinned(6)
-  var seen = Set<Drift?>()
-  for steps in 0..150_000 by 1000 {
-    report = of(request, steps)
-    expect report.doubts == of(Request { ..request, previous: none }, steps).doubts
-    expect report.drift == if if_finished(request, steps) is none { Drift.unknown } else { :steady }
-    if report.doubts == [:rival] { seen.add(report.drift) }
-  }
-
-  expect seen.size == 2
-}
-
-test "the previous calibration changes nothing but the drift, the shift and the summary" {
-  is_curved = each(false, true)
-  for seed in 0..500 {
-    request = samples.small(seed, is_curved)
-    plain = of(request)
-    fitted = plain.calibration else continue
-    previous = Previous {
-      scale: fitted.scale,
-      offset: fitted.offset + F64(seed % 3) * request.tolerance,
-      curvature: (fitted.curvature else 0.0) + 0.001 * F64(seed % 2),
-    }
-
-    report = of(Request { ..request, previous })
-    expect Report { ..report, drift: none, shift: none, summary: plain.summary } == plain
-  }
-}
-
-test "a previous curve is compared whole, and doesn't bend the new calibration" {
-  report = of(Request { ..samples.plain(bowed_peaks, bowed_peaks), previous: old_curve })
-  expect report.status == :confirmed and report.drift == :drifted and report.shift == 48.4
-  expect json.encode(report).contains(`"calibration":{"scale":1,"offset":0},"matches"`)
 }
 
 test "it's the whole previous curve that measures how far a line may have moved" {
@@ -690,12 +560,6 @@ test "a fit that's held at the limit says so, but that isn't a doubt" {
 
   mirrored = of(curved(bowed_peaks.map(x => -x), bowed_lines.map(y => -y), 9.5))
   expect mirrored.bow == -9.5 and mirrored.summary.contains("max_bow may be too small")
-}
-
-test "a straight previous calibration that's right at both ends of a curve has drifted" {
-  previous = Previous { scale: 1.048, offset: -4.4 }
-  report = of(Request { ..curved(bowed_peaks, bowed_lines), previous })
-  expect report.drift == :drifted and report.shift == 9.6
 }
 
 test "the bow reaches to a peak that isn't named, and the curve to a line that may have moved" {

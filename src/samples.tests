@@ -60,6 +60,12 @@ pub fn europium_and(positions: [F64], energies: [F64]) -> Request {
   monitored((in_place + positions).sorted(), (in_place + energies).sorted())
 }
 
+// Radium's daughters, and a peak that could be uranium-235's or radium-226's.
+pub fn background_and(positions: [F64], energies: [F64]) -> Request {
+  daughters = [351.93, 609.31, 1120.29, 1764.49]
+  monitored([186.0] + daughters + positions, [185.72, 186.21] + daughters + energies, 0.5)
+}
+
 // These are on the curve 0.00004 × position² + position, which bows by 10 across them.
 pub const bowed_peaks: List<F64> = [100.0, 250.0, 500.0, 700.0, 1100.0]
 pub const bowed_lines: List<F64> = [100.4, 252.5, 510.0, 719.6, 1148.4]
