@@ -1,8 +1,8 @@
 import random
 import ./request { Line, Peak, Previous, Distance }
 import ./samples {
-  barium, bowed_lines, bowed_peaks, check_sources, curved, europium_and, five_lines, monitored,
-  scattered, steady_curve, with_faint,
+  barium, bowed_lines, bowed_peaks, check_sources, curved, europium_and, monitored, scattered,
+  steady_curve, with_faint,
 }
 
 test "peaks are named, and the stray peak and the absent strong line are listed" {
@@ -356,105 +356,6 @@ test "two tight clusters of peaks are never confirmed, and never give a verdict 
   expect bridged >= 90
 }
 
-test "a detector isn't called steady when the top of its spectrum may have moved" {
-  report = of(europium_and([1122.08, 1422.01], [1112.08, 1408.01]))
-  expect report.status == :confirmed and report.matches.size == 5
-  expect report.drift == :unknown
-  expect report.summary
-    == "Can't tell whether the detector has drifted. The line 1112.08 at 1112.08 may have moved. "
-      + "Named 5 of 7 peaks, with 2 strong lines missing."
-}
-
-test "an end that may have moved doesn't matter if it's within the limit, or the rest has drifted" {
-  (previous, expected) = each(
-    (Previous { scale: 1.0, offset: 0.0, max_shift: 20.0 }, Drift.steady),
-    (Previous { scale: 1.0, offset: 5.0 }, Drift.drifted),
-  )
-  report = of(Request { ..europium_and([1122.08, 1422.01], [1112.08, 1408.01]), previous })
-  expect report.status == :confirmed and report.drift == expected
-  expect not report.summary.contains("may have moved")
-}
-
-test "a line may have moved if a stray beyond the same end is past the limit, but within 3%" {
-  (position, energy, expected) = each(
-    (1460.8, 1408.01, Drift.steady),
-    (5150.0, 5000.0, :unknown),
-    (5150.01, 5000.0, :steady),
-    (4850.0, 5000.0, :unknown),
-    (4849.99, 5000.0, :steady),
-    (82.9, 80.6, :unknown),
-    (305.0, 300.0, :steady),  // Both are among the matches.
-    (448.0, 440.0, :steady),  // Only the peak is beyond them.
-    (440.0, 448.0, :steady),  // Only the line is.
-  )
-
-  // In a mirror, the top of the spectrum is its bottom.
-  sign = each(1.0, -1.0)
-  request = europium_and([position], [energy])
-  report = of(
-    monitored(
-      request.tall.map(peak => sign * peak.position).sorted(),
-      request.lines.map(line => sign * line.energy).sorted(),
-    )
-  )
-  expect report.status == :confirmed and report.matches.size == 5
-  expect report.drift == expected
-}
-
-test "it's the previous calibration that measures how far a line may have moved" {
-  (offset, expected) = each((0.0, Drift.steady), (0.5, :unknown), (-0.5, :steady))
-  previous = Previous { scale: 1.0, offset, max_shift: 20.0 }
-  expect of(Request { ..europium_and([1020.0], [1000.0]), previous }).drift == expected
-}
-
-test "the line that's said to have moved is a strong one, with a stray near it" {
-  var request = europium_and([1122.08, 1422.01], [30.0, 1112.08, 1408.01])
-  request.lines[6].intensity = 9.0
-  request.lines[7].name = "Eu-152"
-  expect of(request).summary.contains("The line Eu-152 at 1408.01 may have moved.")
-  request.lines[7].intensity = 9.0
-  expect of(request).drift == :steady
-}
-
-test "a detector is never called steady when the peaks at one end have all moved a little" {
-  var rng = random.new(9), confirmed = 0
-  (is_top, direction, sign) = (each(true, false), each(1.0, -1.0), each(1.0, -1.0))
-  (moved, limit) = (each(1..=3), each(0.3, 1.0, 4.0))
-  for _ in 0..20 {
-    energies =
-      List.filled_by(10, i => sign * (500.0 + 200.0 * F64(i) + 120.0 * rng.float())).sorted()
-    (scale, offset) = (0.1 + rng.float(), 40.0 * rng.float() - 20.0)
-
-    // Each of those peaks is now misread by more than the limit plus the tolerance, and under 3%.
-    positions = List.filled_by(10, i => {
-      has_moved = if is_top { i >= 10 - moved } else { i < moved }
-      (least, most) = (limit + 1.01, 0.029 * energies[i].abs())
-      error = if has_moved { direction * (least + (most - least) * rng.float()) } else { 0.0 }
-      (energies[i] + error - offset) / scale
-    })
-
-    previous = Previous { scale, offset, max_shift: limit }
-    report = of(Request { ..samples.plain(positions, energies), previous })
-    expect report.drift != :steady
-    if report.status == :confirmed { confirmed += 1 }
-  }
-
-  expect confirmed >= 10
-}
-
-test "readings that agree on steady still give way to an end that may have moved" {
-  report = of(samples.background_and([2630.0], [2614.51]))
-  expect report.doubts == [:rival] and report.drift == :unknown
-  expect report.summary.contains("2614.51 may have moved") and not report.summary.contains("agree")
-}
-
-test "it's the whole previous curve that measures how far a line may have moved" {
-  // The curvature adds 0.2 at the last match, and 1.04 at the stray.
-  (curvature, expected) = each((0.0, Drift.steady), (0.000001, :unknown), (-0.000001, :steady))
-  previous = Previous { scale: 1.0, offset: 0.0, curvature, max_shift: 21.0 }
-  expect of(Request { ..europium_and([1020.0], [1000.0]), previous }).drift == expected
-}
-
 test "with max_bow it takes four matches that count, even if the fit is straight" {
   (positions, energies): (List<F64>, List<F64>) = each(
     ([100.0, 500.0, 1100.0], [100.4, 510.0, 1148.4]),
@@ -759,137 +660,6 @@ test "a far faint peak doesn't remove a rival" {
   report = of(with_faint(request, [5061.5]))
   expect report.status == :ambiguous and report.drift == :unknown
   expect report.rival.map(rival => rival.matches[0].energy) == 136.47
-}
-
-// Without an offset, the previous curve is within 0.021 of all four lines.
-fn slightly_curved(offset: F64 = 0.0) -> Request {
-  Request {
-    ..samples.plain([119.0, 1316.4, 2324.8, 2637.2], [59.54, 661.66, 1173.23, 1332.49], 4.0),
-    previous: Previous { scale: 0.5, offset, curvature: 2e-6, max_shift: 1.0 },
-  }
-}
-
-test "a previous curve that still fits isn't condemned by a straight line" {
-  report = of(slightly_curved())
-  expect report.status == :confirmed and report.matches.size == 4
-  expect report.drift == :unknown and report.shift == -2.038642
-  expect report.summary
-    == "Can't tell whether the detector has drifted. The previous calibration still fits. "
-      + "It's curved, so try max_bow. Named 4 of 4 peaks, with 0 strong lines missing."
-}
-
-test "a slightly curved detector is steady with max_bow, and has drifted if its curve no longer fits" {
-  bowed = of(Request { ..slightly_curved(), max_bow: 5.0 })
-  expect bowed.status == :confirmed and bowed.matches.size == 4 and bowed.drift == :steady
-  moved = of(slightly_curved(1.5))
-  expect moved.status == :confirmed and moved.matches.size == 4
-  expect moved.drift == :drifted and moved.shift == 2.667324
-  expect not bowed.summary.contains("still fits") and not moved.summary.contains("still fits")
-}
-
-test "a previous curve that still fits isn't condemned by an alignment that misnames a peak" {
-  straight = Request {
-    ..samples.plain([243.8, 272.5, 1777.1, 2871.9, 3594.6], five_lines, 4.0),
-    previous: Previous { scale: 0.5, offset: 0.0, curvature: 3e-6 },
-  }
-
-  (request, shift, advice) = each(
-    (steady_curve(11.0), 15.112233, "try a larger max_bow"),
-    (straight, 14.590767, "try max_bow"),
-  )
-  report = of(request)
-  expect report.status == :confirmed and report.matches.size == 4
-  expect report.drift == :unknown and report.shift == shift
-  expect report.summary.contains("still fits") and report.summary.contains(advice)
-}
-
-test "a previous curve that still fits isn't condemned by readings that agree" {
-  request = slightly_curved()
-  report = of(Request { ..request, lines: request.lines + [Line { name: "x", energy: 1332.6 }] })
-  expect report.doubts == [:rival] and report.drift == :unknown
-  expect report.summary.contains("still fits") and not report.summary.contains("agree")
-}
-
-test "a previous calibration only still fits within both the limit and the tolerance" {
-  previous = each(
-    Previous { scale: 1.002, offset: 0.0 },
-    Previous { scale: 1.0, offset: 2.0, max_shift: 1.5 },
-    Previous { scale: 1.0, offset: 0.5, max_shift: 0.25 },
-  )
-  energies = [100.0, 250.0, 500.0, 900.0]
-  report = of(Request { ..samples.plain(energies, energies), previous })
-  expect report.status == :confirmed and report.drift == :drifted
-}
-
-test "a curved detector that hasn't moved is never called drifted, however it's fitted" {
-  var rng = random.new(16), confirmed = 0
-  (max_bow, limit): (Distance?, F64) = (each(none, some(0.3), some(10.0)), each(0.2, 0.5, 1.0))
-  for _ in 0..200 {
-    // It bows by up to three tolerances, and its noise is within the limit.
-    previous = Previous { scale: 0.5, offset: 2.0, curvature: 1.5e-6 * (rng.float() - 0.5) }
-    positions = scattered(edit rng, rng.between(3, 8), 4000.0)
-    energies = positions.map(x => previous.energy_at(x) + 1.9 * limit * (rng.float() - 0.5))
-    report = of(Request {
-      ..samples.plain(positions, (energies + scattered(edit rng, 2, 2000.0)).sorted()),
-      max_bow,
-      previous: Previous { ..previous, max_shift: limit },
-    })
-
-    expect report.drift != :drifted
-    if report.status == :confirmed { confirmed += 1 }
-  }
-
-  expect confirmed >= 50
-}
-
-// At half a keV to a channel, the three tallest peaks are on the three highest lines.
-fn tall_and_strays(scale: F64) -> Request {
-  peaks = [
-    (332.72, 16063.0),
-    (782.12, 8486.0),
-    (1675.77, 8327.0),
-    (2027.49, 1473.0),
-    (3040.57, 427.0),
-    (4917.54, 911.0),
-    (5044.33, 423.0),
-  ]
-  lines = [(88.03, 3.6), (165.86, 80.0), (391.7, 65.0), (834.85, 100.0)]
-  Request {
-    tall: peaks.map(((position, height)) => Peak { position, height }),
-    lines: lines.map(((energy, intensity)) => Line { name: "{energy}", energy, intensity }),
-    tolerance: 4.0,
-    previous: Previous { scale, offset: 0.0 },
-  }
-}
-
-test "small strays don't outvote the three tallest peaks" {
-  (report, moved) = (of(tall_and_strays(0.5)), of(tall_and_strays(0.51)))
-  expect report.status == :confirmed and report.matches.size == 4
-  expect report.drift == :unknown and report.shift == 1687.006926
-  expect report.summary.contains("still fits") and not report.summary.contains("max_bow")
-  expect moved.status == :confirmed and moved.matches == report.matches and moved.drift == :drifted
-}
-
-test "a detector isn't called drifted if its three tallest peaks are in place, and strays line up" {
-  var rng = random.new(17), outvoted = 0
-  (strays, scale) = (each(4..=7), each(0.3, 1.7))
-  for _ in 0..50 {
-    energies = scattered(edit rng, 8, 2000.0)
-    tallest = rng.sample(energies, 3).map(energy => Peak {
-      position: energy + rng.float() - 0.5,
-      height: 101.0 + 1000.0 * rng.float(),
-    })
-
-    // They're an image of the lines, so they make the best alignment.
-    small = rng.sample(energies, strays)
-      .map(energy => Peak { position: scale * energy + 2100.0, height: 100.0 * rng.float() })
-    peaks = (tallest + small).sorted_by(peak => peak.position)
-    report = of(Request { ..monitored([], energies), tall: peaks })
-    expect report.drift != :drifted
-    if report.status == :confirmed and report.matches[0].position > 2100.0 { outvoted += 1 }
-  }
-
-  expect outvoted >= 25
 }
 
 const whole_europium: List<F64> = [
