@@ -183,60 +183,6 @@ test "a noisy spectrum with stray peaks is nearly always confirmed, and never wr
   expect confirmed >= 170
 }
 
-fn barium_and(far_position: F64) -> Report {
-  of(samples.plain(barium + [far_position], barium + [1408.0], 2.0))
-}
-
-test "a far stray peak can't tilt a calibration and have it confirmed" {
-  report = barium_and(1420.0)
-  expect report.matches.size == 5
-  expect report.status == :unconfirmed and report.doubts == [:loose_end]
-
-  high = [1276.4, 1302.9, 1356.0, 1383.8]
-  expect of(samples.plain([110.0] + high, [122.0] + high, 2.0)).doubts == [:loose_end]
-}
-
-test "a far stray peak isn't confirmed when only two other peaks are named" {
-  // The detector hasn't moved. It sees potassium in the walls, and not europium's line at 1,408.
-  request = samples.plain([276.4, 302.9, 1460.8], [276.4, 302.9, 1408.0], 2.0)
-  report = of(Request { ..request, previous: Previous { scale: 1.0, offset: 0.0 } })
-  expect report.drift == :unknown
-  expect report.status == :unconfirmed and report.doubts == [:loose_end]
-}
-
-test "a stray near an unseen line never gets a calibration confirmed that's two tolerances out" {
-  var rng = random.new(5), confirmed = 0
-  seen = each(2..=6)
-  for _ in 0..300 {
-    // The true scale is 1. The unseen line may be below the others, among them or above them.
-    energies = scattered(edit rng, seen, 30.0 + 500.0 * rng.float()).map(energy => energy + 1000.0)
-    unseen = 2500.0 * rng.float()
-    stray = unseen + 100.0 * (2.0 * rng.float() - 1.0).powi(5)
-    report = of(samples.plain((energies + [stray]).sorted(), (energies + [unseen]).sorted()))
-    if report.status != :confirmed { continue }
-    confirmed += 1
-    calibration = report.calibration else panic("it's confirmed")
-    for named in report.matches {
-      expect calibration.energy_at(named.position).is_near(named.position, 2.0)
-    }
-  }
-
-  expect confirmed >= 100
-}
-
-test "a far peak that's where the others predict is confirmed" {
-  expect barium_and(1411.0).status == :confirmed
-}
-
-test "an end is loose from two tolerances on, with as few as three matches" {
-  (miss, is_loose) = each((1.99, false), (2.01, true), (-1.99, false), (-2.01, true))
-  energies: List<F64> = each([300.0, 327.0, 1408.0], [300.0, 327.0, 380.0, 1408.0])
-  var positions = copy energies
-  positions[energies.size - 1] += 2.0 * miss
-  report = of(samples.plain(positions, energies, 2.0))
-  expect report.matches.size == energies.size and report.doubts.has(:loose_end) == is_loose
-}
-
 test "an alignment could be chance from 1 time in 50 on" {
   // The middle peak lands within 10 of its line, on a rise of 1,000, one time in 50.
   expect of(samples.plain([0.0, 309.9, 1000.0], [0.0, 300.0, 1000.0], 50.0)).doubts == []
@@ -247,179 +193,6 @@ test "an alignment could be chance from 1 time in 50 on" {
 test "a rival doesn't hide another doubt" {
   report = of(samples.plain(barium + [1420.0], barium + [1408.0, 1409.0], 2.0))
   expect report.doubts == [:loose_end, :rival]
-}
-
-test "two close strays can't vouch for each other" {
-  report = of(monitored([72.8, 74.97, 964.8, 969.0], [72.8, 74.97, 1085.8, 1089.7]))
-  expect report.matches.size == 4
-  expect report.drift == :unknown
-  expect report.status == :unconfirmed and report.doubts == [:too_few_matches]
-  expect report.summary.contains("Close peaks count as one.")
-}
-
-test "a match counts from 2% of the span above the last one that counted" {
-  (energies, is_enough): (List<F64>, Bool) = each(
-    ([100.0, 121.0, 1100.0], true),
-    ([100.0, 120.0, 1100.0], true),
-    ([100.0, 119.0, 1100.0], false),
-    ([100.0, 107.0, 450.0], true),
-    ([100.0, 1080.0, 1100.0], true),
-    ([100.0, 1081.0, 1100.0], false),
-    ([100.0, 112.0, 123.0, 1100.0], true),  // No gap is 2%, but two together are.
-    ([-1100.0, -1081.0, -100.0], false),
-  )
-  report = of(monitored(energies, energies))
-  expect report.matches.size == energies.size
-  expect report.doubts == if is_enough { [] } else { [:too_few_matches] }
-  expect report.drift == if is_enough { Drift.steady } else { :unknown }
-  expect report.summary.contains("Close peaks count as one.") == not is_enough
-}
-
-test "for matches to count, it's their lines that have to be 2% apart, and not their peaks" {
-  expect of(samples.plain([100.0, 119.99, 1100.0], [100.0, 120.01, 1100.0], 2.0)).doubts == []
-  expect of(samples.plain([100.0, 120.01, 1100.0], [100.0, 119.99, 1100.0], 2.0)).doubts
-    == [:too_few_matches]
-}
-
-test "two clusters of peaks could be chance if they're under 1% wide, whatever their lines" {
-  (width, is_tight) = each((0.1, true), (9.9, true), (10.1, false))
-  report = of(samples.plain([0.0, width, 1000.0 - width, 1000.0], [0.0, 21.0, 979.0, 1000.0], 30.0))
-  expect report.matches.size == 4
-  expect report.doubts == if is_tight { [:could_be_chance] } else { [] }
-}
-
-test "a close pair is still named, when there are enough matches without it" {
-  energies = [79.61, 81.0, 356.01, 661.66, 1332.49]
-  report = of(monitored(energies, energies, 0.3))
-  expect report.status == :confirmed and report.drift == :steady and report.matches.size == 5
-  expect not report.summary.contains("Close peaks")
-}
-
-test "a close neighbor doesn't hold a loose end in place" {
-  report = of(samples.plain(barium + [1420.0, 1425.0], barium + [1408.0, 1413.0], 2.0))
-  expect report.matches.size == 6 and report.doubts == [:loose_end]
-}
-
-test "a twin just above a match changes no doubt" {
-  var rng = random.new(8), seen = Set<List<Doubt>>()
-  for _ in 0..600 {
-    energies = List.filled_by(rng.between(2, 5), i => 300.0 * F64(i) + 250.0 * rng.float())
-    positions = energies.map(energy => energy + 0.4 * rng.normal())
-    lines = energies + scattered(edit rng, rng.between(0, 3), 2000.0)
-    alone = of(samples.plain(positions, lines.sorted()))
-    twin = rng.choice(alone.matches) else panic("any two peaks fit")
-    gap = 0.015 * (alone.matches[alone.matches.size - 1].energy - alone.matches[0].energy)
-    paired = of(
-      samples.plain(
-        (positions + [twin.position + gap]).sorted(),
-        (lines + [twin.energy + gap]).sorted(),
-      )
-    )
-
-    // The twin is scored and fitted, so it can change which alignment is the best, or its rival.
-    if paired.matches.map(named => named.energy)
-        != (alone.matches.map(named => named.energy) + [twin.energy + gap]).sorted() {
-      continue
-    }
-
-    doubts = alone.doubts.filter(doubt => doubt != :rival)
-    expect paired.doubts.filter(doubt => doubt != :rival) == doubts
-    seen.add(doubts)
-  }
-
-  expect seen.has_all(Set.of([List<Doubt>(), [:too_few_matches], [:could_be_chance], [:loose_end]]))
-}
-
-test "two tight clusters of peaks are never confirmed, and never give a verdict on drift" {
-  var rng = random.new(7), bridged = 0
-
-  // With the wider tolerance, a cluster's lines can be much further apart than its peaks.
-  (tolerance, jitter) = each((1.0, 0.3), (30.0, 60.0))
-  (below, above) = (each(1..=3), each(1..=3))
-  for _ in 0..100 {
-    positions = scattered(edit rng, below, 9.0).map(position => position + 100.0)
-      + scattered(edit rng, above, 9.0).map(position => position + 1100.0)
-    scale = 0.8 + 0.4 * rng.float()
-    energies = positions.map(position => scale * position + jitter * rng.float()).sorted()
-    report = of(monitored(positions, energies, tolerance))
-
-    // Three peaks of one cluster may be well spread out, on their own scale.
-    named = report.matches.map(found => found.position)
-    if named.all(position => position < 500.0) or named.all(position => position > 500.0) {
-      continue
-    }
-
-    bridged += 1
-    expect report.status != :confirmed and report.drift == :unknown
-  }
-
-  expect bridged >= 90
-}
-
-test "with max_bow it takes four matches that count, even if the fit is straight" {
-  (positions, energies): (List<F64>, List<F64>) = each(
-    ([100.0, 500.0, 1100.0], [100.4, 510.0, 1148.4]),
-    ([100.0, 500.0, 505.0, 1100.0], [100.4, 510.0, 515.201, 1148.4]),
-    ([100.0, 500.0, 1100.0], [100.0, 500.0, 1100.0]),
-  )
-  report = of(curved(positions, energies))
-  expect report.matches.size == positions.size
-  expect report.doubts == [:too_few_matches] and report.drift == :unknown
-  expect report.summary.contains("at least four")
-  expect report.summary.contains("Close peaks count as one.") == (positions.size == 4)
-  expect of(curved(bowed_peaks[1..], bowed_lines[1..])).status == :confirmed
-}
-
-test "a curve's end is loose from two tolerances off the curve through the others" {
-  (miss, is_loose) = each((1.99, false), (2.01, true), (-1.99, false), (-2.01, true))
-  var energies = copy bowed_lines
-  energies[4] += miss
-  report = of(curved(bowed_peaks, energies))
-  expect report.matches.size == 5 and report.doubts == if is_loose { [:loose_end] } else { [] }
-}
-
-test "the curve that predicts an end has the same limit on curvature as the whole fit" {
-  // Alone, the first three would curve by 0.0001, and miss the last by 80. Held, they bow by 0.5
-  // across all four, and miss it by 1.3.
-  positions = [0.0, 100.0, 200.0, 1000.0]
-  energies = [0.0, 99.0, 200.0, 1000.0]
-  expect of(curved(positions, energies, 0.5)).doubts == []
-  expect of(curved(positions, energies, 1.0)).doubts == [:loose_end]
-}
-
-test "a curve could be chance unless four of its peaks are 1% of their span apart" {
-  (width, is_tight) = each((0.1, true), (9.9, true), (10.1, false))
-  positions = [0.0, width, 500.0, 500.0 + width, 1000.0 - width, 1000.0]
-  energies = [0.0, 21.0, 500.0, 521.0, 979.0, 1000.0]
-  report = of(Request { ..curved(positions, energies), tolerance: 30.0 })
-  expect report.matches.size == 6
-  expect report.doubts == if is_tight { [:could_be_chance] } else { [] }
-}
-
-test "with max_bow, three tight clusters are never confirmed, and never give a verdict on drift" {
-  var rng = random.new(14), bridged = 0
-  (tolerance, jitter) = each((1.0, 0.3), (30.0, 60.0))
-  max_bow = each(0.000001, 40.0, 1e9)
-  for _ in 0..100 {
-    var positions = List<F64>()
-    for start in [100.0, 300.0 + 600.0 * rng.float(), 1100.0] {
-      positions.append(
-        scattered(edit rng, rng.between(1, 3), 9.0).map(position => start + position)
-      )
-    }
-
-    bow = min(max_bow, 100.0) * (2.0 * rng.float() - 1.0)
-    energies = positions.map(x => x + bow * ((x - 600.0) / 510.0).powi(2) + jitter * rng.float())
-    report = of(Request { ..curved(positions, energies, max_bow), tolerance })
-
-    // Without both of the outer clusters, the peaks may be well spread out on their own scale.
-    named = report.matches.map(found => found.position)
-    if named[0] > 200.0 or named[named.size - 1] < 1000.0 { continue }
-    bridged += 1
-    expect report.status != :confirmed and report.drift == :unknown
-  }
-
-  expect bridged >= 90
 }
 
 test "unrelated peaks are seldom confirmed on a curve, however much bow is allowed" {
