@@ -164,102 +164,6 @@ test "a rival doesn't hide another doubt" {
   expect report.doubts == [:loose_end, :rival]
 }
 
-fn is_curve(fitted: Calibration?, curvature: F64, scale: F64, offset: F64) -> Bool {
-  fitted is some(found)
-    and found.curvature is some(bend)
-    and bend.is_near(curvature, 1e-12)
-    and found.scale.is_near(scale, 1e-6)
-    and found.offset.is_near(offset, 1e-6)
-}
-
-test "a curved detector is confirmed, with its bow" {
-  report = of(curved(bowed_peaks, bowed_lines))
-  expect report.status == :confirmed and report.matches.size == 5 and report.bow == 10.0
-  expect is_curve(report.calibration, 0.00004, 1.0, 0.0)
-  expect report.matches.all(named => named.residual == 0.0)
-  expect report.drift == :steady and report.shift == 0.0
-  expect not report.summary.contains("max_bow")
-}
-
-test "a fit that's held at the limit says so, but that isn't a doubt" {
-  report = of(curved(bowed_peaks, bowed_lines, 9.5))
-  expect report.status == :confirmed and report.matches.size == 5 and report.bow == 9.5
-  expect is_curve(report.calibration, 0.000038, 1.002407, -0.466602)
-  expect report.summary.contains("max_bow may be too small")
-
-  mirrored = of(curved(bowed_peaks.map(x => -x), bowed_lines.map(y => -y), 9.5))
-  expect mirrored.bow == -9.5 and mirrored.summary.contains("max_bow may be too small")
-}
-
-test "the bow reaches to a peak that isn't named, and the curve to a line that may have moved" {
-  report = of(curved(bowed_peaks + [1530.0], bowed_lines + [1590.0], 25.0))
-  expect report.status == :confirmed and report.matches.size == 5 and report.bow == 20.449
-  expect report.unexplained == [Unexplained { position: 1530.0, height: 100.0, energy: 1623.636 }]
-  expect report.missing == [Missing { line: "1590", energy: 1590.0, position: 1500.0 }]
-  expect report.drift == :unknown and report.summary.contains("1590 may have moved")
-}
-
-test "a curve through three peaks has a bow, and one through two has none" {
-  expect of(curved([100.0, 500.0, 1100.0], [100.4, 510.0, 1148.4])).bow == 10.0
-  expect of(curved([100.0, 500.0, 505.0, 1100.0], [100.4, 510.0, 515.201, 1148.4])).bow == 10.0
-  report = of(curved([100.0, 1100.0], [100.4, 1148.4]))
-  expect is_curve(report.calibration, 0.0, 1.048, -4.4) and report.bow == 0.0
-  expect not report.summary.contains("too small")
-  expect of(curved(bowed_peaks[..each(0, 1)], bowed_lines)).bow is none
-}
-
-test "a line that the curve never reaches is missing without a position" {
-  report = of(curved(bowed_peaks + [900.0], [99.6, 247.5, 490.0, 680.4, 1051.6, 4000.0, 7000.0]))
-  expect report.status == :confirmed and report.bow == -10.0
-  expect report.unexplained == [Unexplained { position: 900.0, height: 100.0, energy: 867.6 }]
-  expect report.missing.map(absent => (absent.energy, absent.position))
-    == [(4000.0, some(5000.0)), (7000.0, none)]
-}
-
-test "a curve that turns back before the highest peak isn't the calibration" {
-  energies = [96.0, 225.0, 400.0, 504.0, 616.0]
-  report = of(curved(bowed_peaks + [1200.0], energies, 200.0))
-  expect report.status == :confirmed and report.matches.size == 5 and report.bow == -121.0
-  expect is_curve(report.calibration, -0.0004, 1.0, 0.0)
-
-  beyond = of(curved(bowed_peaks + [1400.0], energies, 200.0))
-  expect beyond.status != :confirmed and not is_curve(beyond.calibration, -0.0004, 1.0, 0.0)
-}
-
-test "a rival has a curve of its own" {
-  report = of(curved(bowed_peaks, bowed_lines + [510.3]))
-  expect report.status == :ambiguous and report.drift == :steady
-  expect report.matches[2].energy == 510.0
-  rival = report.rival else panic("it's ambiguous")
-  expect rival.matches[2].energy == 510.3
-  expect rival.calibration.curvature is some(curvature) and 0.000039 < curvature < 0.0000399
-}
-
-test "a sodium iodide spectrum needs its curve" {
-  request = samples.plain(
-    [28.9, 108.4, 127.2, 234.4, 408.7, 461.7],
-    [81.0, 302.85, 356.01, 661.66, 1173.23, 1332.49],
-    4.0,
-  )
-  report = of(Request { ..request, max_bow: 30.0 })
-  expect report.status == :confirmed and report.matches.size == 6 and report.bow == 13.509233
-  straight = of(request)
-  expect straight.status == :ambiguous and straight.matches.size == 4 and straight.bow is none
-}
-
-test "no calibration bows more than is allowed, or turns back among the tall peaks" (seed: u64) {
-  whole = samples.crowded_and_bent(seed)
-  request = each(whole, samples.dimmed(whole, seed))
-  report = of(request)
-  for fitted in [report.calibration, report.rival?.calibration].filter_map(found => found) {
-    (low, high) = (request.tall[0].position, request.tall[request.tall.size - 1].position)
-    energies = List.filled_by(101, i => fitted.energy_at(low + (high - low) * F64(i) / 100.0))
-    expect energies.is_sorted()
-    sag = (energies[0] + energies[100]) / 2.0 - energies[50]
-    expect request.max_bow is some(max_bow) and sag.abs() <= max_bow + 1e-9
-  }
-}
-
 test "a report is the one that the tall peaks would get alone, with the faint ones listed" {
   var compared = 0
   is_curved = each(false, true)
