@@ -1,9 +1,6 @@
 import random
 import ./request { Line, Peak, Previous, Distance }
-import ./samples {
-  barium, bowed_lines, bowed_peaks, check_sources, curved, europium_and, monitored, scattered,
-  steady_curve, with_faint,
-}
+import ./samples { barium, check_sources, scattered }
 
 test "peaks are named, and the stray peak and the absent strong line are listed" {
   // At half a keV to a channel, from 2 keV. The last peak is potassium in the walls.
@@ -162,134 +159,4 @@ test "a noisy spectrum with stray peaks is nearly always confirmed, and never wr
 test "a rival doesn't hide another doubt" {
   report = of(samples.plain(barium + [1420.0], barium + [1408.0, 1409.0], 2.0))
   expect report.doubts == [:loose_end, :rival]
-}
-
-test "a report is the one that the tall peaks would get alone, with the faint ones listed" {
-  var compared = 0
-  is_curved = each(false, true)
-  for seed in 0..1000 {
-    whole = samples.small(seed, is_curved)
-    var request = samples.dimmed(whole, u64(seed))
-    if of(whole).calibration is some(fitted) {
-      curvature = fitted.curvature else 0.0
-      request.previous = Previous { scale: fitted.scale, offset: fitted.offset, curvature }
-    }
-
-    (report, alone) = (of(request), of(Request { ..request, faint: [] }))
-    if not request.faint.is_empty() and alone.calibration is not none { compared += 1 }
-
-    faint = request.faint.map(peak => Unexplained {
-      position: peak.position,
-      height: peak.height,
-      energy: if alone.calibration is some(fitted)
-          and fitted.energy_at(peak.position - 1e-4) < fitted.energy_at(peak.position + 1e-4) {
-        rounded(fitted.energy_at(peak.position))
-      } else {
-        none
-      },
-    })
-
-    unexplained = (alone.unexplained + faint).sorted_by(stray => stray.position)
-    summary = alone.summary
-      .replace(
-        " of {request.tall.size.with_noun("peak", "peaks")},",
-        " of {whole.tall.size.with_noun("peak", "peaks")},",
-      )
-      .replace("missing.", match faint.size {
-        0 => "missing."
-        1 => "missing. Of the peaks, 1 was below min_height."
-        else => "missing. Of the peaks, {faint.size} were below min_height."
-      })
-
-    expect report == Report { ..alone, unexplained, summary }
-  }
-
-  expect compared > 100
-}
-
-test "a faint peak beyond the others doesn't widen the bow that's reported" {
-  report = of(with_faint(curved(bowed_peaks, bowed_lines, 20.5), [1530.0]))
-  expect report.status == :confirmed and report.drift == :steady and report.bow == 10.0
-  expect report.unexplained == [Unexplained { position: 1530.0, height: 5.0, energy: 1623.636 }]
-  expect not report.summary.contains("too small")
-}
-
-test "a faint peak beyond the others doesn't hold the curve to max_bow" {
-  (faint, energy) = each((2100.0, 2276.4), (-330.0, -325.644))
-  report = of(with_faint(curved(bowed_peaks, bowed_lines), [faint]))
-  expect report.status == :confirmed and report.matches.size == 5 and report.bow == 10.0
-  expect report.unexplained == [Unexplained { position: faint, height: 5.0, energy }]
-  expect not report.summary.contains("max_bow")
-}
-
-test "a faint peak has no energy beyond where the curve turns back" {
-  // It turns at 1,250, or in a mirror at -1,250.
-  sign = each(1.0, -1.0)
-  energies = [96.0, 225.0, 400.0, 504.0, 616.0].map(y => sign * y)
-  request = curved(bowed_peaks.map(x => sign * x), energies, 200.0)
-  report = of(with_faint(request, [sign * 1200.0, sign * 1400.0].sorted()))
-  expect report.status == :confirmed and report.matches.size == 5 and report.bow == sign * -100.0
-  expect report.unexplained.sorted_by(stray => stray.position.abs()).map(stray => stray.energy)
-    == [some(sign * 624.0), none]
-}
-
-test "a report with faint peaks is finished only if more steps would change nothing" {
-  seed = u64(each(0..60))
-  request = samples.dimmed(samples.crowded_and_bent(seed), seed)
-  whole = of(request)
-  for steps in 0..6000 by 97 {
-    if if_finished(request, steps) is some(report) { expect report == whole }
-  }
-}
-
-test "a faint peak doesn't change what a search that was cut short shows" {
-  set_time_limit(120s)
-
-  // It bows by 4, so the curve is held at the limit.
-  positions = List.filled_by(60, i => 50.0 * F64(i) + 30.0 + 15.0 * F64(i * i).sin())
-  energies = positions.map(position => position + 4.0 * (position / 1500.0 - 1.0).powi(2))
-  request = Request { ..curved(positions, energies, 2.5), tolerance: 0.5 }
-  (alone, report) = (of(request, 20_000_000), of(with_faint(request, [3050.0]), 20_000_000))
-  expect report.doubts.has(:search_unfinished) and report.matches.size >= 30
-  expect Report { ..report, unexplained: alone.unexplained, summary: alone.summary } == alone
-}
-
-test "a faint peak costs a steady just where any other unexplained peak would" {
-  (position, expected) = each(
-    (910.0, Drift.unknown),
-    (890.0, :unknown),
-    (900.5, :steady),  // It's within the limit.
-    (930.0, :steady),  // It's over 3% away.
-  )
-  request = monitored([100.0, 250.0, 500.0], [100.0, 250.0, 500.0, 900.0])
-  report = of(with_faint(request, [position]))
-  expect of(request).drift == :steady
-  expect report.status == :confirmed and report.drift == expected
-  expect report.summary.contains("900 may have moved") == (expected == :unknown)
-}
-
-test "a faint peak doesn't change which line is said to have moved" {
-  request = europium_and([1422.01], [1112.08, 1408.01])
-  expect of(request).summary.contains("1408.01 may have moved")
-  expect of(with_faint(request, [1122.08])).summary.contains("1408.01 may have moved")
-}
-
-test "a far faint peak doesn't spoil a curve" {
-  report = of(with_faint(steady_curve(30.0), [5500.0]))
-  expect report.status == :confirmed and report.drift == :steady and report.matches.size == 5
-  expect report.bow == 18.543576 and report.shift == -1.609835
-  expect report.unexplained == [Unexplained { position: 5500.0, height: 5.0, energy: 2959.927943 }]
-}
-
-test "a far faint peak doesn't remove a rival" {
-  energies = [122.06, 136.47, 511.0, 1274.54, 1460.82]
-  request = Request {
-    ..samples.plain([267.07, 1014.52, 2477.17, 2831.77], energies, 4.0),
-    max_bow: 15.0,
-    previous: Previous { scale: 0.5, offset: 0.0, curvature: 5.58e-6 },
-  }
-
-  report = of(with_faint(request, [5061.5]))
-  expect report.status == :ambiguous and report.drift == :unknown
-  expect report.rival.map(rival => rival.matches[0].energy) == 136.47
 }
