@@ -1,5 +1,5 @@
 import ./calibration { Calibration }
-import ./request { Amount, Line, Number, Peak, Previous, Distance }
+import ./request { Amount, Distance, Line, Number, Peak, Previous }
 import ./samples
 import ./verdict { Doubt }
 

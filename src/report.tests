@@ -1,5 +1,5 @@
 import random
-import ./request { Line, Peak, Previous, Distance }
+import ./request { Previous }
 import ./samples { barium, check_sources, scattered }
 
 test "peaks are named, and the stray peak and the absent strong line are listed" {

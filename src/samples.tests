@@ -1,7 +1,7 @@
 // Requests for the other tests to use.
 import random
 import ./alignment { Alignment, Pair }
-import ./request { Line, Peak, Previous, Request, Distance }
+import ./request { Distance, Line, Peak, Previous, Request }
 
 // Both lists have to be in rising order.
 pub fn plain(positions: [F64], energies: [F64], tolerance: F64 = 1.0) -> Request {
