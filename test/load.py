@@ -8,6 +8,9 @@ import subprocess
 import time
 
 ADDRESS = ("127.0.0.1", int(os.environ["PORT"]))
+MAX_DATAGRAM = 65507  # the most that a datagram holds in IPv4
+LONGEST_NAME = '"' * 48  # Each quote doubles in JSON.
+SCALE, OFFSET = 0.37, 3  # the calibration of the detector that `spectrum` simulates
 
 
 def client():
@@ -27,55 +30,76 @@ def ask(request, padded_to=0):
         return receive(sock)
 
 
+def position_of(energy):
+    return (energy - OFFSET) / SCALE
+
+
+def energy_at(position):
+    return position * SCALE + OFFSET
+
+
 def spectrum(lines, seen, strays, tolerance=0.5, name="x"):
     energies = [random.uniform(30, 3000) for _ in range(lines)]
     measured = [energy + random.gauss(0, 0.1) for energy in random.sample(energies, seen)]
     measured += [random.uniform(30, 3000) for _ in range(strays)]
     return {
-        "peaks": [{"position": (e - 3) / 0.37, "height": random.uniform(1, 1e4)} for e in measured],
+        "peaks": [{"position": position_of(e), "height": random.uniform(1, 1e4)} for e in measured],
         "lines": [{"name": name, "energy": e, "intensity": random.uniform(10, 100)} for e in energies],
         "tolerance": tolerance,
     }
 
 
-def largest_request_is_solved():
-    # Each quote doubles in JSON, so these are the longest names that there can be.
-    request = spectrum(199, 100, 0, name='"' * 48)
+# Gives the request its detector's true calibration as the previous one.
+def steady(request):
+    return {**request, "previous": {"scale": SCALE, "offset": OFFSET}}
+
+
+# Moves the lines of a steady request so that the response bows by this much across 3,000, and
+# curves the previous calibration to match.
+def bend(request, bow):
+    by_energy = bow / 1500**2
+    for line in request["lines"]:
+        line["energy"] += by_energy * (line["energy"] - OFFSET) ** 2
+    request["previous"]["curvature"] = by_energy * SCALE**2
+
+
+def largest_request():
+    request = steady(spectrum(199, 100, 0, name=LONGEST_NAME))
 
     # A second line under one peak adds a whole rival to the reply.
-    request["lines"].append({"name": "twin", "energy": request["peaks"][0]["position"] * 0.37 + 3})
-    request["previous"] = {"scale": 0.37, "offset": 3}
-    reply = ask(request, padded_to=65507)  # the most that a datagram holds in IPv4
+    request["lines"].append({"name": "twin", "energy": energy_at(request["peaks"][0]["position"])})
+    return request
+
+
+def ask_for_largest_reply(request):
+    reply = ask(request, padded_to=MAX_DATAGRAM)
     assert reply["status"] == "ambiguous" and reply["doubts"] == ["rival"], reply["summary"]
     assert reply["drift"] == "steady", reply["summary"]
-    assert abs(reply["calibration"]["scale"] - 0.37) < 1e-4
     assert len(reply["matches"]) == len(reply["missing"]) == len(reply["rival"]["matches"]) == 100
+    return reply
+
+
+def largest_request_is_solved():
+    reply = ask_for_largest_reply(largest_request())
+    assert abs(reply["calibration"]["scale"] - SCALE) < 1e-4
 
 
 def largest_curved_request_is_solved():
-    request = spectrum(199, 100, 0, name='"' * 48)
-    request["lines"].append({"name": "twin", "energy": request["peaks"][0]["position"] * 0.37 + 3})
-
-    # Moving the lines bows the response by 4 across 3,000.
-    bend = 4 / 1500**2
-    for line in request["lines"]:
-        line["energy"] += bend * (line["energy"] - 3) ** 2
-    request["max_bow"] = 5
-    request["previous"] = {"scale": 0.37, "offset": 3, "curvature": bend * 0.37**2}
-    reply = ask(request, padded_to=65507)
-    assert reply["doubts"] == ["rival"] and reply["drift"] == "steady", reply["summary"]
+    request = {**largest_request(), "max_bow": 5}
+    bend(request, 4)
+    reply = ask_for_largest_reply(request)
     positions = [peak["position"] for peak in request["peaks"]]
-    bow = bend * (0.37 * (max(positions) - min(positions)) / 2) ** 2
+    bow = request["previous"]["curvature"] * ((max(positions) - min(positions)) / 2) ** 2
     assert abs(reply["bow"] - bow) < 0.1, (reply["bow"], bow)
     assert "curvature" in reply["rival"]["calibration"]
-    assert len(reply["matches"]) == len(reply["missing"]) == len(reply["rival"]["matches"]) == 100
 
 
-# Rule 11, for a previous scale of 0.37 and offset of 3, and a limit of 0.5.
+# Above the matches, an unexplained peak is further from a missing line than the limit of 0.5, but
+# within 3% of its energy. That turns `steady` into `unknown`.
 def top_may_have_moved(reply):
     top = reply["matches"][-1]
     return any(
-        0.5 < abs(0.37 * peak["position"] + 3 - line["energy"]) <= 0.03 * line["energy"]
+        0.5 < abs(energy_at(peak["position"]) - line["energy"]) <= 0.03 * line["energy"]
         for peak in reply["unexplained"] if peak["position"] > top["position"]
         for line in reply["missing"] if line["energy"] > top["energy"]
     )
@@ -84,8 +108,7 @@ def top_may_have_moved(reply):
 def faint_peaks_do_not_slow_the_search():
     # If they were searched, 40 strays or more would use up the steps.
     for tall, curve in [(8, {}), (30, {}), (30, {"max_bow": 5}), (60, {"max_bow": 5})]:
-        request = {**spectrum(200, tall, 0, name='"' * 48), **curve, "min_height": 1}
-        request["previous"] = {"scale": 0.37, "offset": 3}
+        request = {**steady(spectrum(200, tall, 0, name=LONGEST_NAME)), **curve, "min_height": 1}
         lowest = min(peak["position"] for peak in request["peaks"])
 
         # They reach twice as far as the lines do.
@@ -94,7 +117,7 @@ def faint_peaks_do_not_slow_the_search():
             for _ in range(100 - tall)
         ]
         alone = ask(request)
-        reply = ask({**request, "peaks": faint + request["peaks"]}, padded_to=65507)
+        reply = ask({**request, "peaks": faint + request["peaks"]}, padded_to=MAX_DATAGRAM)
         assert len(reply["matches"]) == tall and "search_unfinished" not in reply["doubts"], reply
         assert len(reply["unexplained"]) == 100 - tall
         if alone["drift"] == "steady" and top_may_have_moved(reply):
@@ -147,19 +170,17 @@ def flood_does_not_hold_up_a_small_request():
 
 
 def largest_request_can_still_fit():
-    request = spectrum(200, 100, 0)
+    request = steady(spectrum(200, 100, 0))
+    positions = [position_of(line["energy"]) for line in request["lines"][:100]]
+    request["peaks"] = [{"position": position, "height": 1} for position in positions]
 
     # A straight line fits these within the tolerance, but not within the limit.
-    bend = 0.2 / 1500**2
-    positions = [(line["energy"] - 3) / 0.37 for line in request["lines"][:100]]
-    request["peaks"] = [{"position": position, "height": 1} for position in positions]
-    for line in request["lines"]:
-        line["energy"] += bend * (line["energy"] - 3) ** 2
-    request["previous"] = {"scale": 0.37, "offset": 3, "curvature": bend * 0.37**2, "max_shift": 0.01}
+    bend(request, 0.2)
+    request["previous"]["max_shift"] = 0.01
     reply = ask(request)
     assert len(reply["matches"]) == 100 and reply["drift"] == "unknown", reply["summary"]
     assert "still fits" in reply["summary"], reply["summary"]
-    request["previous"]["offset"] = 4
+    request["previous"]["offset"] += 1
     assert ask(request)["drift"] == "drifted"
 
 
