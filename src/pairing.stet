@@ -66,6 +66,7 @@ fn near_pairs(request: Request, previous: Previous) -> List<Pair> {
   for peak, measured in request.tall {
     energy = previous.energy_at(measured.position)
     for line in reverse 0..request.lines.size {
+      // It has just the near pairs of the earlier peaks, and of this one with the higher lines.
       invariant every pair: Pair {
         near.has(pair)
           == ((pair.peak < peak or (pair.peak == peak and pair.line >= line))

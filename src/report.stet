@@ -185,9 +185,9 @@ pub proof fn faint_peaks_are_only_listed(request: Request, steps: Int) {
     is_same_reading(report, alone)
   }
 
-  // Both reports are written from the same inquiry.
+  // Both reports are written from the same inquiry. After that, faint peaks only add suspects for a
+  // moved end, so they can cost a `steady` but can't give one.
   inquiry.faint_peaks_play_no_part(request, steps)
-  if inquiry.of(request, steps) returns found { write_up_only_lists_faint_peaks(request, found) }
 }
 
 // Returns the same as `of`, or none if more steps might change that.

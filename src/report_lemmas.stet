@@ -143,12 +143,3 @@ proof fn same_suspicion(
   claim may_have_moved(request, previous, matches, absent, stray)
     == moved_end.is_suspect(request, previous, best.alignment.pairs, line, peak)
 }
-
-// From the same inquiry, a request and its tall peaks alone get the same reading. Faint peaks only
-// add suspects for a moved end, so they can cost a `steady` but can't give one.
-proof fn write_up_only_lists_faint_peaks(request: Request, found: Inquiry) {
-  claim if write_up(request, found) returns report
-      and write_up(request.without_faint_peaks(), found) returns alone {
-    is_same_reading(report, alone)
-  }
-}
